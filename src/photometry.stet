@@ -1,0 +1,102 @@
+// Brightness reports, as telescopes send them. A larger magnitude is fainter.
+
+// Magnitudes are exact thousandths, so that a threshold is never met or missed by rounding.
+pub type Magnitudes = Decimal(3)
+
+// These ranges keep out the 99 and -999 that pipelines write for a missing value.
+pub type Magnitude = Magnitudes where -30 <= it <= 40, "must be -30 to 40"
+pub type MagnitudeGap = Magnitudes where 0 <= it <= 70, "must be 0 to 70"
+
+pub data Image { filter: Text, time: Moment, telescope: Text }
+
+pub type Reading =
+  | detected(magnitude: Magnitude, error: MagnitudeGap)
+  | not_seen(depth: Magnitude)  // The depth is the faintest magnitude that the image would show.
+
+pub data Report { candidate: Text, image: Image, reading: Reading }
+
+pub Image is Ordered
+
+pub data Detection { image: Image, magnitude: Magnitude, error: MagnitudeGap }
+pub data Limit { image: Image, depth: Magnitude }
+
+pub fn Report.detection(self) -> Detection? {
+  :detected(magnitude, error) = @reading else return none
+  Detection { image: @image, magnitude, error }
+}
+
+pub fn Report.limit(self) -> Limit? {
+  :not_seen(depth) = @reading else return none
+  Limit { image: @image, depth }
+}
+
+// Whether the image would have shown the object even at the faint end of its error bar, with a
+// margin to spare. Each use of a limit as evidence has to ask this first.
+pub fn Limit.would_show(self, detection: Detection, margin: MagnitudeGap) -> Bool {
+  @depth > detection.magnitude + detection.error + margin
+}
+
+// Each report once, in an order that doesn't depend on how they arrived.
+pub fn distinct_reports(reports: [Report]) -> List<Report> {
+  claim every report: Report { result.has(report) == reports.has(report) }
+  claim result.strictly_sorted((a, b) => a.sort_key() < b.sort_key())
+
+  var kept = reports.sorted_by(report => report.sort_key())
+  kept.dedup()
+  kept
+}
+
+// No two different reports have the same key.
+fn Report.sort_key(self) -> (Str, Str, Moment, Str, Bool, Magnitude, MagnitudeGap) {
+  (is_limit, magnitude, error) = match @reading {
+    :detected(magnitude, error) => (false, magnitude, error)
+    :not_seen(depth) => (true, depth, MagnitudeGap(0))
+  }
+
+  (@candidate, @image.filter, @image.time, @image.telescope, is_limit, magnitude, error)
+}
+
+// Neither repeats nor the order of arrival make any difference.
+pub proof fn same_reports_same_list(a: [Report], b: [Report]) {
+  require every report in a { b.has(report) }, every report in b { a.has(report) }
+  claim identical(distinct_reports(a), distinct_reports(b))
+
+  same_members_sorted(
+    distinct_reports(a),
+    distinct_reports(b),
+    (x, y) => x.sort_key() < y.sort_key(),
+  )
+}
+
+// Keeps one report of each image. Brokers pass an image on under other telescope names and with
+// rounded times, so it's recognized by its filter, and by a time within `tolerance` of another's.
+pub fn one_per_image(reports: [Report], tolerance: Duration) -> List<Report> {
+  claim every report in result { reports.has(report) }
+
+  var kept = List<Report>(), previous: Image? = none
+  for report in reports.sorted_by(report => report.image) {
+    if previous is some(image)
+        and image.filter == report.image.filter
+        and report.image.time - image.time <= tolerance
+        and edit kept.last() is some(best) {
+      if report.reading.is_safer_than(best.reading) { best = report }
+    } else {
+      kept.push(report)
+    }
+
+    previous = report.image
+  }
+
+  kept
+}
+
+// Which of two accounts of one image to believe: a detection over a limit, the more precise of two
+// detections, and the shallower of two limits.
+fn Reading.is_safer_than(self, other: Reading) -> Bool {
+  match (self, other) {
+    (:detected(_, error), :detected(_, other_error)) => error < other_error
+    (:detected(_, _), :not_seen(_)) => true
+    (:not_seen(_), :detected(_, _)) => false
+    (:not_seen(depth), :not_seen(other_depth)) => depth < other_depth
+  }
+}
