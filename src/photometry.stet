@@ -36,6 +36,12 @@ pub fn Limit.would_show(self, detection: Detection, margin: MagnitudeGap) -> Boo
   @depth > detection.magnitude + detection.error + margin
 }
 
+// The least that "deep enough" can mean, whatever the criteria. Claims use it to check
+// `would_show`.
+pub spec fn is_within_reach(detection: Detection, limit: Limit) -> Bool {
+  detection.image.filter == limit.image.filter and detection.magnitude < limit.depth
+}
+
 // Each report once, in an order that doesn't depend on how they arrived.
 pub fn distinct_reports(reports: [Report]) -> List<Report> {
   claim every report: Report { result.has(report) == reports.has(report) }

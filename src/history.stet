@@ -1,0 +1,58 @@
+// Whether an object was there before the event.
+
+import ./criteria { Criteria }
+import ./light_curve { LightCurve }
+import ./photometry { Detection, Limit, is_within_reach }
+
+pub type History =
+  | present(Detection)   // It has a confirmed detection before the event.
+  | glimpsed(Detection)  // It has a detection before the event, but none that's confirmed.
+  | absent(Limit)        // A recent image would have shown it, and didn't.
+  | too_shallow(Limit)   // There are recent images, and even this, the deepest, proves nothing.
+  | unknown
+
+pub fn history_of(curve: LightCurve, criteria: Criteria) -> History {
+  claim (result is :present(_))
+    == curve.before_event.any(detection => detection.error <= criteria.confirmed_error)
+  claim if result is :absent(limit) {
+    curve.before_event.is_empty()
+      and curve.limits.has(limit)
+      and proves_absence(limit, curve, criteria)
+  }
+
+  // An image is never proof of absence unless the object was later seen brighter than its depth.
+  claim if result is :absent(limit) {
+    curve.since_event.any(detection => is_within_reach(detection, limit))
+  }
+
+  if curve.before_event.min_by(detection => detection.error) is some(best) {
+    return if best.error <= criteria.confirmed_error { :present(best) } else { :glimpsed(best) }
+  }
+
+  // An image between the event and the discovery also shows that the object is new.
+  discovery = curve.since_event.first() else return :unknown
+  earliest = curve.event_time - criteria.lookback_days * 24h
+  recent = curve.limits.filter(limit => {
+    earliest <= limit.image.time < discovery.image.time
+      and first_in_filter(curve, limit) is not none
+  })
+
+  if recent.last_where(limit => proves_absence(limit, curve, criteria)) is some(limit) {
+    return :absent(limit)
+  }
+
+  :too_shallow(recent.max_by(limit => limit.depth) else return :unknown)
+}
+
+// An object's color is unknown, so only a detection in the image's own filter says what the image
+// should have shown. That one may come after the object brightened, so the discovery counts too.
+fn proves_absence(limit: Limit, curve: LightCurve, criteria: Criteria) -> Bool {
+  discovery = curve.since_event.first() else return false
+  same_filter = first_in_filter(curve, limit) else return false
+  limit.would_show(discovery, criteria.depth_margin)
+    and limit.would_show(same_filter, criteria.depth_margin)
+}
+
+fn first_in_filter(curve: LightCurve, limit: Limit) -> read Detection? {
+  curve.since_event.first_where(detection => detection.image.filter == limit.image.filter)
+}

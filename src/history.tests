@@ -1,0 +1,61 @@
+import ./photometry { Report }
+import ./samples { event_time, not_seen, seen }
+
+fn history(reports: [Report]) -> History {
+  history_of(LightCurve(reports, event_time, Criteria {}), Criteria {})
+}
+
+test "a confirmed detection before the event counts, however old and whatever came after" {
+  age = each(1us, 24h, 3650 * 24h)
+  expect history([seen(-age, 21.0, error: 0.217), not_seen(0s, 25.0), seen(1h, 19.0)])
+    is :present(_)
+}
+
+test "a detection at the moment of the event isn't before it" {
+  expect history([seen(0s, 19.0)]) == :unknown
+}
+
+test "another account of the same image can't hide an earlier detection" {
+  expect history([not_seen(-24h, 23.0), seen(-24h, 20.0)]) is :present(_)
+  expect history([seen(-1s, 20.0, error: 0.1), seen(1s, 20.0, error: 0.01)]) is :present(_)
+}
+
+test "weak detections don't add up to a confirmed one, but nothing proves absence beside them" {
+  weak = [seen(-72h, 21.0, error: 0.218), seen(-48h, 21.0, error: 0.362)]
+  expect history(weak + [not_seen(-1h, 25.0), seen(1h, 19.0)]) is :glimpsed(_)
+}
+
+test "noise isn't a sighting" {
+  expect history([seen(-48h, 23.0, error: 0.363), not_seen(-1h, 22.0), seen(1h, 19.0)])
+    is :absent(_)
+}
+
+test "only a deep enough image proves absence" {
+  expect history([not_seen(-24h, 20.551), seen(5h, 20.0)]) is :absent(_)
+  expect history([not_seen(-24h, 20.55), seen(5h, 20.0)]) is :too_shallow(_)
+  expect history(List.filled_by(100, at => not_seen(-1h - at * 1h, 19.9)) + [seen(5h, 20.0)])
+    is :too_shallow(_)
+}
+
+test "an image isn't made deep enough by the object brightening later" {
+  expect history([not_seen(-24h, 20.0), seen(5h, 21.0), seen(90h, 17.0)]) is :too_shallow(_)
+  expect history([not_seen(-24h, 20.0), seen(5h, 21.0, filter: "g"), seen(90h, 17.0)])
+    is :too_shallow(_)
+}
+
+test "an image is judged by a detection in its own filter" {
+  red = [not_seen(-24h, 21.0, filter: "g"), seen(5h, 19.0, filter: "i")]
+  expect history(red) == :unknown
+  expect history(red + [seen(6h, 21.5, filter: "g")]) is :too_shallow(_)
+  expect history(red + [seen(6h, 20.0, filter: "g")]) is :absent(_)
+}
+
+test "the image has to be from between the lookback and the discovery" {
+  (time, counts) = each((-168h - 1s, false), (-168h, true), (2h, true), (6h, false))
+  expect (history([not_seen(time, 23.0), seen(5h, 20.0)]) is :absent(_)) == counts
+}
+
+test "without a detection, no depth is enough" {
+  expect history([not_seen(-1h, 30.0)]) == :unknown
+  expect history([]) == :unknown
+}

@@ -1,0 +1,48 @@
+// One object's reports, sorted out around the time of the event.
+
+import ./criteria { Criteria }
+import ./photometry { Detection, Limit, Report, one_per_image }
+
+// `since_event` and `limits` have one entry for each image, in order of time.
+pub data LightCurve {
+  event_time: Moment,
+  before_event: List<Detection>,
+  since_event: List<Detection>,
+  limits: List<Limit>,
+}
+
+pub fn LightCurve.new(reports: [Report], event_time: Moment, criteria: Criteria) -> LightCurve {
+  claim result.event_time == event_time
+  claim every detection: Detection {
+    result.before_event.has(detection)
+      == (detection.image.time < event_time
+        and detection.error <= criteria.max_error
+        and reports.any(report => report.detection() == detection))
+  }
+
+  claim every limit in result.limits { reports.any(report => report.limit() == limit) }
+  claim every detection in result.since_event {
+    detection.image.time >= event_time and reports.any(report => report.detection() == detection)
+  }
+
+  usable = reports.filter(report => not is_noise(report, criteria))
+  images =
+    one_per_image(usable, criteria.same_image_seconds * 1s).sorted_by(report => report.image.time)
+
+  LightCurve {
+    event_time,
+    // These are never counted, so all are kept, and merging images can't lose an earlier sighting.
+    before_event: usable
+      .filter_map(report => report.detection())
+      .filter(detection => detection.image.time < event_time),
+    since_event: images
+      .filter_map(report => report.detection())
+      .filter(detection => detection.image.time >= event_time),
+    limits: images.filter_map(report => report.limit()),
+  }
+}
+
+// A measurement this uncertain shows neither that the object was there nor that it wasn't.
+fn is_noise(report: Report, criteria: Criteria) -> Bool {
+  report.reading is :detected(_, error) and error > criteria.max_error
+}
