@@ -3,6 +3,10 @@
 import ./photometry { MagnitudeGap }
 
 pub type Count = Int where it >= 0, "can't be negative"
+pub type Amount = F64 where 0.0 <= it <= F64.max_value(), "can't be negative"
+
+// It's never 0, which could give one detection an infinite weight.
+pub type Calibration = MagnitudeGap where it > 0, "must be above 0"
 
 pub data Criteria {
   // Reports
@@ -11,4 +15,14 @@ pub data Criteria {
   max_error: MagnitudeGap = 0.362,        // 3 sigma
   depth_margin: MagnitudeGap = 0.5,
   lookback_days: Count = 7,
-} where confirmed_error <= max_error, "confirmed_error is above max_error"
+
+  // Fading, in magnitudes a day
+  fast_fade: Amount = 0.3,
+  flare_fade: Amount = 5.0,
+  fade_sigmas: Amount = 2.0,
+  calibration_error: Calibration = 0.05,
+  peak_hours: Count = 72,
+  fade_window_days: Count = 14,
+}
+  where confirmed_error <= max_error, "confirmed_error is above max_error",
+    fast_fade <= flare_fade, "fast_fade is above flare_fade"

@@ -1,0 +1,122 @@
+// How fast an object has faded since the event. Rates are in magnitudes a day, and are negative
+// for an object that's brightening.
+
+import ./criteria { Criteria }
+import ./light_curve { LightCurve }
+import ./line_fit { Point, Slope, fit_slope }
+import ./photometry { Detection, Limit, is_within_reach }
+
+// Where filters disagree, the earliest of these wins: a kilonova fades first in the blue.
+pub type Pace =
+  | too_fast  // like a flare, or something that moved away
+  | fast      // like a kilonova
+  | slow      // like a supernova
+  | unclear
+
+pub type Estimate =
+  | fitted(Slope)
+  | at_least(rate: F64, limit: Limit)  // It had vanished from this image.
+
+pub data Fading { filter: Text, pace: Pace, estimate: Estimate }
+
+// The most telling estimate in any filter. Filters are never mixed, or a color would look like
+// fading.
+pub fn fading_of(curve: LightCurve, criteria: Criteria) -> Fading? {
+  // An object is never taken to have vanished from an image too shallow to show it.
+  claim if result is some(fading) and fading.estimate is :at_least(_, limit) {
+    curve.limits.has(limit)
+      and curve.since_event.any(detection => is_within_reach(detection, limit))
+  }
+
+  var best: Fading? = none
+  for filter in Set.of(curve.since_event.map(detection => detection.image.filter)) {
+    fading = fading_in(filter, curve, criteria) else continue
+    if best is some(other) and Int(other.pace) <= Int(fading.pace) { continue }
+    best = fading
+  }
+
+  best
+}
+
+// Measurements come first. A limit only speaks where they leave the pace open.
+fn fading_in(filter: Str, curve: LightCurve, criteria: Criteria) -> Fading? {
+  window_end = curve.event_time + criteria.fade_window_days * 24h
+  detections = curve.since_event.filter(detection => {
+    detection.image.filter == filter and detection.image.time <= window_end
+  })
+
+  measured = measured_fading(detections, curve.event_time, criteria)
+  if measured is some(fading) and fading.pace != :unclear { return measured }
+
+  vanished = vanishing(try detections.last(), window_end, curve, criteria)
+  if vanished is some(fading) and fading.pace != :unclear { return vanished }
+
+  measured else vanished
+}
+
+fn measured_fading(detections: [Detection], event_time: Moment, criteria: Criteria) -> Fading? {
+  claim if result is some(fading) { fading.estimate is :fitted(_) }
+
+  last = try detections.last()
+
+  // A counterpart may brighten at first, so its rise is left out, unless that's all there is.
+  latest_peak = event_time + criteria.peak_hours * 1h
+  early = detections[..detections.count(detection => detection.image.time <= latest_peak)]
+  peak = early.find_min_by(detection => detection.magnitude) else 0
+  points = detections.map(detection => Point {
+    x: days(detection.image.time - event_time),
+    y: F64(detection.magnitude),
+    error: F64(detection.error).hypot(F64(criteria.calibration_error)),
+  })
+
+  slope = try (fit_slope(points[peak..]) else fit_slope(points))
+
+  pace = measured_pace(slope, is_past_peak: last.image.time > latest_peak, criteria: criteria)
+  Fading { filter: last.image.filter, pace, estimate: :fitted(slope) }
+}
+
+// A pace is named only if the whole error bar is on its side of the threshold.
+fn measured_pace(slope: Slope, is_past_peak: Bool, criteria: Criteria) -> Pace {
+  slowest = slope.value - criteria.fade_sigmas * slope.error
+  fastest = slope.value + criteria.fade_sigmas * slope.error
+  if slowest > criteria.flare_fade { return :too_fast }
+  if slowest >= criteria.fast_fade and slope.value <= criteria.flare_fade { return :fast }
+  if fastest < criteria.fast_fade and is_past_peak { return :slow }
+  :unclear
+}
+
+// The least that an object must have faded, if a deep image after its last detection missed it.
+fn vanishing(
+  last: Detection,
+  window_end: Moment,
+  curve: LightCurve,
+  criteria: Criteria,
+) -> Fading? {
+  later = curve.limits.filter(limit => {
+    limit.image.filter == last.image.filter
+      and last.image.time < limit.image.time <= window_end
+      and limit.would_show(last, criteria.depth_margin)
+  })
+
+  limit = try later.max_by(limit => least_rate(last, limit))
+  rate = least_rate(last, limit)
+  is_seen_later = curve.since_event.any(detection => detection.image.time > limit.image.time)
+  pace = vanishing_pace(rate, is_seen_later, criteria)
+  Fading { filter: last.image.filter, pace, estimate: :at_least(rate, limit) }
+}
+
+fn least_rate(last: Detection, limit: Limit) -> F64 {
+  F64(limit.depth - last.magnitude - last.error) / days(limit.image.time - last.image.time)
+}
+
+// A lower bound can never show that fading is slow. And if an object vanished at once but was then
+// seen in another filter, the image is likelier to be at fault.
+fn vanishing_pace(rate: F64, is_seen_later: Bool, criteria: Criteria) -> Pace {
+  if rate > criteria.flare_fade {
+    return if is_seen_later { :unclear } else { :too_fast }
+  }
+
+  if rate >= criteria.fast_fade { :fast } else { :unclear }
+}
+
+pub fn days(duration: Duration) -> F64 { duration.float_seconds() / 86_400.0 }
