@@ -23,6 +23,11 @@ pub data Criteria {
   calibration_error: Calibration = 0.05,
   peak_hours: Count = 72,
   fade_window_days: Count = 14,
+
+  // Hosts
+  host_offset_kpc: Amount = 50.0,
+  distance_sigmas: Amount = 2.0,
+  overlap_arcsec: Amount = 5.0,
 }
   where confirmed_error <= max_error, "confirmed_error is above max_error",
     fast_fade <= flare_fade, "fast_fade is above flare_fade"
