@@ -1,0 +1,81 @@
+// The policy: what each finding counts for, and the band and next observation that follow.
+
+pub type Band = high | medium | low | ruled_out
+
+pub table Observation | description: Str {
+  spectrum            | "take a spectrum"
+  repeat_image        | "image it again, to see that it's real and stays put"
+  light_curve         | "measure its brightness over the next nights, in one filter"
+  deep_image          | "take a deep image, for a faint host or a flare star"
+  host_redshift       | "measure the redshift of the galaxy under it"
+  archive_search      | "search deeper images from before the event"
+}
+
+pub type Effect =
+  | rules_out
+  | against
+  | doubt  // It keeps a candidate out of the high band.
+  | open   // Evidence is missing, which counts neither way.
+  | neutral
+  | supports
+
+// The most decisive findings come first. Reasons are listed in this order, and the first of them
+// chooses the next observation.
+pub table Finding        | effect: Effect | settled_by: Observation? {
+  seen_before_event      | :rules_out     | none
+  variable_star          | :rules_out     | none
+  outside_region         | :against       | :spectrum
+  fades_too_fast         | :against       | :deep_image
+  wrong_distance         | :against       | :spectrum
+  fades_slowly           | :against       | :spectrum
+  glimpsed_before_event  | :doubt         | :archive_search
+  not_seen_since_event   | :doubt         | :repeat_image
+  seen_once              | :doubt         | :repeat_image
+  host_disputed          | :doubt         | :spectrum
+  host_distance_unknown  | :open          | :host_redshift
+  fading_unknown         | :open          | :light_curve
+  earlier_images_shallow | :open          | :archive_search
+  no_earlier_image       | :open          | :archive_search
+  no_known_host          | :open          | :deep_image
+  inside_region          | :neutral       | :spectrum
+  plausible_host         | :supports      | :spectrum
+  new_object             | :supports      | :spectrum
+  fades_fast             | :supports      | :spectrum
+}
+
+pub data Reason { finding: Finding, detail: Text }
+
+// `reasons` has the most decisive first.
+pub data Grade { band: Band, reasons: List<Reason>, next: Observation? }
+
+// Of a host, a deep earlier image and fast fading. Any one of them is common by chance.
+const supports_for_high = 2
+
+pub fn grade(reasons: [Reason]) -> Grade {
+  require not reasons.is_empty()
+
+  claim is_permutation(result.reasons, reasons)
+  claim (result.band == :ruled_out)
+    == reasons.any(reason => reason.finding is :seen_before_event | :variable_star)
+  claim (result.next is none) == (result.band == :ruled_out)
+
+  ordered = reasons.sorted_by(reason => Int(reason.finding))
+  band = band_of(reasons)
+
+  // What a likely counterpart needs is a spectrum before it fades, whatever else is still open.
+  next = if band == :high { :spectrum } else { ordered[0].finding.settled_by }
+  Grade { band, reasons: ordered, next }
+}
+
+fn band_of(reasons: [Reason]) -> Band {
+  if has_effect(reasons, :rules_out) { return :ruled_out }
+  if has_effect(reasons, :against) { return :low }
+  if has_effect(reasons, :doubt) { return :medium }
+
+  supports = reasons.count(reason => reason.finding.effect == :supports)
+  if supports >= supports_for_high { :high } else { :medium }
+}
+
+fn has_effect(reasons: [Reason], effect: Effect) -> Bool {
+  reasons.any(reason => reason.finding.effect == effect)
+}

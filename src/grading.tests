@@ -1,0 +1,38 @@
+fn graded(findings: [Finding]) -> Grade {
+  grade(findings.map(finding => Reason { finding, detail: "" }))
+}
+
+fn outcome(findings: [Finding]) -> (Band, Observation?) {
+  result = graded(findings)
+  (result.band, result.next)
+}
+
+test "two supports make a candidate high, and one doesn't" {
+  expect outcome([:plausible_host, :new_object, :fading_unknown]) == (:high, :spectrum)
+  expect outcome([:plausible_host, :inside_region, :fading_unknown]) == (:medium, :light_curve)
+}
+
+test "missing evidence never makes a candidate low" {
+  expect outcome([:no_known_host, :no_earlier_image, :fading_unknown, :host_distance_unknown])
+    == (:medium, :host_redshift)
+}
+
+test "one finding can outweigh all three supports" {
+  (finding, band, next) = each<(Finding, Band, Observation?)>(
+    (:seen_before_event, :ruled_out, none),
+    (:variable_star, :ruled_out, none),
+    (:outside_region, :low, :spectrum),
+    (:fades_too_fast, :low, :deep_image),
+    (:wrong_distance, :low, :spectrum),
+    (:fades_slowly, :low, :spectrum),
+    (:glimpsed_before_event, :medium, :archive_search),
+    (:not_seen_since_event, :medium, :repeat_image),
+    (:seen_once, :medium, :repeat_image),
+    (:host_disputed, :medium, :spectrum),
+  )
+  expect outcome([:plausible_host, :new_object, :fades_fast, finding]) == (band, next)
+}
+
+test "the reasons that decide the band come first" (first: Finding, others: List<Finding>) {
+  expect graded(others + [first]).reasons.map(reason => Int(reason.finding.effect)).is_sorted()
+}
