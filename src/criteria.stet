@@ -1,5 +1,6 @@
 // A follow-up network's vetting criteria. README.md explains each one.
 
+import ./grid { Probability }
 import ./photometry { MagnitudeGap }
 
 pub type Count = Int where it >= 0, "can't be negative"
@@ -8,13 +9,20 @@ pub type Amount = F64 where 0.0 <= it <= F64.max_value(), "can't be negative"
 // It's never 0, which could give one detection an infinite weight.
 pub type Calibration = MagnitudeGap where it > 0, "must be above 0"
 
+pub type Region = Probability where it > 0.0, "must be above 0"
+
 pub data Criteria {
+  // Position
+  credible_region: Region = 0.95,
+  match_radius_arcsec: Amount = 2.0,
+
   // Reports
   same_image_seconds: Count = 10,
   confirmed_error: MagnitudeGap = 0.217,  // 5 sigma
   max_error: MagnitudeGap = 0.362,        // 3 sigma
   depth_margin: MagnitudeGap = 0.5,
   lookback_days: Count = 7,
+  repeat_minutes: Count = 15,
 
   // Fading, in magnitudes a day
   fast_fade: Amount = 0.3,

@@ -1,0 +1,166 @@
+// All that's known about one candidate, and the reasons that it gives, in an observer's words.
+
+import ./criteria { Criteria }
+import ./fading { Fading, days }
+import ./grading { Finding, Reason }
+import ./history { History }
+import ./hosts { Host, Hosting, Overlap }
+import ./light_curve { LightCurve }
+import ./photometry { Detection, Image, Limit }
+
+pub data Evidence {
+  credible_level: F64?,
+  variable_star: Text?,
+  curve: LightCurve,
+  history: History,
+  hosting: Hosting,
+  fading: Fading?,
+}
+
+pub fn Evidence.reasons(self, criteria: Criteria) -> List<Reason> {
+  claim not result.is_empty()
+  claim result.any(reason => reason.finding == :seen_before_event) == (@history is :present(_))
+  claim result.any(reason => reason.finding == :variable_star) == (@variable_star is not none)
+  claim result.any(reason => reason.finding == :new_object) == (@history is :absent(_))
+
+  var reasons: List<Reason> = [
+    position_reason(@credible_level, criteria),
+    history_reason(@history, @curve.event_time),
+    hosting_reason(@hosting),
+    fading_reason(@fading, @curve.event_time),
+  ]
+
+  if sightings_reason(@curve, criteria) is some(reason) { reasons.push(reason) }
+  if @variable_star is some(star) {
+    reasons.push(because(:variable_star, "matches the variable star {star}"))
+  }
+
+  reasons
+}
+
+fn because(finding: Finding, take detail: Text) -> Reason { Reason { finding, detail } }
+
+fn position_reason(credible_level: F64?, criteria: Criteria) -> Reason {
+  level = credible_level
+    else return because(:outside_region, "the grid gives its position no probability")
+
+  region = "the {percent(criteria.credible_region)} region, at the {percent(level)} level"
+  if level < criteria.credible_region {
+    because(:inside_region, "inside {region}")
+  } else {
+    because(:outside_region, "outside {region}")
+  }
+}
+
+fn history_reason(history: History, event_time: Moment) -> Reason {
+  match history {
+    :present(detection) =>
+      because(:seen_before_event, "seen at {show_detection(detection, event_time)}")
+    :glimpsed(detection) =>
+      because(:glimpsed_before_event, "perhaps seen at {show_detection(detection, event_time)}")
+    :absent(limit) => because(:new_object, "absent down to {show_limit(limit, event_time)}")
+    :too_shallow(limit) => because(
+      :earlier_images_shallow,
+      "earlier images are too shallow: the deepest reached {show_limit(limit, event_time)}",
+    )
+    :unknown => because(:no_earlier_image, "no recent image can be compared with its discovery")
+  }
+}
+
+fn hosting_reason(hosting: Hosting) -> Reason {
+  match hosting {
+    :plausible(host) => because(:plausible_host, show_host(host))
+    :disputed(host, rival) =>
+      because(:host_disputed, "{show_host(host)}, but only {show_overlap(rival)}")
+    :wrong_distance(overlap) =>
+      because(:wrong_distance, "{show_overlap(overlap)}, which is outside the event's range")
+    :unmeasured(overlap) => because(:host_distance_unknown, show_overlap(overlap))
+    :hostless => because(:no_known_host, "no listed galaxy is a plausible host")
+  }
+}
+
+fn fading_reason(estimated: Fading?, event_time: Moment) -> Reason {
+  fading = estimated
+    else return because(:fading_unknown, "too few reports in any one filter to measure fading")
+
+  change = show_fading(fading, event_time)
+  match fading.pace {
+    :too_fast => because(:fades_too_fast, "too fast for a counterpart: {change}")
+    :fast => because(:fades_fast, change)
+    :slow => because(:fades_slowly, "too slow for a counterpart: {change}")
+    :unclear => because(:fading_unknown, "too early or too uncertain to judge: {change}")
+  }
+}
+
+// Until a light has been seen twice in one place, it may be an asteroid or a flaw in the image.
+fn sightings_reason(curve: LightCurve, criteria: Criteria) -> Reason? {
+  first = curve.since_event.first()
+    else return because(:not_seen_since_event, "no detection since the event is reported")
+
+  is_repeated = curve.since_event[1..].any(later => {
+    later.image.time - first.image.time >= criteria.repeat_minutes * 1m
+  })
+
+  if is_repeated { return none }
+
+  because(:seen_once, "seen on one occasion only, at {show_detection(first, curve.event_time)}")
+}
+
+fn show_fading(fading: Fading, event_time: Moment) -> Text {
+  match fading.estimate {
+    :fitted(slope) => {
+      verb = if slope.value < 0.0 { "brightens" } else { "fades" }
+      rate = "{slope.value.abs().to_fixed(2)} ± {slope.error.to_fixed(2)}"
+      "{verb} {rate} mag/day in {fading.filter}"
+    }
+    :at_least(rate, limit) =>
+      "fades at least {rate.to_fixed(2)} mag/day, to below {show_limit(limit, event_time)}"
+  }
+}
+
+fn show_detection(detection: Detection, event_time: Moment) -> Text {
+  brightness = "{F64(detection.magnitude).to_fixed(2)} ± {F64(detection.error).to_fixed(2)}"
+  "{brightness} {show_image(detection.image, event_time)}"
+}
+
+fn show_limit(limit: Limit, event_time: Moment) -> Text {
+  "{F64(limit.depth).to_fixed(2)} {show_image(limit.image, event_time)}"
+}
+
+fn show_image(image: Image, event_time: Moment) -> Text {
+  gap = if image.time < event_time {
+    "{show_duration(event_time - image.time)} before"
+  } else {
+    "{show_duration(image.time - event_time)} after"
+  }
+
+  "in {image.filter} ({image.telescope}, {gap} the event)"
+}
+
+fn show_duration(duration: Duration) -> Text {
+  if duration < 2h {
+    return "{(duration.float_seconds() / 60.0).to_fixed(1)} minutes"
+  }
+
+  if duration < 48h {
+    return "{(duration.float_seconds() / 3600.0).to_fixed(1)} hours"
+  }
+
+  "{days(duration).to_fixed(1)} days"
+}
+
+fn show_host(host: Host) -> Text {
+  "{host.offset_kpc.to_fixed(1)} kpc from {host.galaxy} at {host.distance_mpc.to_fixed(1)} Mpc"
+}
+
+fn show_overlap(overlap: Overlap) -> Text {
+  distance = if overlap.distance_mpc is some(mpc) {
+    "{mpc.to_fixed(1)} Mpc"
+  } else {
+    "an unknown distance"
+  }
+
+  "{overlap.offset_arcsec.to_fixed(1)} arcsec from {overlap.galaxy} at {distance}"
+}
+
+fn percent(fraction: F64) -> Text { "{(fraction * 100.0).round_to(1)}%" }
