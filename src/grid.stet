@@ -8,9 +8,12 @@ pub type Probability = F64 where 0.0 <= it <= 1.0, "must be 0 to 1"
 // pole.
 pub type Step = F64 where divides_sky(it), "must divide 180 degrees into a whole number of cells"
 
+// With more rows than this, a float couldn't tell one from the next.
+const max_rows = 1_000_000_000_000_000
+
 fn divides_sky(step: F64) -> Bool {
   rows = 180.0 / step
-  1.0 <= rows <= 1e15 and rows.is_near(rows.round(), 0.01)
+  1.0 <= rows <= F64(max_rows) and rows.is_near(rows.round(), 0.01)
 }
 
 // A cell's center, and the probability that the event was in it.
@@ -75,7 +78,7 @@ pub fn Grid.covers(self, region: Probability) -> Bool { @total >= region - round
 
 type Ranked { tile: Tile, probability: F64, density: F64 }
 type Tile { column: Int, row: Int }
-type Tiling { rows: Int } where rows >= 1
+type Tiling { rows: Int } where 1 <= rows <= max_rows
 
 fn Tiling.step(self) -> F64 { 180.0 / F64(@rows) }
 

@@ -24,6 +24,8 @@ fn haversine_of(angle: F64) -> F64 {
 // Where an entry of a catalog is, and how far from there a position still matches it.
 pub data Circle { center: Position, radius: F64 }
 
+pub fn Circle.holds(self, position: Position) -> Bool { @center.separation(position) <= @radius }
+
 // For each position, lists the entries of the catalog whose circles hold it, in the catalog's
 // order. Only the positions are indexed, since a catalog can have millions of entries.
 pub fn cross_match<Entry: Copy>(
@@ -38,17 +40,18 @@ pub fn cross_match<Entry: Copy>(
 
   var matches = List.filled(positions.size, List<Entry>())
   for entry in catalog {
-    Circle { center, radius } = circle_of(entry)
-    reach = radius + rounding_allowance
-    first = south_to_north.partition_point(((_, position)) => position.dec < center.dec - reach)
+    circle = circle_of(entry)
+    south = circle.center.dec - circle.radius - rounding_allowance
+    north = circle.center.dec + circle.radius + rounding_allowance
+    first = south_to_north.partition_point(((_, position)) => position.dec < south)
     for (at, position) in south_to_north[first..] {
-      if position.dec > center.dec + reach { break }
-      if center.separation(position) <= radius { matches[at].push(entry) }
+      if position.dec > north { break }
+      if circle.holds(position) { matches[at].push(entry) }
     }
   }
 
   matches
 }
 
-// Widens the strip that's searched, so that `separation` alone decides a match at its edge.
+// Widens the strip that's searched, so that `holds` alone decides a match at its edge.
 const rounding_allowance = 1e-5

@@ -1,30 +1,12 @@
 // The library's entry point: `vet` grades all the candidates for one gravitational wave event.
 
+import ./assessment { Assessment, Event, Nearby, Source, assess }
 import ./criteria { Criteria }
-import ./evidence { Evidence }
-import ./fading { fading_of }
-import ./grading { Band, Grade, grade }
-import ./grid { Grid }
-import ./history { history_of }
-import ./hosts { DistanceRange, Galaxy, Host, find_hosts }
-import ./light_curve { LightCurve }
-import ./photometry { Report, distinct_reports }
-import ./sky { Circle, Position, arcsec_per_degree, cross_match }
-
-pub data Event { name: Text, time: Moment, grid: Grid, distance: DistanceRange }
-
-// A named point of light: a candidate, or a variable star.
-pub data Source { name: Text, position: Position }
+import ./hosts { Galaxy, find_hosts }
+import ./photometry { Report, distinct_reports, same_reports_same_list }
+import ./sky { Circle, arcsec_per_degree, cross_match }
 
 pub data Catalogs { galaxies: List<Galaxy> = [], variable_stars: List<Source> = [] }
-
-pub data Assessment {
-  candidate: Source,
-  aliases: List<Text>,  // Other candidates at the same position, whose reports were used too.
-  hosts: List<Host>,
-  evidence: Evidence,
-  grade: Grade,
-}
 
 pub type Refusal =
   | grid_too_small(total: F64, region: F64)
@@ -50,33 +32,122 @@ pub fn vet(
   catalogs: Catalogs,
   criteria: Criteria,
 ) -> List<Assessment> {
+  claim if is_plainly_consistent(event, candidates, reports, criteria) { succeeds }
+  claim if succeeds { has_each_once(result, candidates) }
+  claim if succeeds {
+    every each in result { each.follows_rules(reports, event.time, criteria) }
+  }
+
+  vet_distinct(event, candidates, distinct_reports(reports), catalogs, criteria)
+}
+
+// Input like this is never refused.
+spec fn is_plainly_consistent(
+  event: Event,
+  candidates: [Source],
+  reports: [Report],
+  criteria: Criteria,
+) -> Bool {
+  event.grid.covers(criteria.credible_region)
+    and candidates.all_distinct(source => source.name)
+    and every report in reports {
+      any source in candidates { source.name == report.candidate }
+    }
+}
+
+// Every candidate appears exactly once, and so in exactly one band.
+spec fn has_each_once(assessments: [Assessment], candidates: [Source]) -> Bool {
+  assessments.all_distinct(each => each.candidate.name)
+    and (every candidate in candidates {
+      any each in assessments { each.candidate.name == candidate.name }
+    })
+    and (every each in assessments {
+      any candidate in candidates { each.candidate.name == candidate.name }
+    })
+}
+
+// Duplicate reports add no weight, and nor does their order matter.
+pub proof fn duplicates_change_nothing(
+  event: Event,
+  candidates: [Source],
+  reports: [Report],
+  repeated: [Report],
+  catalogs: Catalogs,
+  criteria: Criteria,
+) {
+  require every report in reports { repeated.has(report) }
+  require every report in repeated { reports.has(report) }
+  claim if vet(event, candidates, reports, catalogs, criteria) returns plain {
+    if vet(event, candidates, repeated, catalogs, criteria) returns padded {
+      identical(plain, padded)
+    }
+  }
+
+  same_reports_same_list(reports, repeated)
+}
+
+fn vet_distinct(
+  event: Event,
+  candidates: [Source],
+  reports: [Report],
+  catalogs: Catalogs,
+  criteria: Criteria,
+) -> List<Assessment> {
+  claim if is_plainly_consistent(event, candidates, reports, criteria) { succeeds }
+  claim if succeeds { has_each_once(result, candidates) }
+  claim if succeeds {
+    every each in result { each.follows_rules(reports, event.time, criteria) }
+  }
+
   if not event.grid.covers(criteria.credible_region) {
     fail Refusal.grid_too_small(event.grid.total, criteria.credible_region)
   }
 
-  listed = distinct_candidates(candidates, criteria)
-  distinct = distinct_reports(reports)
-  names = Set.of(listed.map(candidate => candidate.name))
-  if distinct.first_where(report => not names.has(report.candidate)) is some(stray) {
-    fail Refusal.unknown_candidate(stray.candidate)
-  }
+  check_positions(candidates, criteria)
+  check_names(reports, candidates)
 
-  assess_all(event, listed, distinct, catalogs, criteria)
+  assess_all(event, distinct_candidates(candidates), reports, catalogs, criteria)
     .sorted_by(assessment => Int(assessment.grade.band))
 }
 
-// Each name once, in order. A name may be listed again with a position that matches.
-fn distinct_candidates(candidates: [Source], criteria: Criteria) -> List<Source> {
-  var listed =
-    candidates.sorted_by(source => (source.name[..], source.position.dec, source.position.ra))
-  for listings in listed.chunks_by(source => source.name[..]) {
-    Circle { center, radius } = match_circle(listings[0], criteria)
-    if listings.any(other => center.separation(other.position) > radius) {
-      fail Refusal.two_positions(listings[0].name)
+// A name may be listed again, with a position that matches its first.
+fn check_positions(candidates: [Source], criteria: Criteria) {
+  claim if candidates.all_distinct(source => source.name) { succeeds }
+
+  var circles = Map<Text, Circle>()
+  for at, source in candidates {
+    invariant every name, _ in circles {
+      any earlier in candidates[..at] { earlier.name == name }
+    }
+
+    if circles.get(source.name) is some(first) {
+      if not first.holds(source.position) { fail Refusal.two_positions(source.name) }
+    } else {
+      circles[source.name] = match_circle(source, criteria)
     }
   }
+}
 
-  listed.dedup_by(source => source.name[..])
+fn check_names(reports: [Report], candidates: [Source]) {
+  names = Set.of(candidates.map(candidate => candidate.name))
+  if reports.first_where(report => not names.has(report.candidate)) is some(stray) {
+    fail Refusal.unknown_candidate(stray.candidate)
+  }
+}
+
+// The first listing of each name, in order of name.
+fn distinct_candidates(candidates: [Source]) -> List<Source> {
+  claim result.all_distinct(source => source.name)
+  claim every candidate in candidates {
+    any kept in result { kept.name == candidate.name }
+  }
+
+  claim every kept in result {
+    any candidate in candidates { kept.name == candidate.name }
+  }
+
+  var listed = candidates.sorted_by(source => source.name)
+  listed.dedup_by(source => source.name)
   listed
 }
 
@@ -87,39 +158,42 @@ fn assess_all(
   catalogs: Catalogs,
   criteria: Criteria,
 ) -> List<Assessment> {
+  claim result.size == candidates.size
+  claim every at, each in result { each.candidate.name == candidates[at].name }
+  claim every each in result { each.follows_rules(reports, event.time, criteria) }
+
   positions = candidates.map(candidate => candidate.position)
-  neighbors = cross_match(positions, candidates, other => match_circle(other, criteria))
+  others = cross_match(positions, candidates, other => match_circle(other, criteria))
   stars = cross_match(positions, catalogs.variable_stars, star => match_circle(star, criteria))
   surroundings = find_hosts(positions, catalogs.galaxies, event.distance, criteria)
   reports_by_name = reports.group_by(report => report.candidate)
 
-  List.filled_by(candidates.size, at => {
-    candidate = candidates[at]
-    aliases = neighbors[at].map(other => other.name).filter(name => name != candidate.name)
-    curve =
-      LightCurve(pooled_reports(candidate.name, aliases, reports_by_name), event.time, criteria)
-    evidence = Evidence {
-      credible_level: event.grid.credible_level(candidate.position),
-      variable_star: stars[at].min_by(
-        star => (star.position.separation(candidate.position), star.name[..])
-      )?.name,
-      history: history_of(curve, criteria),
-      hosting: surroundings[at].hosting,
-      fading: fading_of(curve, criteria),
-      curve,
+  var assessments = List<Assessment>()
+  for at, candidate in candidates {
+    aliases = others[at].map(other => other.name).filter(name => name != candidate.name)
+    pooled = pooled_reports(aliases + [candidate.name], reports_by_name)
+    nearby = Nearby { aliases, variable_stars: stars[at], surroundings: surroundings[at] }
+    assessment = assess(event, candidate, nearby, pooled, criteria)
+    prove every report: Report {
+      pooled.has(report) == (reports.has(report) and assessment.is_about(report))
     }
 
-    graded = grade(evidence.reasons(criteria))
-    Assessment { candidate, aliases, hosts: surroundings[at].hosts, evidence, grade: graded }
-  })
+    prove assessment.follows_rules(reports, event.time, criteria)
+    assessments.push(assessment)
+  }
+
+  assessments
 }
 
 // Each survey names a light for itself, so its history may be under another candidate's name.
-fn pooled_reports(name: Str, aliases: [Text], by_name: Map<Text, List<Report>>) -> List<Report> {
+fn pooled_reports(names: [Text], by_name: Map<Text, List<Report>>) -> List<Report> {
+  claim every report: Report {
+    result.has(report) == names.any(name => by_name.get(name) is some(own) and own.has(report))
+  }
+
   var pooled = List<Report>()
-  if by_name.get(name) is some(own) { pooled.extend(own) }
-  for alias in aliases {
-    if by_name.get(alias) is some(theirs) { pooled.extend(theirs) }
+  for name in names {
+    if by_name.get(name) is some(own) { pooled.extend(own) }
   }
 
   pooled

@@ -1,7 +1,8 @@
-import ./grading { Finding }
-import ./grid { Cell }
-import ./hosts { Distance }
+import ./grading { Band }
+import ./grid { Cell, Grid }
+import ./hosts { Distance, DistanceRange }
 import ./samples { event_time, not_seen, relayed, seen }
+import ./sky { Position }
 
 // The grid is one cell around `source(_, 0.0)`, which ends 1,800 arcseconds north of it.
 fn event(probability: F64 = 1.0) -> Event {

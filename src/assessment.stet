@@ -1,0 +1,100 @@
+// The verdict on one candidate, and the rules that every verdict follows.
+
+import ./criteria { Criteria }
+import ./evidence { Evidence }
+import ./fading { fading_of }
+import ./grading { Grade, grade }
+import ./grid { Grid }
+import ./history { history_of }
+import ./hosts { DistanceRange, Host, Surroundings }
+import ./light_curve { LightCurve }
+import ./photometry { Limit, Report, is_within_reach }
+import ./sky { Position }
+
+pub data Event { name: Text, time: Moment, grid: Grid, distance: DistanceRange }
+
+// A named point of light: a candidate, or a variable star.
+pub data Source { name: Text, position: Position }
+
+// What was found at a candidate's position.
+pub data Nearby { aliases: List<Text>, variable_stars: List<Source>, surroundings: Surroundings }
+
+pub data Assessment {
+  candidate: Source,
+  aliases: List<Text>,  // Other candidates at the same position, whose reports were used too.
+  hosts: List<Host>,
+  evidence: Evidence,
+  grade: Grade,
+}
+
+// `reports` are those of the candidate and its aliases.
+pub fn assess(
+  event: Event,
+  candidate: Source,
+  nearby: Nearby,
+  reports: [Report],
+  criteria: Criteria,
+) -> Assessment {
+  claim result.candidate.name == candidate.name and result.aliases == nearby.aliases
+  claim if reports.all(report => result.is_about(report)) {
+    result.follows_rules(reports, event.time, criteria)
+  }
+
+  curve = LightCurve(reports, event.time, criteria)
+  star = nearby.variable_stars.min_by(star => star.position.separation(candidate.position))
+  evidence = Evidence {
+    credible_level: event.grid.credible_level(candidate.position),
+    variable_star: star?.name,
+    history: history_of(curve, criteria),
+    hosting: nearby.surroundings.hosting,
+    fading: fading_of(curve, criteria),
+    curve,
+  }
+
+  Assessment {
+    candidate,
+    aliases: nearby.aliases,
+    hosts: nearby.surroundings.hosts,
+    grade: grade(evidence.reasons(criteria)),
+    evidence,
+  }
+}
+
+// The rules in NOTES.md that are about one candidate, in terms of the reports as they came in.
+pub spec fn Assessment.follows_rules(
+  self,
+  reports: [Report],
+  event_time: Moment,
+  criteria: Criteria,
+) -> Bool {
+  was_seen_before = reports.any(report => {
+    @is_about(report)
+      and report.image.time < event_time
+      and report.reading is :detected(_, error)
+      and error <= criteria.confirmed_error
+  })
+
+  is_called_new = @grade.reasons.any(reason => reason.finding == :new_object)
+
+  (@grade.band == :ruled_out) == (was_seen_before or @evidence.variable_star is not none)
+    and is_called_new == (@evidence.history is :absent(_))
+    and (if @evidence.history is :absent(limit) { @is_deep_enough(limit, reports) })
+    and (if @evidence.fading is some(fading) and fading.estimate is :at_least(_, limit) {
+      @is_deep_enough(limit, reports)
+    })
+    and not @grade.reasons.is_empty()
+    and (@grade.next is none) == (@grade.band == :ruled_out)
+}
+
+// The limit was really reported, and so was a detection that its image could have shown.
+spec fn Assessment.is_deep_enough(self, limit: Limit, reports: [Report]) -> Bool {
+  reports.any(report => @is_about(report) and report.limit() == limit) and reports.any(report => {
+    @is_about(report)
+      and report.detection() is some(detection)
+      and is_within_reach(detection, limit)
+  })
+}
+
+pub spec fn Assessment.is_about(self, report: Report) -> Bool {
+  report.candidate == @candidate.name or @aliases.has(report.candidate)
+}
