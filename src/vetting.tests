@@ -1,6 +1,7 @@
-import ./grading { Band }
+import ./grading { Band, Finding }
 import ./grid { Cell, Grid }
 import ./hosts { Distance, DistanceRange }
+import ./photometry { Magnitudes }
 import ./samples { event_time, not_seen, relayed, seen }
 import ./sky { Position }
 
@@ -86,4 +87,62 @@ test "inputs that contradict each other are refused" {
   expect vetted([source("A", 0.0), source("A", 3.0)], []) fails :two_positions("A")
   expect vetted([source("A", 0.0)], kilonova("a")) fails :unknown_candidate("a")
   expect vet(event(0.9), [], [], catalogs(), Criteria {}) fails :grid_too_small(_, _)
+}
+
+// Generated reports use few values, so that they often share a candidate, a filter or an image.
+// A and B are one light, and C is another.
+type Name = a | b | c
+type Filter = g | r
+type HalfDays = Int where -6 <= it <= 6
+type Step = Int where 0 <= it <= 5
+type Draft { name: Name, filter: Filter, half_days: HalfDays, level: Step, noise: Step? }
+
+fn Draft.report(self) -> Report {
+  time = @half_days * 12h
+  magnitude = Magnitudes(18) + Magnitudes(0.7) * @level
+  report = if @noise is some(noise) {
+    seen(time, magnitude, Magnitudes(0.08) * noise, @filter.name)
+  } else {
+    not_seen(time, magnitude, @filter.name)
+  }
+
+  of(@name.name, report)
+}
+
+fn trio() -> List<Source> { [source("a", 0.0), source("b", 1.0), source("c", 600.0)] }
+
+fn findings(reports: [Report]) -> List<(Text, Band, List<Finding>)> {
+  vetted(trio(), reports).map(each => {
+    (each.candidate.name, each.grade.band, each.grade.reasons.map(reason => reason.finding))
+  })
+}
+
+test "exactly the lights with a confirmed earlier detection are ruled out" (drafts: List<Draft>) {
+  earlier = drafts.filter(draft => draft.half_days < 0 and draft.noise is some(0..=2))
+  for (name, band) in bands(trio(), drafts.map(draft => draft.report())) {
+    expect (band == :ruled_out) == earlier.any(draft => (draft.name == :c) == (name == "c"))
+  }
+}
+
+test "a broker's copies, with their own name and rounded times, change no finding" (
+  drafts: List<(Draft, Step)>,
+) {
+  reports = drafts.map(((draft, _)) => draft.report())
+  copies = drafts.flat_map(((draft, count)) => {
+    List.filled_by(count, at => relayed(draft.report(), at * 2s))
+  })
+
+  expect findings(copies + reports) == findings(reports)
+}
+
+test "images too shallow to show anything change no band" (
+  drafts: List<Draft>,
+  times: List<(Draft, Step)>,
+) {
+  reports = drafts.map(draft => draft.report())
+  shallow = times.map(((draft, hours)) => {
+    of(draft.name.name, not_seen(draft.half_days * 12h + (hours + 1) * 1h, 18.0, draft.filter.name))
+  })
+
+  expect bands(trio(), reports + shallow) == bands(trio(), reports)
 }
