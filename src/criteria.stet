@@ -1,5 +1,6 @@
 // A follow-up network's vetting criteria. README.md explains each one.
 
+import json { Json }
 import ./grid { Probability }
 import ./photometry { MagnitudeGap }
 
@@ -11,7 +12,7 @@ pub type Calibration = MagnitudeGap where it > 0, "must be above 0"
 
 pub type Region = Probability where it > 0.0, "must be above 0"
 
-pub data Criteria {
+pub data Criteria is Json {
   // Position
   credible_region: Region = 0.95,
   match_radius_arcsec: Amount = 2.0,

@@ -1,5 +1,6 @@
 // The probability grid: where on the sky the event may have been.
 
+import csv
 import ./sky { Declination, Position, RightAscension }
 
 pub type Probability = F64 where 0.0 <= it <= 1.0, "must be 0 to 1"
@@ -17,7 +18,7 @@ fn divides_sky(step: F64) -> Bool {
 }
 
 // A cell's center, and the probability that the event was in it.
-pub data Cell { ra: RightAscension, dec: Declination, probability: Probability }
+pub data Cell is csv.Csv { ra: RightAscension, dec: Declination, probability: Probability }
 
 // How far a grid's total may be off, since its probabilities were rounded when they were written.
 const rounding_allowance = 0.01
