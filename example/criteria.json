@@ -1,0 +1,4 @@
+{
+  "credible_region": 0.9,
+  "fast_fade": 0.3
+}
