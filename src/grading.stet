@@ -24,8 +24,8 @@ pub type Effect =
 pub table Finding        | effect: Effect | settled_by: Observation? {
   seen_before_event      | :rules_out     | none
   variable_star          | :rules_out     | none
-  outside_region         | :against       | :spectrum
   fades_too_fast         | :against       | :deep_image
+  outside_region         | :against       | :spectrum
   wrong_distance         | :against       | :spectrum
   fades_slowly           | :against       | :spectrum
   glimpsed_before_event  | :doubt         | :archive_search
@@ -62,9 +62,17 @@ pub fn grade(reasons: [Reason]) -> Grade {
   ordered = reasons.sorted_by(reason => Int(reason.finding))
   band = band_of(reasons)
 
+  Grade { band, next: next_observation(band, ordered), reasons: ordered }
+}
+
+fn next_observation(band: Band, ordered: [Reason]) -> Observation? {
   // What a likely counterpart needs is a spectrum before it fades, whatever else is still open.
-  next = if band == :high { :spectrum } else { ordered[0].finding.settled_by }
-  Grade { band, reasons: ordered, next }
+  if band == :high { return :spectrum }
+
+  // But a spectrum is costly, so it waits until the light is known to be real.
+  wanted = try ordered[0].finding.settled_by
+  needs_repeat = ordered.any(reason => reason.finding.settled_by == :repeat_image)
+  if wanted == :spectrum and needs_repeat { :repeat_image } else { wanted }
 }
 
 fn band_of(reasons: [Reason]) -> Band {

@@ -36,3 +36,9 @@ test "one finding can outweigh all three supports" {
 test "the reasons that decide the band come first" (first: Finding, others: List<Finding>) {
   expect graded(others + [first]).reasons.map(reason => Int(reason.finding.effect)).is_sorted()
 }
+
+test "no spectrum is asked of a light that has vanished, or may not be real" {
+  expect outcome([:outside_region, :fades_too_fast, :seen_once]) == (:low, :deep_image)
+  expect outcome([:outside_region, :seen_once]) == (:low, :repeat_image)
+  expect outcome([:wrong_distance, :not_seen_since_event]) == (:low, :repeat_image)
+}

@@ -31,12 +31,12 @@ LOW (2)
     . inside the 90% region, at the 53% level
     next: take a spectrum
   AT2027ae
-    - outside the 90% region, at the 99% level
     - too fast for a counterpart: fades at least 68.88 mag/day, to below 21.00 in g (North, 22.4 hours after the event)
+    - outside the 90% region, at the 99% level
     ! seen on one occasion only, at 18.10 ± 0.03 in g (North, 21.4 hours after the event)
     ? no listed galaxy is a plausible host
     + absent down to 21.10 in g (North, 26.5 hours before the event)
-    next: take a spectrum
+    next: take a deep image, for a faint host or a flare star
 
 RULED OUT (3)
   AT2027af
