@@ -13,3 +13,16 @@
 4. Duplicate reports add no weight.
 5. A candidate is ruled out only if it was already there: seen before the event, or a listed variable star. Missing evidence never throws away the real counterpart.
 6. Every candidate is given its reasons, and one that's still in the running is given an observation that could settle it.
+
+## Other rules that a user would notice
+- A detection at the very moment of the event isn't before it. One before it counts however old it is.
+- An image shows that an object is new only if it's from before the discovery, which may be after the event. It has to be deep enough for the discovery, and for the first detection in its own filter. With no detection in that filter, it shows nothing.
+- No image shows that an object is new if it has a weak detection before the event.
+- Reports that each follow the last within `same_image_seconds` are all one image, whatever their telescopes. Where they differ, a detection beats a limit, the smaller error wins, and the shallower limit wins.
+- Names of candidates and filters are compared exactly, so r and R are two filters. Magnitudes are rounded to thousandths.
+- Fading is fitted in each filter, from the brightest detection within `peak_hours`. If that leaves the pace open, a deep limit after the last detection gives a least rate. Where filters disagree, too fast beats fast, and fast beats slow.
+- A position is inside the region if the cells of higher probability density hold less than `credible_region`. The grid isn't rescaled. It's refused if its total is over 1, or under `credible_region`, by more than 0.01.
+- A galaxy's offset in kpc is its angle times its distance, with no cosmological correction. A distance outside the event's range is first moved to the range's nearer end. A blank distance error is 0.
+- A high candidate's next observation is a spectrum. Any other's comes from its first reason, except that a light that hasn't been seen twice gets a repeat image in place of a spectrum.
+- A candidate that's listed again within the match radius keeps its first position. One that's listed elsewhere is refused, as is a report of an unlisted candidate. Nothing is graded if any input is refused.
+- Within a band, candidates are in order of name, which says nothing about their merit.
