@@ -8,7 +8,7 @@ import ./grid { Grid }
 import ./history { history_of }
 import ./hosts { DistanceRange, Host, Surroundings }
 import ./light_curve { LightCurve }
-import ./photometry { Limit, Report, is_within_reach }
+import ./photometry { Limit, Report }
 import ./sky { Position }
 
 pub data Event { name: Text, time: Moment, grid: Grid, distance: DistanceRange }
@@ -88,10 +88,15 @@ pub spec fn Assessment.follows_rules(
 
 // The limit was really reported, and so was a detection that its image could have shown.
 spec fn Assessment.is_deep_enough(self, limit: Limit, reports: [Report]) -> Bool {
-  reports.any(report => @is_about(report) and report.limit() == limit) and reports.any(report => {
+  was_reported = reports.any(report => {
+    @is_about(report) and report.image == limit.image and report.reading == :not_seen(limit.depth)
+  })
+
+  was_reported and reports.any(report => {
     @is_about(report)
-      and report.detection() is some(detection)
-      and is_within_reach(detection, limit)
+      and report.image.filter == limit.image.filter
+      and report.reading is :detected(magnitude, _)
+      and magnitude < limit.depth
   })
 }
 

@@ -75,7 +75,11 @@ pub fn Grid.credible_level(self, position: Position) -> F64? {
 }
 
 // False if the grid was cropped so tightly that part of this credible region is missing.
-pub fn Grid.covers(self, region: Probability) -> Bool { @total >= region - rounding_allowance }
+pub fn Grid.covers(self, region: Probability) -> Bool {
+  claim if @total >= region { result }
+
+  @total >= region - rounding_allowance
+}
 
 type Ranked { tile: Tile, probability: F64, density: F64 }
 type Tile { column: Int, row: Int }
