@@ -1,4 +1,4 @@
-import ./grading { Band, Finding }
+import ./grading { Band, Finding, Grade }
 import ./grid { Cell, Grid }
 import ./hosts { Distance, DistanceRange }
 import ./photometry { Magnitudes }
@@ -87,6 +87,44 @@ test "inputs that contradict each other are refused" {
   expect vetted([source("A", 0.0), source("A", 3.0)], []) fails :two_positions("A")
   expect vetted([source("A", 0.0)], kilonova("a")) fails :unknown_candidate("a")
   expect vet(event(0.9), [], [], catalogs(), Criteria {}) fails :grid_too_small(_, _)
+}
+
+// A light inside the region, beside a plausible host, that wasn't there a day before the event.
+fn new_light(reports: [Report], criteria: Criteria = Criteria {}) -> Grade {
+  vet(event(), [source("A", 0.0)], reports + [not_seen(-24h, 22.0)], catalogs(), criteria)[0].grade
+}
+
+fn Grade.detail(self, finding: Finding) -> Text? {
+  @reasons.first_where(reason => reason.finding == finding)?.detail
+}
+
+fn back_to_back() -> List<Report> {
+  [
+    seen(12h, 20.2, error: 0.1),
+    seen(12h + 90s, 20.38, error: 0.1),
+    seen(12h + 180s, 20.54, error: 0.1),
+    seen(12h + 30m, 20.4, error: 0.1, filter: "g"),
+  ]
+}
+
+test "a small, quick drop leaves the fading unknown" {
+  grade = new_light(
+    each(
+      back_to_back(),
+      back_to_back() + [seen(2h, 21.0, error: 0.1)],  // The fit leaves out this rise.
+      [seen(12h, 19.0), seen(12h + 30m, 19.69)],
+    )
+  )
+  expect grade.band == :high
+  expect grade.next == :spectrum and grade.detail(:fading_unknown) is not none
+}
+
+test "a small, quick drop doesn't overrule another filter" {
+  red = [seen(12h, 19.0), seen(36h, 19.8), seen(60h, 20.6)]
+  infrared = [seen(13h, 19.0, filter: "z"), relayed(seen(13h, 19.3, filter: "z"), 20m)]
+  grade = new_light(red[..] + infrared)
+  expect grade.band == :high
+  expect grade.detail(:fades_fast) == "fades 0.80 ± 0.05 mag/day in r"
 }
 
 // Generated reports use few values, so that they often share a candidate, a filter or an image.
