@@ -28,6 +28,7 @@ pub data Criteria is Json {
   // Fading, in magnitudes a day
   fast_fade: Amount = 0.3,
   flare_fade: Amount = 5.0,
+  flare_drop: MagnitudeGap = 0.5,  // in magnitudes
   fade_sigmas: Amount = 2.0,
   calibration_error: Calibration = 0.05,
   peak_hours: Count = 72,

@@ -22,6 +22,10 @@ test "scatter widens the error" {
     and loose.is_near(0.0, 0.577)
 }
 
+test "the span covers all the points, in any order" {
+  expect fit([(2.0, 0.0, 0.1), (4.5, 1.0, 9.0), (1.0, 0.0, 0.1), (3.0, 0.0, 0.1)])?.span == 3.5
+}
+
 test "there's no slope without a baseline" {
   expect fit([]) is none
   expect fit([(1.0, 20.0, 0.1)]) is none

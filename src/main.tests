@@ -70,6 +70,16 @@ test "a mistake in the input is named, and nothing is graded" with scenarios {
   })
 }
 
+test "a criterion that's out of range is named" with scenarios {
+  with_example(() => {
+    write_file("in/criteria.json", `{"flare_drop": -1}`)
+    expect run_command("in") == CommandResult {
+      exit_code: 1,
+      stderr: "vet: criteria.json: \"flare_drop\": must be 0 to 70\n",
+    }
+  })
+}
+
 test "a missing file, and a wrong command line" with scenarios {
   with_example(() => {
     expect run_command("x")

@@ -72,3 +72,13 @@ test "criteria have defaults, and mistakes in them are refused" {
   expect refusal(() => read_criteria(`{"confirmed_error": 0.5}`))
     == "confirmed_error is above max_error"
 }
+
+test "flare_drop is read and refused as depth_margin is" {
+  expect Criteria {}.flare_drop == 0.5
+  expect read_criteria(`{"flare_drop": 1.25}`) == Criteria { flare_drop: 1.25 }
+
+  value = each("0", "70", "-1", "70.001", "0.0005", "null", `"1"`)
+  expect refusal(() => read_criteria(`{"flare_drop": ` + value + "}"))
+    == refusal(() => read_criteria(`{"depth_margin": ` + value + "}"))
+      .replace("depth_margin", "flare_drop")
+}
