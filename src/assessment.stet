@@ -75,6 +75,7 @@ pub spec fn Assessment.follows_rules(
   })
 
   is_called_new = @grade.reasons.any(reason => reason.finding == :new_object)
+  is_called_too_fast = @grade.reasons.any(reason => reason.finding == :fades_too_fast)
 
   (@grade.band == :ruled_out) == (was_seen_before or @evidence.variable_star is not none)
     and is_called_new == (@evidence.history is :absent(_))
@@ -82,6 +83,8 @@ pub spec fn Assessment.follows_rules(
     and (if @evidence.fading is some(fading) and fading.estimate is :at_least(_, limit) {
       @is_deep_enough(limit, reports)
     })
+    and is_called_too_fast == (@evidence.fading?.pace == :too_fast)
+    and (if @evidence.fading is some(fading) { not fading.mistakes_noise_for_flare(criteria) })
     and not @grade.reasons.is_empty()
     and (@grade.next is none) == (@grade.band == :ruled_out)
 }

@@ -22,6 +22,7 @@ pub fn Evidence.reasons(self, criteria: Criteria) -> List<Reason> {
   claim result.any(reason => reason.finding == :seen_before_event) == (@history is :present(_))
   claim result.any(reason => reason.finding == :variable_star) == (@variable_star is not none)
   claim result.any(reason => reason.finding == :new_object) == (@history is :absent(_))
+  claim result.any(reason => reason.finding == :fades_too_fast) == (@fading?.pace == :too_fast)
 
   var reasons: List<Reason> = [
     position_reason(@credible_level, criteria),

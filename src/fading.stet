@@ -19,6 +19,13 @@ pub type Estimate =
 
 pub data Fading { filter: Text, pace: Pace, estimate: Estimate }
 
+// A small drop can't be told from noise, however quickly it came.
+pub spec fn Fading.mistakes_noise_for_flare(self, criteria: Criteria) -> Bool {
+  :fitted(slope) = @estimate else return false
+  least_drop = (slope.value - criteria.fade_sigmas * slope.error) * slope.span
+  @pace == :too_fast and not (least_drop > F64(criteria.flare_drop))
+}
+
 // The most telling estimate in any filter. Filters are never mixed, or a color would look like
 // fading.
 pub fn fading_of(curve: LightCurve, criteria: Criteria) -> Fading? {
@@ -27,6 +34,8 @@ pub fn fading_of(curve: LightCurve, criteria: Criteria) -> Fading? {
     curve.limits.has(limit)
       and curve.since_event.any(detection => is_within_reach(detection, limit))
   }
+
+  claim if result is some(fading) { not fading.mistakes_noise_for_flare(criteria) }
 
   var best: Fading? = none
   for filter in Set.of(curve.since_event.map(detection => detection.image.filter)) {

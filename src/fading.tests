@@ -1,11 +1,14 @@
-import ./photometry { Report }
+import random
+import ./photometry { Magnitudes, Report }
 import ./samples { event_time, not_seen, relayed, seen }
 
-fn fading(reports: [Report]) -> Fading? {
-  fading_of(LightCurve(reports, event_time, Criteria {}), Criteria {})
+fn fading(reports: [Report], criteria: Criteria = Criteria {}) -> Fading? {
+  fading_of(LightCurve(reports, event_time, criteria), criteria)
 }
 
-fn pace(reports: [Report]) -> Pace? { fading(reports)?.pace }
+fn pace(reports: [Report], criteria: Criteria = Criteria {}) -> Pace? {
+  fading(reports, criteria)?.pace
+}
 
 fn rate(reports: [Report]) -> F64 {
   match fading(reports)?.estimate else panic("there's no estimate") {
@@ -74,4 +77,66 @@ test "copies of two reports don't shrink the error" {
   reports = [seen(12h, 19.0, error: 0.2), seen(36h, 19.6, error: 0.2)]
   copies = List.filled_by(100, at => relayed(reports[at % 2], at * 100ms))
   expect fading(reports + copies) == fading(reports)
+}
+
+test "of 1,000 noisy kilonovae on their first night, none is too fast" {
+  var rng = random.new(1), too_fast = 0
+  for _ in 0..1000 {
+    reports = List.filled_by(15, at => {
+      time = 12h + at * 90s
+      measured = 20.0 + 0.8 * days(time) + 0.15 * rng.normal()
+      magnitude = Magnitudes.from_float(measured, :half_even) else panic("it's near 20")
+      seen(time, magnitude, error: 0.15, filter: ["g", "r", "i"][at / 5])
+    })
+
+    if pace(reports) == :too_fast { too_fast += 1 }
+  }
+
+  expect too_fast == 0
+}
+
+fn thousandths(count: Int) -> Magnitudes { Magnitudes(0.001) * count }
+
+// Exposures this far apart are separate images, on one night.
+type GapSeconds = Int where 11 <= it <= 3600
+
+// Each exposure is off by up to 2.5 errors, in steps of half an error.
+type Offset = Int where -5 <= it <= 5
+type Scatter = List<Offset> where 2 <= it.size <= 10
+
+fn steady_light(scatter: Scatter, gap: GapSeconds) -> List<Report> {
+  List.filled_by(scatter.size, at => {
+    seen(12h + at * gap * 1s, thousandths(20_000 + 50 * scatter[at]), error: 0.1)
+  })
+}
+
+test "ordinary scatter within a night leaves the pace open" (scatter: Scatter, gap: GapSeconds) {
+  expect pace(steady_light(scatter, gap)) == :unclear
+  expect pace(steady_light(scatter.sorted(), gap)) == :unclear  // the order most like fading
+}
+
+test "with flare_drop at 0, the rate alone decides" (scatter: Scatter, gap: GapSeconds) {
+  estimated = fading(steady_light(scatter.sorted(), gap), Criteria { flare_drop: 0 })
+  some(:fitted(slope)) = estimated?.estimate else panic("two detections give a fit")
+  expect (estimated?.pace == :too_fast) == (slope.value - 2.0 * slope.error > 5.0)
+}
+
+type Threshold = Int where 1 <= it <= 5000
+type Brightness = Int where 12_000 <= it <= 24_000
+
+test "a flare's least drop has to be more than flare_drop, to the thousandth" (
+  threshold: Threshold,
+  peak: Brightness,
+  gap: GapSeconds,
+) {
+  criteria = Criteria { flare_drop: thousandths(threshold), fast_fade: 0.0, flare_fade: 0.0 }
+  unused = [seen(1h, 25.0), seen(40h, 20.0, filter: "g"), seen(400h, 30.0)]
+  for excess in -1..=1 {
+    // The drop between two of these detections has an error of 0.1, and has to clear two of those.
+    pair = [
+      seen(12h, thousandths(peak)),
+      seen(12h + gap * 1s, thousandths(peak + 200 + threshold + excess)),
+    ]
+    expect pace(unused[..] + pair, criteria) == if excess > 0 { Pace.too_fast } else { :unclear }
+  }
 }
