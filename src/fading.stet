@@ -88,10 +88,20 @@ fn measured_fading(detections: [Detection], event_time: Moment, criteria: Criter
 fn measured_pace(slope: Slope, is_past_peak: Bool, criteria: Criteria) -> Pace {
   slowest = slope.value - criteria.fade_sigmas * slope.error
   fastest = slope.value + criteria.fade_sigmas * slope.error
-  if slowest > criteria.flare_fade { return :too_fast }
+  if slowest > criteria.flare_fade {
+    return if exceeds_flare_drop(slowest * slope.span, criteria) { :too_fast } else { :unclear }
+  }
+
   if slowest >= criteria.fast_fade and slope.value <= criteria.flare_fade { return :fast }
   if fastest < criteria.fast_fade and is_past_peak { return :slow }
   :unclear
+}
+
+// Over a few minutes, noise alone can give a huge rate, so a flare also needs a large drop.
+fn exceeds_flare_drop(least_drop: F64, criteria: Criteria) -> Bool {
+  // The fit's rounding mustn't tip a tie. The allowance is relative, so any drop still exceeds 0.
+  threshold = F64(criteria.flare_drop)
+  least_drop > threshold and not least_drop.is_near(threshold, threshold * 1e-9)
 }
 
 // The least that an object must have faded, if a deep image after its last detection missed it.

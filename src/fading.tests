@@ -73,6 +73,27 @@ test "a limit doesn't overrule detections" {
   expect pace([seen(12h, 20.0), seen(108h, 20.0), not_seen(132h, 22.0)]) == :slow
 }
 
+test "after a small, quick drop, a later limit or another filter may settle the pace" {
+  dip = [seen(12h, 19.0), seen(12h + 30m, 19.69)]
+  expect pace(dip) == :unclear
+  expect pace(dip[..] + [not_seen(36h, 21.0)]) == :fast
+  expect pace(dip[..] + [not_seen(13h, 21.0)]) == :too_fast
+  expect pace(dip[..] + [not_seen(13h, 20.2)]) == :unclear
+  expect pace(dip[..] + [seen(12h, 19.0, filter: "g"), seen(108h, 19.1, filter: "g")]) == :slow
+  expect pace(dip[..] + [seen(13h, 18.0, filter: "g"), seen(14h, 19.5, filter: "g")]) == :too_fast
+}
+
+test "if the brightest detection is the last, the drop is taken over all of them" {
+  // The last is too uncertain to have much say in the fit, whose least drop is about 0.9.
+  reports = [
+    seen(12h, 19.0, error: 0.001),
+    seen(12h + 30m, 19.9, error: 0.001),
+    seen(12h + 31m, 18.9, error: 0.3),
+  ]
+  expect pace(reports, Criteria { fade_sigmas: 0.0, flare_drop: 0.8 }) == :too_fast
+  expect pace(reports, Criteria { fade_sigmas: 0.0, flare_drop: 1.0 }) == :unclear
+}
+
 test "copies of two reports don't shrink the error" {
   reports = [seen(12h, 19.0, error: 0.2), seen(36h, 19.6, error: 0.2)]
   copies = List.filled_by(100, at => relayed(reports[at % 2], at * 100ms))
@@ -110,9 +131,11 @@ fn steady_light(scatter: Scatter, gap: GapSeconds) -> List<Report> {
   })
 }
 
-test "ordinary scatter within a night leaves the pace open" (scatter: Scatter, gap: GapSeconds) {
-  expect pace(steady_light(scatter, gap)) == :unclear
-  expect pace(steady_light(scatter.sorted(), gap)) == :unclear  // the order most like fading
+test "ordinary scatter within a night is never too fast" (scatter: Scatter, gap: GapSeconds) {
+  // Sorted scatter looks most like fading. Over more than an hour, it can pass for a kilonova's.
+  judged = pace(steady_light(each(scatter, scatter.sorted()), gap))
+  span = (scatter.size - 1) * gap * 1s
+  expect judged == :unclear or (judged == :fast and span > 1h)
 }
 
 test "with flare_drop at 0, the rate alone decides" (scatter: Scatter, gap: GapSeconds) {

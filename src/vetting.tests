@@ -113,6 +113,7 @@ test "a small, quick drop leaves the fading unknown" {
       back_to_back(),
       back_to_back() + [seen(2h, 21.0, error: 0.1)],  // The fit leaves out this rise.
       [seen(12h, 19.0), seen(12h + 30m, 19.69)],
+      [seen(12h, 19.0), seen(12h + 30m, 19.7)],  // The least drop is exactly flare_drop.
     )
   )
   expect grade.band == :high
@@ -125,6 +126,19 @@ test "a small, quick drop doesn't overrule another filter" {
   grade = new_light(red[..] + infrared)
   expect grade.band == :high
   expect grade.detail(:fades_fast) == "fades 0.80 ± 0.05 mag/day in r"
+}
+
+test "a larger drop is too fast, and so is vanishing, whatever flare_drop is" {
+  (grade, change) = each(
+    (new_light([seen(12h, 19.0), seen(12h + 30m, 19.71)]), "fades 34.08 ± 4.80 mag/day in r"),
+    (new_light(back_to_back(), Criteria { flare_drop: 0 }), "fades 163.20 ± 75.89 mag/day in r"),
+    (
+      new_light([seen(12h, 18.1), not_seen(13h, 21.0)], Criteria { flare_drop: 5 }),
+      "fades at least 68.40 mag/day, to below 21.00 in r (T, 13.0 hours after the event)",
+    ),
+  )
+  expect grade.band == :low and grade.next == :deep_image
+  expect grade.detail(:fades_too_fast) == "too fast for a counterpart: {change}"
 }
 
 // Generated reports use few values, so that they often share a candidate, a filter or an image.
