@@ -13,6 +13,8 @@
 4. Duplicate reports add no weight.
 5. A candidate is ruled out only if it was already there: seen before the event, or a listed variable star. Missing evidence never throws away the real counterpart.
 6. Every candidate is given its reasons, and one that's still in the running is given an observation that could settle it.
+7. A fit whose least drop is at most `flare_drop` never gets a candidate called too fast.
+8. With `flare_drop` at 0, the least drop changes no answer: a fit is too fast by its rate alone.
 
 ## Other rules that a user would notice
 - A detection at the very moment of the event isn't before it. One before it counts however old it is.
@@ -21,6 +23,7 @@
 - Reports that each follow the last within `same_image_seconds` are all one image, whatever their telescopes. Where they differ, a detection beats a limit, the smaller error wins, and the shallower limit wins.
 - Names of candidates and filters are compared exactly, so r and R are two filters. Magnitudes are rounded to thousandths.
 - Fading is fitted in each filter, from the brightest detection within `peak_hours`. If that leaves the pace open, a deep limit after the last detection gives a least rate. Where filters disagree, too fast beats fast, and fast beats slow.
+- A least drop within one part in a billion of `flare_drop` counts as equal to it.
 - A position is inside the region if the cells of higher probability density hold less than `credible_region`. The grid isn't rescaled. It's refused if its total is over 1, or under `credible_region`, by more than 0.01.
 - A galaxy's offset in kpc is its angle times its distance, with no cosmological correction. A distance outside the event's range is first moved to the range's nearer end. A blank distance error is 0.
 - A high candidate's next observation is a spectrum. Any other's comes from its first reason, except that a light that hasn't been seen twice gets a repeat image in place of a spectrum.

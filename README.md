@@ -56,6 +56,7 @@ The folder has to hold all seven files. A CSV has a header row, and may have oth
 | lookback_days | 7 | How long before the event such an image may be |
 | repeat_minutes | 15 | Detections this far apart are two sightings |
 | fast_fade, flare_fade | 0.3, 5 | A counterpart fades at a rate between these, in magnitudes a day |
+| flare_drop | 0.5 | A fitted rate above flare_fade is too fast only if its least drop is more than this, in magnitudes |
 | fade_sigmas | 2 | How many errors a rate has to clear a threshold by |
 | calibration_error | 0.05 | Added in quadrature to each error when a rate is fitted |
 | peak_hours | 72 | A counterpart may brighten for this long, so nothing is called slow before then |
@@ -63,6 +64,8 @@ The folder has to hold all seven files. A CSV has a header row, and may have oth
 | host_offset_kpc | 50 | How far a counterpart may be from its host |
 | distance_sigmas | 2 | How many errors a host's distance may be outside the event's range |
 | overlap_arcsec | 5 | How close a candidate has to be to sit on any other galaxy |
+
+A fit's *least drop* is its rate, less `fade_sigmas` errors, times the time from the first to the last detection that it used. Over a few minutes, noise alone can give a huge rate, but only a small drop. So a fit that's too fast by its rate alone leaves the fading unknown in that filter, and a later limit or another filter may settle it. The cost is that **a smaller flare isn't recognized**, and may be graded high. With `flare_drop` at 0, the rate alone decides. It doesn't apply to a light that vanishes from a deep image.
 
 ## As a library
 `vet` in src/vetting.stet does the whole job, and uses no files or clock. src/reading.stet parses the formats above, or you can build the values yourself. From a file at the top of this project:
@@ -99,6 +102,7 @@ These are proved of what `vet` returns, for any input and criteria:
 - Every candidate appears exactly once, and so in exactly one band.
 - A confirmed detection before the event rules a candidate out, whether it's under its own name or one that's given as the same light. Nothing else does, apart from a match with a variable star. Finding those other names and stars by position is only tested.
 - An image is given as showing that an object was absent, or has vanished, only if it goes deeper than a reported detection of that object in the same filter. The margin, which detection it's compared with, and that shallow images change no band are only tested.
+- A fit whose least drop is at most `flare_drop` never gets a candidate called too fast. The fit's rate, error and span of time, that a larger flare is recognized, and that the rate alone decides at 0 are only tested.
 - Repeating reports exactly, or reordering them, changes nothing in any assessment. That a copy with another telescope's name or a rounded time adds no weight is only tested.
 - Every candidate has a reason, and has a next observation unless it's ruled out.
 - Input isn't refused if the grid holds the credible region, the candidates' names differ, and each report is of one of them.
