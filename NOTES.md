@@ -1,10 +1,7 @@
 # Notes
 
 ## Open questions about the spec
-- **What makes a detection "confirmed"?** Here, one measurement that's precise enough: an error of at most `confirmed_error`, which is 5 sigma by default. Weaker ones never add up to a confirmation, since a long archive has a few by chance. They keep a candidate out of the high band, and ask for a search of the archive.
-- **What form does the probability grid have?** Here, cells of equal width in right ascension and declination. A HEALPix map has to be resampled first.
-- **Does a position outside the credible region rule a candidate out?** Here it only lowers the band, since one true counterpart in twenty lies outside a 95% region. So do a host at the wrong distance and slow fading.
-- **Are two names at one position one candidate or two?** Here, two. Each is graded, on the reports of both, and names the other.
+None.
 
 ## Rules that must always hold
 1. An image too shallow to show an object never counts as proof of its absence.
@@ -17,6 +14,10 @@
 8. With `flare_drop` at 0, the least drop changes no answer: a fit is too fast by its rate alone.
 
 ## Other rules that a user would notice
+- A confirmed detection is one measurement with an error of at most `confirmed_error`. Weaker ones never add up to a confirmation, since a long archive has a few by chance. Before the event, they keep a candidate out of the high band, and ask for a search of the archive.
+- The probability grid has cells of equal width in right ascension and declination. A HEALPix map has to be resampled first.
+- A position outside the credible region only lowers the band, since one true counterpart in twenty lies outside a 95% region. So do a host at the wrong distance and slow fading.
+- Two names at one position are two candidates. Each is graded, on the reports of both, and names the other.
 - A detection at the very moment of the event isn't before it. One before it counts however old it is.
 - An image shows that an object is new only if it's from before the discovery, which may be after the event. It has to be deep enough for the discovery, and for the first detection in its own filter. With no detection in that filter, it shows nothing.
 - No image shows that an object is new if it has a weak detection before the event.
