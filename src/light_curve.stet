@@ -26,20 +26,25 @@ pub fn LightCurve.new(reports: [Report], event_time: Moment, criteria: Criteria)
   }
 
   usable = reports.filter(report => not is_noise(report, criteria))
-  images =
-    one_per_image(usable, criteria.same_image_seconds * 1s).sorted_by(report => report.image.time)
+
+  // Detections are merged by themselves, or a run of shallow images could join any two of them.
+  detected = usable.filter(report => report.reading is :detected(_, _))
 
   LightCurve {
     event_time,
     // These are never counted, so all are kept, and merging images can't lose an earlier sighting.
-    before_event: usable
+    before_event: detected
       .filter_map(report => report.detection())
       .filter(detection => detection.image.time < event_time),
-    since_event: images
+    since_event: images_of(detected, criteria)
       .filter_map(report => report.detection())
       .filter(detection => detection.image.time >= event_time),
-    limits: images.filter_map(report => report.limit()),
+    limits: images_of(usable, criteria).filter_map(report => report.limit()),
   }
+}
+
+fn images_of(reports: [Report], criteria: Criteria) -> List<Report> {
+  one_per_image(reports, criteria.same_image_seconds * 1s).sorted_by(report => report.image.time)
 }
 
 // A measurement this uncertain shows neither that the object was there nor that it wasn't.

@@ -198,3 +198,73 @@ test "images too shallow to show anything change no band" (
 
   expect bands(trio(), reports + shallow) == bands(trio(), reports)
 }
+
+// Exposures in a row, which are only just far enough apart to be separate images.
+type Pause = Int where 11 <= it <= 21
+type Repeats = List<(Pause, Step, Step?)> where it.size <= 3
+type Burst { first: Draft, repeats: Repeats }
+
+fn Burst.reports(self) -> List<Report> {
+  var reports: List<Report> = [@first.report()], delay = 0s
+  for (pause, level, noise) in @repeats {
+    delay += pause * 1s
+    reports.push(relayed(Draft { ..@first, level, noise }.report(), delay))
+  }
+
+  reports
+}
+
+// A report that's moved by this many seconds is still of the same image.
+type Shift = Int where -10 <= it <= 10
+
+fn is_beside(one: Report, other: Report) -> Bool {
+  (one.candidate == "c") == (other.candidate == "c")
+    and one.image.filter == other.image.filter
+    and -10s <= one.image.time - other.image.time <= 10s
+}
+
+test "shallow images among other reports do no more than cancel the limits beside them" (
+  bursts: List<(Burst, Shift?, Name)>,
+) {
+  var reports = List<Report>(), shallow = List<Report>()
+  for (burst, shift, name) in bursts {
+    // Limits that are already one image would be canceled together.
+    if reports.any(report => is_beside(report, burst.first.report())) { continue }
+
+    for report in burst.reports() {
+      reports.push(report)
+      seconds = shift else continue
+      shallow.push(Report {
+        ..relayed(report, seconds * 1s),
+        candidate: name.name,
+        reading: :not_seen(18.0),
+      })
+    }
+  }
+
+  standing = reports.filter(report => {
+    report.limit() is none or not shallow.any(image => is_beside(image, report))
+  })
+
+  expect bands(trio(), reports + shallow) == bands(trio(), standing)
+}
+
+test "a shallow image between two exposures doesn't make an earlier image deep enough" {
+  // The image from before the event would have shown only the second of these.
+  reports = [seen(12h, 21.6, 0.2), seen(12h + 16s, 21.3, 0.1), seen(13h, 21.0, filter: "g")]
+  expect new_light(reports).band == :medium
+  expect new_light(reports[..] + [not_seen(12h + 8s, 12.0)]) == new_light(reports)
+}
+
+test "a shallow camera that never stops doesn't make a night's detections one image" {
+  flare = [seen(12h, 18.0), seen(12h + 30m, 19.5)]
+  patrol = List.filled_by(181, at => not_seen(12h + at * 10s, 12.0))
+  expect new_light(flare).band == :low
+  expect new_light(patrol + flare) == new_light(flare)
+}
+
+test "a shallow account of a deep image cancels it" {
+  reports = [seen(12h, 20.0), seen(13h, 20.0, filter: "g")]
+  (delay, band) = each((10s, Band.medium), (10s + 1us, Band.high))
+  expect new_light(reports[..] + [relayed(not_seen(-24h, 18.0), delay)]).band == band
+}
