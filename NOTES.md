@@ -21,7 +21,7 @@ None.
 - A detection at the very moment of the event isn't before it. One before it counts however old it is.
 - An image shows that an object is new only if it's from before the discovery, which may be after the event. It has to be deep enough for the discovery, and for the first detection in its own filter. With no detection in that filter, it shows nothing.
 - No image shows that an object is new if it has a weak detection before the event.
-- Reports that each follow the last within `same_image_seconds` are all one image, whatever their telescopes, except that a limit never joins two detections. Where they differ, a detection beats a limit, the smaller error wins, and the shallower limit wins.
+- Reports that each follow the last within `same_image_seconds` are all one image, whatever their telescopes, except that a limit never joins two detections. Where they differ, a detection beats a limit, the smaller error wins and then the fainter magnitude, and the shallower limit wins. Where they agree, the earliest gives the image its time.
 - Names of candidates and filters are compared exactly, so r and R are two filters. Magnitudes are rounded to thousandths.
 - Fading is fitted in each filter, from the brightest detection within `peak_hours`. If that leaves the pace open, a deep limit after the last detection gives a least rate. Where filters disagree, too fast beats fast, and fast beats slow.
 - A least drop within one part in a billion of `flare_drop` counts as equal to it.

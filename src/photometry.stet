@@ -97,10 +97,15 @@ pub fn one_per_image(reports: [Report], tolerance: Duration) -> List<Report> {
 }
 
 // Which of two accounts of one image to believe: a detection over a limit, the more precise of two
-// detections, and the shallower of two limits.
+// detections or else the fainter, and the shallower of two limits.
 fn Reading.is_safer_than(self, other: Reading) -> Bool {
   match (self, other) {
-    (:detected(_, error), :detected(_, other_error)) => error < other_error
+    (:detected(magnitude, error), :detected(other_magnitude, other_error)) => if error
+        == other_error {
+      magnitude > other_magnitude
+    } else {
+      error < other_error
+    }
     (:detected(_, _), :not_seen(_)) => true
     (:not_seen(_), :detected(_, _)) => false
     (:not_seen(depth), :not_seen(other_depth)) => depth < other_depth

@@ -26,6 +26,7 @@ test "where accounts of one image differ, the safer one is kept" {
   (safer, other) = each(
     (seen(1h, 20.0), not_seen(1h, 22.0)),
     (seen(1h, 20.0, error: 0.05), seen(1h, 19.9, error: 0.2)),
+    (seen(1h, 20.0), seen(1h, 19.999)),
     (not_seen(1h, 19.0), not_seen(1h, 22.0)),
   )
   expect one_per_image([safer, other], 10s) == [safer]

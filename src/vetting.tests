@@ -1,7 +1,7 @@
 import ./grading { Band, Finding, Grade }
 import ./grid { Cell, Grid }
 import ./hosts { Distance, DistanceRange }
-import ./photometry { Magnitudes }
+import ./photometry { Image, Magnitudes }
 import ./samples { event_time, not_seen, relayed, seen }
 import ./sky { Position }
 
@@ -267,4 +267,82 @@ test "a shallow account of a deep image cancels it" {
   reports = [seen(12h, 20.0), seen(13h, 20.0, filter: "g")]
   (delay, band) = each((10s, Band.medium), (10s + 1us, Band.high))
   expect new_light(reports[..] + [relayed(not_seen(-24h, 18.0), delay)]).band == band
+}
+
+// A report of a draft's light, at nearly its time and in its filter. All the rest may differ.
+type Telescope = archive | broker
+type Account { name: Name, telescope: Telescope, shift: Shift, level: Step, noise: Step? }
+type Accounts = List<Account> where it.size <= 4
+
+fn Account.report(self, original: Draft) -> Report {
+  name = if (@name == :c) == (original.name == :c) { @name } else { original.name }
+  report = relayed(Draft { ..original, name, level: @level, noise: @noise }.report(), @shift * 1s)
+  Report { ..report, image: Image { ..report.image, telescope: @telescope.name } }
+}
+
+// A slow model of the rule in NOTES.md, which compares every report with every other.
+fn is_believed(report: Report, reports: [Report]) -> Bool {
+  rivals = reports.filter(other => match other.reading {
+    :detected(_, error) => error <= 0.362
+    :not_seen(_) => report.reading is :not_seen(_)
+  })
+
+  var image = rivals.filter(other => is_beside(other, report)), size = 0
+  while image.size > size {
+    size = image.size
+    image = rivals.filter(other => image.any(member => is_beside(member, other)))
+  }
+
+  report == image.sorted_by(other => other.image).min_by(other => match other.reading {
+    :detected(magnitude, error) => (0, F64(error), -F64(magnitude))
+    :not_seen(depth) => (1, 0.0, F64(depth))
+  })
+}
+
+test "many accounts of an image, under either name, weigh as much as the one that's believed" (
+  drafts: List<(Draft, Accounts)>,
+) {
+  many = drafts.flat_map(((draft, others)) => {
+    others.map(other => other.report(draft)) + [draft.report()]
+  })
+
+  var believed = List<Report>()
+  for report in many.sorted_by(report => (report.image.time, report.image.filter[..])) {
+    if is_believed(report, many) { believed.push_unique(report) }
+  }
+
+  for each in vetted(trio(), many) {
+    own = believed.filter(report => (report.candidate == "c") == (each.candidate.name == "c"))
+    since_event = own.filter(report => report.image.time >= event_time)
+    expect each.evidence.curve.since_event == since_event.filter_map(report => report.detection())
+    expect each.evidence.curve.limits == own.filter_map(report => report.limit())
+  }
+
+  // A detection that's timed just before the event counts even if a later account is believed.
+  just_before = many.filter(report => {
+    report.detection() is not none and event_time - 10s <= report.image.time < event_time
+  })
+
+  expect findings(many) == findings(believed + just_before)
+}
+
+test "a brighter copy doesn't make an earlier image deep enough, whoever's name it's under" {
+  reports = [not_seen(-24h, 21.0), seen(12h, 20.4, 0.1), seen(13h, 20.0, filter: "g")]
+  brighter = of(each("A", "B"), seen(12h + each(-1s, 0s, 1s), 20.39, 0.1))
+  expect bands([source("A", 0.0), source("B", 1.0)], reports[..] + [brighter])
+    == [("A", :medium), ("B", :medium)]
+}
+
+test "a detection between two others joins them, but a limit or noise doesn't" {
+  (between, images) = each(
+    (seen(12h, 18.0), 1),
+    (not_seen(12h, 18.0), 2),
+    (not_seen(12h, 25.0), 2),
+    (seen(12h, 18.0, error: 0.363), 2),
+  )
+  curve = vetted(
+    [source("A", 0.0)],
+    [seen(12h - 2s, 18.0), between, seen(12h + 9s, 18.0)],
+  )[0].evidence.curve
+  expect curve.since_event.size == images and curve.limits.is_empty()
 }
