@@ -26,31 +26,103 @@ pub data Circle { center: Position, radius: F64 }
 
 pub fn Circle.holds(self, position: Position) -> Bool { @center.separation(position) <= @radius }
 
+// What claims mean by a match. The first test follows from the second, since two positions are at
+// least as far apart as their declinations. That takes trigonometry, so it's only tested.
+pub spec fn is_within(position: Position, circle: Circle) -> Bool {
+  Circle { center, radius } = circle
+  center.dec - radius - 1e-5 <= position.dec <= center.dec + radius + 1e-5
+    and center.separation(position) <= radius
+}
+
 // For each position, lists the entries of the catalog whose circles hold it, in the catalog's
 // order. Only the positions are indexed, since a catalog can have millions of entries.
-pub fn cross_match<Entry: Copy>(
+pub fn cross_match<Entry: Copy + Owned>(
   positions: [Position],
   catalog: [Entry],
   circle_of: fn(Entry) -> Circle,
 ) -> List<List<Entry>> {
   claim result.size == positions.size
+  claim every at, position in positions {
+    identical(result[at], catalog.filter(entry => { is_within(position, circle_of(entry)) }))
+  }
 
-  var south_to_north = List.filled_by(positions.size, at => (at, positions[at]))
-  south_to_north.sort_by(((_, position)) => position.dec)
-
+  south_to_north = by_declination(positions)
   var matches = List.filled(positions.size, List<Entry>())
-  for entry in catalog {
-    circle = circle_of(entry)
-    south = circle.center.dec - circle.radius - rounding_allowance
-    north = circle.center.dec + circle.radius + rounding_allowance
-    first = south_to_north.partition_point(((_, position)) => position.dec < south)
-    for (at, position) in south_to_north[first..] {
-      if position.dec > north { break }
-      if circle.holds(position) { matches[at].push(entry) }
+  for done, entry in catalog {
+    invariant matches.size == positions.size
+    invariant every at, position in positions {
+      identical(matches[at], catalog[..done].filter(earlier => {
+        is_within(position, circle_of(earlier))
+      }))
     }
+
+    held = held_by(circle_of(entry), south_to_north)
+    prove every at, position in positions { held.has(at) == is_within(position, circle_of(entry)) }
+    add_to_each(edit matches, held, entry)
   }
 
   matches
+}
+
+// A position, and where it is in the caller's list.
+type Indexed { at: Int, position: Position }
+
+fn by_declination(positions: [Position]) -> List<Indexed> {
+  claim result.sorted((a, b) => a.position.dec < b.position.dec)
+  claim result.all_distinct(each => each.at)
+  claim every each in result {
+    0 <= each.at < positions.size and identical(each.position, positions[each.at])
+  }
+
+  claim every at in 0..positions.size { result.any(each => each.at == at) }
+
+  indexed = List.filled_by(positions.size, at => Indexed { at, position: positions[at] })
+  indexed.sorted_by(each => each.position.dec)
+}
+
+// Only the strip of sky between the circle's southern and northern ends is searched.
+fn held_by(circle: Circle, south_to_north: [Indexed]) -> List<Int> {
+  proved require south_to_north.sorted((a, b) => a.position.dec < b.position.dec)
+  proved require south_to_north.all_distinct(each => each.at)
+  claim result.all_distinct(at => at)
+  claim every at: Int {
+    result.has(at) == south_to_north.any(each => each.at == at and is_within(each.position, circle))
+  }
+
+  south = circle.center.dec - circle.radius - rounding_allowance
+  north = circle.center.dec + circle.radius + rounding_allowance
+  first = south_to_north.partition_point(each => not (south <= each.position.dec))
+  var held = List<Int>()
+  for next in first..south_to_north.size {
+    invariant held.all_distinct(at => at)
+    invariant every at: Int {
+      held.has(at)
+        == south_to_north[..next].any(each => each.at == at and is_within(each.position, circle))
+    }
+
+    each = south_to_north[next]
+    if not (each.position.dec <= north) { break }
+    if circle.holds(each.position) { held.push(each.at) }
+  }
+
+  held
+}
+
+fn add_to_each<Entry: Copy + Owned>(edit lists: List<List<Entry>>, chosen: [Int], entry: Entry) {
+  proved require chosen.all_distinct(at => at)
+  claim lists.size == old lists.size
+  claim every at, list in old lists {
+    identical(lists[at], if chosen.has(at) { list + [entry] } else { list })
+  }
+
+  for done, target in chosen {
+    invariant lists.size == old lists.size
+    invariant every at, list in old lists {
+      identical(lists[at], if chosen[..done].has(at) { list + [entry] } else { list })
+    }
+
+    lists[target].push(entry)
+  }
 }
 
 // Widens the strip that's searched, so that `holds` alone decides a match at its edge.

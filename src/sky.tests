@@ -32,3 +32,30 @@ test "matching finds what trying every pair finds" (
     circles.filter(circle => circle.center.separation(position) <= circle.radius)
   })
 }
+
+// The claim on `cross_match` takes this for granted.
+test "a circle that only just reaches a position matches it, and a smaller one doesn't" (
+  center: Position,
+  far: Position,
+  nudge: i8,
+) {
+  near = Position { ..center, dec: (center.dec + F64(nudge) * 1e-5).clamp(-90.0, 90.0) }
+  position = each(far, Position { ..far, ra: center.ra }, near)
+  radius = center.separation(position)
+  expect cross_match([position], [radius - 1e-12, radius], size => Circle { center, radius: size })
+    == [[radius]]
+}
+
+fn unit_vector(position: Position) -> [F64; 3] {
+  (ra, dec) = (position.ra.to_radians(), position.dec.to_radians())
+  [dec.cos() * ra.cos(), dec.cos() * ra.sin(), dec.sin()]
+}
+
+test "a separation agrees with the straight line between two directions" (
+  a: Position,
+  b: Position,
+) {
+  (from, to) = (unit_vector(a), unit_vector(b))
+  chord = (from[0] - to[0]).hypot(from[1] - to[1]).hypot(from[2] - to[2])
+  expect (2.0 * (a.separation(b) / 2.0).to_radians().sin()).is_near(chord, 1e-12)
+}
