@@ -17,7 +17,7 @@ pub data Event { name: Text, time: Moment, grid: Grid, distance: DistanceRange }
 pub data Source { name: Text, position: Position }
 
 // What was found at a candidate's position.
-pub data Nearby { aliases: List<Text>, variable_stars: List<Source>, surroundings: Surroundings }
+pub data Nearby { aliases: List<Text>, variable_star: Text?, surroundings: Surroundings }
 
 pub data Assessment {
   candidate: Source,
@@ -35,16 +35,16 @@ pub fn assess(
   reports: [Report],
   criteria: Criteria,
 ) -> Assessment {
-  claim result.candidate.name == candidate.name and result.aliases == nearby.aliases
+  claim identical(result.candidate, candidate) and result.aliases == nearby.aliases
+  claim result.evidence.variable_star == nearby.variable_star
   claim if reports.all(report => result.is_about(report)) {
     result.follows_rules(reports, event.time, criteria)
   }
 
   curve = LightCurve(reports, event.time, criteria)
-  star = nearby.variable_stars.min_by(star => star.position.separation(candidate.position))
   evidence = Evidence {
     credible_level: event.grid.credible_level(candidate.position),
-    variable_star: star?.name,
+    variable_star: nearby.variable_star,
     history: history_of(curve, criteria),
     hosting: nearby.surroundings.hosting,
     fading: fading_of(curve, criteria),

@@ -3,8 +3,11 @@
 import ./assessment { Assessment, Event, Nearby, Source, assess }
 import ./criteria { Criteria }
 import ./hosts { Galaxy, find_hosts }
+import ./matching {
+  find_aliases, find_stars, first_listing, match_circle, names_aliases, names_star,
+}
 import ./photometry { Report, distinct_reports, same_reports_same_list }
-import ./sky { Circle, arcsec_per_degree, cross_match }
+import ./sky
 
 pub data Catalogs { galaxies: List<Galaxy> = [], variable_stars: List<Source> = [] }
 
@@ -34,6 +37,12 @@ pub fn vet(
 ) -> List<Assessment> {
   claim if is_plainly_consistent(event, candidates, reports, criteria) { succeeds }
   claim if succeeds { has_each_once(result, candidates) }
+  claim if succeeds {
+    every each in result {
+      is_matched(each, candidates, catalogs.variable_stars, criteria)
+    }
+  }
+
   claim if succeeds {
     every each in result { each.follows_rules(reports, event.time, criteria) }
   }
@@ -66,6 +75,18 @@ spec fn has_each_once(assessments: [Assessment], candidates: [Source]) -> Bool {
     })
 }
 
+// Its position, its other names and its variable star are those that the input gives it.
+spec fn is_matched(
+  each: Assessment,
+  candidates: [Source],
+  stars: [Source],
+  criteria: Criteria,
+) -> Bool {
+  identical(first_listing(each.candidate.name, candidates), some(each.candidate))
+    and names_aliases(each.aliases, each.candidate, candidates, criteria)
+    and names_star(each.evidence.variable_star, each.candidate, stars, criteria)
+}
+
 // Duplicate reports add no weight, and nor does their order matter.
 pub proof fn duplicates_change_nothing(
   event: Event,
@@ -96,6 +117,12 @@ fn vet_distinct(
   claim if is_plainly_consistent(event, candidates, reports, criteria) { succeeds }
   claim if succeeds { has_each_once(result, candidates) }
   claim if succeeds {
+    every each in result {
+      is_matched(each, candidates, catalogs.variable_stars, criteria)
+    }
+  }
+
+  claim if succeeds {
     every each in result { each.follows_rules(reports, event.time, criteria) }
   }
 
@@ -114,7 +141,7 @@ fn vet_distinct(
 fn check_positions(candidates: [Source], criteria: Criteria) {
   claim if candidates.all_distinct(source => source.name) { succeeds }
 
-  var circles = Map<Text, Circle>()
+  var circles = Map<Text, sky.Circle>()
   for at, source in candidates {
     invariant every name, _ in circles {
       any earlier in candidates[..at] { earlier.name == name }
@@ -146,6 +173,10 @@ fn distinct_candidates(candidates: [Source]) -> List<Source> {
     any candidate in candidates { kept.name == candidate.name }
   }
 
+  claim every name: Text {
+    identical(first_listing(name, result), first_listing(name, candidates))
+  }
+
   var listed = candidates.sorted_by(source => source.name)
   listed.dedup_by(source => source.name)
   listed
@@ -158,21 +189,30 @@ fn assess_all(
   catalogs: Catalogs,
   criteria: Criteria,
 ) -> List<Assessment> {
+  proved require candidates.all_distinct(source => source.name)
   claim result.size == candidates.size
-  claim every at, each in result { each.candidate.name == candidates[at].name }
+  claim every at, each in result { identical(each.candidate, candidates[at]) }
+  claim every each in result {
+    is_matched(each, candidates, catalogs.variable_stars, criteria)
+  }
+
   claim every each in result { each.follows_rules(reports, event.time, criteria) }
 
+  aliases = find_aliases(candidates, criteria)
+  stars = find_stars(candidates, catalogs.variable_stars, criteria)
   positions = candidates.map(candidate => candidate.position)
-  others = cross_match(positions, candidates, other => match_circle(other, criteria))
-  stars = cross_match(positions, catalogs.variable_stars, star => match_circle(star, criteria))
   surroundings = find_hosts(positions, catalogs.galaxies, event.distance, criteria)
   reports_by_name = reports.group_by(report => report.candidate)
 
   var assessments = List<Assessment>()
   for at, candidate in candidates {
-    aliases = others[at].map(other => other.name).filter(name => name != candidate.name)
-    pooled = pooled_reports(aliases + [candidate.name], reports_by_name)
-    nearby = Nearby { aliases, variable_stars: stars[at], surroundings: surroundings[at] }
+    pooled = pooled_reports(aliases[at] + [candidate.name], reports_by_name)
+    nearby = Nearby {
+      aliases: aliases[at],
+      variable_star: stars[at],
+      surroundings: surroundings[at],
+    }
+
     assessment = assess(event, candidate, nearby, pooled, criteria)
     prove every report: Report {
       pooled.has(report) == (reports.has(report) and assessment.is_about(report))
@@ -197,8 +237,4 @@ fn pooled_reports(names: [Text], by_name: Map<Text, List<Report>>) -> List<Repor
   }
 
   pooled
-}
-
-fn match_circle(source: Source, criteria: Criteria) -> Circle {
-  Circle { center: source.position, radius: criteria.match_radius_arcsec / arcsec_per_degree }
 }

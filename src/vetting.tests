@@ -58,6 +58,11 @@ test "a variable star just beyond the match radius is another object" {
   expect bands([source("A", 902.1)], kilonova("A")) == [("A", :high)]
 }
 
+test "of several variable stars, the nearest is named" {
+  stars = Catalogs { variable_stars: [source("U", -1.5), source("V", 0.5), source("W", 1.0)] }
+  expect vet(event(), [source("A", 0.0)], [], stars, Criteria {})[0].evidence.variable_star == "V"
+}
+
 test "an earlier detection under another name rules out both, but doesn't spread along a chain" {
   candidates = [source("old", 0.0), source("A", 1.5), source("B", 3.0)]
   expect bands(candidates, kilonova("B") + [of("old", seen(-9000h, 20.0))])
