@@ -67,6 +67,7 @@ pub spec fn Assessment.follows_rules(
   event_time: Moment,
   criteria: Criteria,
 ) -> Bool {
+  opaque
   was_seen_before = reports.any(report => {
     @is_about(report)
       and report.image.time < event_time
@@ -105,4 +106,20 @@ spec fn Assessment.is_deep_enough(self, limit: Limit, reports: [Report]) -> Bool
 
 pub spec fn Assessment.is_about(self, report: Report) -> Bool {
   report.candidate == @candidate.name or @aliases.has(report.candidate)
+}
+
+// Other lights' reports, repeats and order make no difference to the rules.
+pub proof fn only_own_reports_matter(
+  assessment: Assessment,
+  reports: [Report],
+  others: [Report],
+  event_time: Moment,
+  criteria: Criteria,
+) {
+  require assessment.follows_rules(reports, event_time, criteria)
+  require every report: Report {
+    if assessment.is_about(report) { reports.has(report) == others.has(report) }
+  }
+
+  claim assessment.follows_rules(others, event_time, criteria)
 }

@@ -1,6 +1,6 @@
 // The library's entry point: `vet` grades all the candidates for one gravitational wave event.
 
-import ./assessment { Assessment, Event, Nearby, Source, assess }
+import ./assessment { Assessment, Event, Nearby, Source, assess, only_own_reports_matter }
 import ./criteria { Criteria }
 import ./hosts { Galaxy, find_hosts }
 import ./matching {
@@ -35,7 +35,7 @@ pub fn vet(
   catalogs: Catalogs,
   criteria: Criteria,
 ) -> List<Assessment> {
-  claim if is_plainly_consistent(event, candidates, reports, criteria) { succeeds }
+  claim succeeds == is_consistent(event, candidates, reports, criteria)
   claim if succeeds { has_each_once(result, candidates) }
   claim if succeeds {
     every each in result {
@@ -47,21 +47,36 @@ pub fn vet(
     every each in result { each.follows_rules(reports, event.time, criteria) }
   }
 
-  vet_distinct(event, candidates, distinct_reports(reports), catalogs, criteria)
+  distinct = distinct_reports(reports)
+  assessments = vet_distinct(event, candidates, distinct, catalogs, criteria)
+  prove every each in assessments { each.follows_rules(reports, event.time, criteria) } by {
+    only_own_reports_matter(each, distinct, reports, event.time, criteria)
+  }
+
+  assessments
 }
 
-// Input like this is never refused.
-spec fn is_plainly_consistent(
+// Input like this is accepted, and any other is refused.
+spec fn is_consistent(
   event: Event,
   candidates: [Source],
   reports: [Report],
   criteria: Criteria,
 ) -> Bool {
   event.grid.covers(criteria.credible_region)
-    and candidates.all_distinct(source => source.name)
+    and positions_agree(candidates, criteria)
     and every report in reports {
       any source in candidates { source.name == report.candidate }
     }
+}
+
+// Each later listing of a name is within the match radius of its first.
+spec fn positions_agree(candidates: [Source], criteria: Criteria) -> Bool {
+  every at, source in candidates {
+    if first_listing(source.name, candidates[..at]) is some(first) {
+      first.position.separation(source.position) <= criteria.match_radius_arcsec / 3600.0
+    }
+  }
 }
 
 // Every candidate appears exactly once, and so in exactly one band.
@@ -87,7 +102,7 @@ spec fn is_matched(
     and names_star(each.evidence.variable_star, each.candidate, stars, criteria)
 }
 
-// Duplicate reports add no weight, and nor does their order matter.
+// Duplicate reports add no weight, and nor does their order matter, even to a refusal.
 pub proof fn duplicates_change_nothing(
   event: Event,
   candidates: [Source],
@@ -99,9 +114,11 @@ pub proof fn duplicates_change_nothing(
   require every report in reports { repeated.has(report) }
   require every report in repeated { reports.has(report) }
   claim if vet(event, candidates, reports, catalogs, criteria) returns plain {
-    if vet(event, candidates, repeated, catalogs, criteria) returns padded {
-      identical(plain, padded)
-    }
+    vet(event, candidates, repeated, catalogs, criteria) returns padded and identical(plain, padded)
+  }
+
+  claim if vet(event, candidates, reports, catalogs, criteria) fails refusal {
+    vet(event, candidates, repeated, catalogs, criteria) fails same and identical(same, refusal)
   }
 
   same_reports_same_list(reports, repeated)
@@ -114,7 +131,7 @@ fn vet_distinct(
   catalogs: Catalogs,
   criteria: Criteria,
 ) -> List<Assessment> {
-  claim if is_plainly_consistent(event, candidates, reports, criteria) { succeeds }
+  claim succeeds == is_consistent(event, candidates, reports, criteria)
   claim if succeeds { has_each_once(result, candidates) }
   claim if succeeds {
     every each in result {
@@ -139,18 +156,21 @@ fn vet_distinct(
 
 // A name may be listed again, with a position that matches its first.
 fn check_positions(candidates: [Source], criteria: Criteria) {
-  claim if candidates.all_distinct(source => source.name) { succeeds }
+  claim succeeds == positions_agree(candidates, criteria)
 
-  var circles = Map<Text, sky.Circle>()
+  var firsts = Map<Text, Source>()
   for at, source in candidates {
-    invariant every name, _ in circles {
-      any earlier in candidates[..at] { earlier.name == name }
+    invariant positions_agree(candidates[..at], criteria)
+    invariant every name: Text {
+      identical(firsts.get(name), first_listing(name, candidates[..at]))
     }
 
-    if circles.get(source.name) is some(first) {
-      if not first.holds(source.position) { fail Refusal.two_positions(source.name) }
+    if firsts.get(source.name) is some(first) {
+      if not match_circle(first, criteria).holds(source.position) {
+        fail Refusal.two_positions(source.name)
+      }
     } else {
-      circles[source.name] = match_circle(source, criteria)
+      firsts[source.name] = source
     }
   }
 }
@@ -218,7 +238,7 @@ fn assess_all(
       pooled.has(report) == (reports.has(report) and assessment.is_about(report))
     }
 
-    prove assessment.follows_rules(reports, event.time, criteria)
+    proof only_own_reports_matter(assessment, pooled, reports, event.time, criteria)
     assessments.push(assessment)
   }
 
