@@ -3,7 +3,7 @@
 import ./criteria { Criteria }
 import ./evidence { Evidence }
 import ./fading { fading_of }
-import ./grading { Grade, grade }
+import ./grading { Grade }
 import ./grid { Grid }
 import ./history { history_of }
 import ./hosts { DistanceRange, Host, Surroundings }
@@ -37,15 +37,22 @@ pub fn assess(
 ) -> Assessment {
   claim identical(result.candidate, candidate) and result.aliases == nearby.aliases
   claim result.evidence.variable_star == nearby.variable_star
+  claim result.is_justified(event, criteria)
   claim if reports.all(report => result.is_about(report)) {
     result.follows_rules(reports, event.time, criteria)
   }
 
   curve = LightCurve(reports, event.time, criteria)
+  history = history_of(curve, criteria)
+  prove (history is :present(_))
+    == reports.any(report => report.is_detection_before(event.time, criteria.confirmed_error))
+  prove (history is :present(_) | :glimpsed(_))
+    == reports.any(report => report.is_detection_before(event.time, criteria.max_error))
+
   evidence = Evidence {
     credible_level: event.grid.credible_level(candidate.position),
     variable_star: nearby.variable_star,
-    history: history_of(curve, criteria),
+    history,
     hosting: nearby.surroundings.hosting,
     fading: fading_of(curve, criteria),
     curve,
@@ -55,9 +62,16 @@ pub fn assess(
     candidate,
     aliases: nearby.aliases,
     hosts: nearby.surroundings.hosts,
-    grade: grade(evidence.reasons(criteria)),
+    grade: evidence.grade(criteria),
     evidence,
   }
+}
+
+// The grade follows from the evidence, whose credible level is that of the candidate's position.
+pub spec fn Assessment.is_justified(self, event: Event, criteria: Criteria) -> Bool {
+  opaque
+  @evidence.justifies(@grade, criteria)
+    and identical(@evidence.credible_level, event.grid.credible_level(@candidate.position))
 }
 
 // The rules in NOTES.md that are about one candidate, in terms of the reports as they came in.
@@ -69,16 +83,19 @@ pub spec fn Assessment.follows_rules(
 ) -> Bool {
   opaque
   was_seen_before = reports.any(report => {
-    @is_about(report)
-      and report.image.time < event_time
-      and report.reading is :detected(_, error)
-      and error <= criteria.confirmed_error
+    @is_about(report) and report.is_detection_before(event_time, criteria.confirmed_error)
+  })
+
+  was_glimpsed = not was_seen_before and reports.any(report => {
+    @is_about(report) and report.is_detection_before(event_time, criteria.max_error)
   })
 
   is_called_new = @grade.reasons.any(reason => reason.finding == :new_object)
   is_called_too_fast = @grade.reasons.any(reason => reason.finding == :fades_too_fast)
 
   (@grade.band == :ruled_out) == (was_seen_before or @evidence.variable_star is not none)
+    and (@evidence.history is :present(_)) == was_seen_before
+    and (@evidence.history is :glimpsed(_)) == was_glimpsed
     and is_called_new == (@evidence.history is :absent(_))
     and (if @evidence.history is :absent(limit) { @is_deep_enough(limit, reports) })
     and (if @evidence.fading is some(fading) and fading.estimate is :at_least(_, limit) {

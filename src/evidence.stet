@@ -2,7 +2,7 @@
 
 import ./criteria { Criteria }
 import ./fading { Fading, days }
-import ./grading { Finding, Reason }
+import ./grading { Band, Finding, Grade, Reason, grade }
 import ./history { History }
 import ./hosts { Host, Hosting, Overlap }
 import ./light_curve { LightCurve }
@@ -17,12 +17,88 @@ pub data Evidence {
   fading: Fading?,
 }
 
-pub fn Evidence.reasons(self, criteria: Criteria) -> List<Reason> {
+// What each finding means.
+pub spec fn Evidence.shows(self, finding: Finding, criteria: Criteria) -> Bool {
+  is_inside = @credible_level is some(level) and level < criteria.credible_region
+  match finding {
+    :inside_region => is_inside
+    :outside_region => not is_inside
+    :variable_star => @variable_star is not none
+    :seen_before_event => @history is :present(_)
+    :glimpsed_before_event => @history is :glimpsed(_)
+    :new_object => @history is :absent(_)
+    :earlier_images_shallow => @history is :too_shallow(_)
+    :no_earlier_image => @history is :unknown
+    :not_seen_since_event => @curve.since_event.is_empty()
+    :seen_once => not @curve.since_event.is_empty() and not @curve.is_seen_twice(criteria)
+    :plausible_host => @hosting is :plausible(_)
+    :host_disputed => @hosting is :disputed(_, _)
+    :wrong_distance => @hosting is :wrong_distance(_)
+    :host_distance_unknown => @hosting is :unmeasured(_)
+    :no_known_host => @hosting is :hostless
+    :fades_too_fast => @fading?.pace == :too_fast
+    :fades_fast => @fading?.pace == :fast
+    :fades_slowly => @fading?.pace == :slow
+    :fading_unknown => @fading is none or @fading?.pace == :unclear
+  }
+}
+
+// The table of bands in README.md. It doesn't use the findings' effects, so that it checks them.
+pub spec fn Evidence.band(self, criteria: Criteria) -> Band {
+  if @shows(:seen_before_event, criteria) or @shows(:variable_star, criteria) { return :ruled_out }
+
+  is_unlikely = @shows(:outside_region, criteria)
+    or @shows(:wrong_distance, criteria)
+    or @shows(:fades_slowly, criteria)
+    or @shows(:fades_too_fast, criteria)
+  if is_unlikely { return :low }
+
+  is_doubtful = @shows(:glimpsed_before_event, criteria)
+    or not @curve.is_seen_twice(criteria)
+    or @shows(:host_disputed, criteria)
+  if is_doubtful { return :medium }
+
+  match (
+    @shows(:plausible_host, criteria),
+    @shows(:new_object, criteria),
+    @shows(:fades_fast, criteria),
+  ) {
+    (true, true, _) | (true, _, true) | (_, true, true) => :high
+    else => :medium
+  }
+}
+
+// The grade has the table's band, and a reason for each finding that holds and for no other. A
+// spectrum is asked of every high candidate, and never of a light that may not be real.
+pub spec fn Evidence.justifies(self, graded: Grade, criteria: Criteria) -> Bool {
+  graded.band == @band(criteria)
+    and (if graded.band == :high { graded.next == :spectrum })
+    and (if graded.next == :spectrum { @curve.is_seen_twice(criteria) })
+    and every finding: Finding {
+      graded.reasons.any(reason => reason.finding == finding) == @shows(finding, criteria)
+    }
+}
+
+pub fn Evidence.grade(self, criteria: Criteria) -> Grade {
+  proved require @curve.is_in_order()
+  claim @justifies(result, criteria)
+  claim not result.reasons.is_empty()
+  claim (result.next is none) == (result.band == :ruled_out)
+
+  grade(@reasons(criteria))
+}
+
+fn Evidence.reasons(self, criteria: Criteria) -> List<Reason> {
+  proved require @curve.is_in_order()
   claim not result.is_empty()
-  claim result.any(reason => reason.finding == :seen_before_event) == (@history is :present(_))
-  claim result.any(reason => reason.finding == :variable_star) == (@variable_star is not none)
-  claim result.any(reason => reason.finding == :new_object) == (@history is :absent(_))
-  claim result.any(reason => reason.finding == :fades_too_fast) == (@fading?.pace == :too_fast)
+  claim every finding: Finding {
+    result.any(reason => reason.finding == finding) == @shows(finding, criteria)
+  }
+
+  claim result.count(reason => reason.finding is :plausible_host | :new_object | :fades_fast)
+    == [Finding.plausible_host, :new_object, :fades_fast].count(
+      finding => @shows(finding, criteria)
+    )
 
   var reasons: List<Reason> = [
     position_reason(@credible_level, criteria),
@@ -95,6 +171,12 @@ fn fading_reason(estimated: Fading?, event_time: Moment) -> Reason {
 
 // Until a light has been seen twice in one place, it may be an asteroid or a flaw in the image.
 fn sightings_reason(curve: LightCurve, criteria: Criteria) -> Reason? {
+  claim if curve.is_in_order() { (result is none) == curve.is_seen_twice(criteria) }
+  claim if result is some(reason) {
+    reason.finding
+      == if curve.since_event.is_empty() { Finding.not_seen_since_event } else { :seen_once }
+  }
+
   first = curve.since_event.first()
     else return because(:not_seen_since_event, "no detection since the event is reported")
 

@@ -14,6 +14,7 @@ pub type History =
 pub fn history_of(curve: LightCurve, criteria: Criteria) -> History {
   claim (result is :present(_))
     == curve.before_event.any(detection => detection.error <= criteria.confirmed_error)
+  claim (result is :present(_) | :glimpsed(_)) == (not curve.before_event.is_empty())
   claim if result is :absent(limit) {
     curve.before_event.is_empty()
       and curve.limits.has(limit)

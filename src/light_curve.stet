@@ -11,13 +11,31 @@ pub data LightCurve {
   limits: List<Limit>,
 }
 
+pub spec fn LightCurve.is_in_order(self) -> Bool {
+  @since_event.sorted((a, b) => a.image.time < b.image.time)
+}
+
+pub spec fn LightCurve.is_seen_twice(self, criteria: Criteria) -> Bool {
+  any at, later in @since_event {
+    any earlier in @since_event[..at] {
+      later.image.time - earlier.image.time >= criteria.repeat_minutes * 1m
+    }
+  }
+}
+
 pub fn LightCurve.new(reports: [Report], event_time: Moment, criteria: Criteria) -> LightCurve {
-  claim result.event_time == event_time
+  claim result.event_time == event_time and result.is_in_order()
   claim every detection: Detection {
     result.before_event.has(detection)
       == (detection.image.time < event_time
         and detection.error <= criteria.max_error
         and reports.any(report => report.detection() == detection))
+  }
+
+  claim every report in reports {
+    if report.is_detection_before(event_time, criteria.max_error) {
+      report.detection() is some(detection) and result.before_event.has(detection)
+    }
   }
 
   claim every limit in result.limits { reports.any(report => report.limit() == limit) }

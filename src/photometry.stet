@@ -30,6 +30,10 @@ pub fn Report.limit(self) -> Limit? {
   Limit { image: @image, depth }
 }
 
+pub spec fn Report.is_detection_before(self, time: Moment, worst_error: MagnitudeGap) -> Bool {
+  @image.time < time and @reading is :detected(_, error) and error <= worst_error
+}
+
 // Whether the image would have shown the object even at the faint end of its error bar, with a
 // margin to spare. Each use of a limit as evidence has to ask this first.
 pub fn Limit.would_show(self, detection: Detection, margin: MagnitudeGap) -> Bool {

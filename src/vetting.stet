@@ -44,6 +44,10 @@ pub fn vet(
   }
 
   claim if succeeds {
+    every each in result { each.is_justified(event, criteria) }
+  }
+
+  claim if succeeds {
     every each in result { each.follows_rules(reports, event.time, criteria) }
   }
 
@@ -140,6 +144,10 @@ fn vet_distinct(
   }
 
   claim if succeeds {
+    every each in result { each.is_justified(event, criteria) }
+  }
+
+  claim if succeeds {
     every each in result { each.follows_rules(reports, event.time, criteria) }
   }
 
@@ -216,6 +224,7 @@ fn assess_all(
     is_matched(each, candidates, catalogs.variable_stars, criteria)
   }
 
+  claim every each in result { each.is_justified(event, criteria) }
   claim every each in result { each.follows_rules(reports, event.time, criteria) }
 
   aliases = find_aliases(candidates, criteria)
