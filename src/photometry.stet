@@ -1,5 +1,7 @@
 // Brightness reports, as telescopes send them. A larger magnitude is fainter.
 
+part proofs/photometry
+
 // Magnitudes are exact thousandths, so that a threshold is never met or missed by rounding.
 pub type Magnitudes = Decimal(3)
 
@@ -78,13 +80,63 @@ pub proof fn same_reports_same_list(a: [Report], b: [Report]) {
   )
 }
 
+// Two reports are of one image if, from one to the other, the reports in their filter leave no gap
+// of more than `tolerance`.
+pub spec fn is_one_image(a: Image, b: Image, reports: [Report], tolerance: Duration) -> Bool {
+  opaque
+  a.filter == b.filter and every moment: Moment {
+    if min(a.time, b.time) <= moment < max(a.time, b.time) {
+      is_just_after(moment, a.filter, reports, tolerance)
+    }
+  }
+}
+
+spec fn is_just_after(moment: Moment, filter: Str, reports: [Report], tolerance: Duration) -> Bool {
+  any report in reports {
+    report.image.filter == filter and 0s <= moment - report.image.time < tolerance
+  }
+}
+
+// Of two accounts of one image, this one is believed. The candidate's name has no say.
+pub spec fn Report.beats(self, other: Report) -> Bool {
+  opaque
+  match (@reading, other.reading) {
+    _ if @reading == other.reading => @image < other.image
+    (:detected(magnitude, error), :detected(other_magnitude, other_error)) =>
+      error < other_error or (error == other_error and magnitude > other_magnitude)
+    (:not_seen(depth), :not_seen(other_depth)) => depth < other_depth
+    else => @reading is :detected(_, _)
+  }
+}
+
+pub spec fn Report.is_believed(self, reports: [Report], tolerance: Duration) -> Bool {
+  reports.has(self) and every other in reports {
+    if is_one_image(@image, other.image, reports, tolerance) { not other.beats(self) }
+  }
+}
+
 // Keeps one report of each image. Brokers pass an image on under other telescope names and with
 // rounded times, so it's recognized by its filter, and by a time within `tolerance` of another's.
 pub fn one_per_image(reports: [Report], tolerance: Duration) -> List<Report> {
-  claim every report in result { reports.has(report) }
+  proved require tolerance >= 0s
+  claim every report in result { report.is_believed(reports, tolerance) }
+  claim every report in reports {
+    if report.is_believed(reports, tolerance) {
+      any same in result {
+        same.image == report.image and same.reading == report.reading
+      }
+    }
+  }
 
+  claim result.all_distinct(report => (report.image.time, report.image.filter))
+
+  ordered = reports.sorted_by(report => report.image)
   var kept = List<Report>(), previous: Image? = none
-  for report in reports.sorted_by(report => report.image) {
+  for at, report in ordered {
+    invariant if at == 0 { previous is none } else { previous == ordered[at - 1].image }
+    invariant is_merged_up_to(at, kept, ordered, tolerance)
+
+    proof merge_next(at, kept, ordered, tolerance)
     if previous is some(image)
         and image.filter == report.image.filter
         and report.image.time - image.time <= tolerance
@@ -97,6 +149,8 @@ pub fn one_per_image(reports: [Report], tolerance: Duration) -> List<Report> {
     previous = report.image
   }
 
+  proof merged_are_believed(kept, ordered, tolerance)
+  proof same_reports_same_beliefs(ordered, reports, tolerance)
   kept
 }
 
