@@ -7,7 +7,7 @@ import ./grading { Grade }
 import ./grid { Grid }
 import ./history { history_of }
 import ./hosts { DistanceRange, Host, Surroundings }
-import ./light_curve { LightCurve }
+import ./light_curve { LightCurve, same_reports_same_count }
 import ./photometry { Limit, Report }
 import ./sky { Position }
 
@@ -103,6 +103,8 @@ pub spec fn Assessment.follows_rules(
     })
     and is_called_too_fast == (@evidence.fading?.pace == :too_fast)
     and (if @evidence.fading is some(fading) { not fading.mistakes_noise_for_flare(criteria) })
+    and @evidence.curve.event_time == event_time
+    and @evidence.curve.counts_each_image_once(@own(reports), criteria)
     and not @grade.reasons.is_empty()
     and (@grade.next is none) == (@grade.band == :ruled_out)
 }
@@ -125,6 +127,10 @@ pub spec fn Assessment.is_about(self, report: Report) -> Bool {
   report.candidate == @candidate.name or @aliases.has(report.candidate)
 }
 
+pub spec fn Assessment.own(self, reports: [Report]) -> [Report] {
+  reports.filter(report => @is_about(report))
+}
+
 // Other lights' reports, repeats and order make no difference to the rules.
 pub proof fn only_own_reports_matter(
   assessment: Assessment,
@@ -139,4 +145,11 @@ pub proof fn only_own_reports_matter(
   }
 
   claim assessment.follows_rules(others, event_time, criteria)
+
+  same_reports_same_count(
+    assessment.evidence.curve,
+    assessment.own(reports),
+    assessment.own(others),
+    criteria,
+  )
 }

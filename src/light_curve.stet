@@ -1,7 +1,11 @@
 // One object's reports, sorted out around the time of the event.
 
+part proofs/light_curve
+
 import ./criteria { Criteria }
-import ./photometry { Detection, Limit, Report, one_per_image }
+import ./photometry {
+  Detection, Limit, Report, are_the_believed, one_per_image, same_reports_same_beliefs,
+}
 
 // `since_event` and `limits` have one entry for each image, in order of time.
 pub data LightCurve {
@@ -23,8 +27,52 @@ pub spec fn LightCurve.is_seen_twice(self, criteria: Criteria) -> Bool {
   }
 }
 
+// The reports that say whether the object was there.
+pub spec fn usable_reports(reports: [Report], criteria: Criteria) -> [Report] {
+  reports.filter(report => report.reading is :not_seen(_) or is_sighting(report, criteria))
+}
+
+pub spec fn sightings(reports: [Report], criteria: Criteria) -> [Report] {
+  reports.filter(report => is_sighting(report, criteria))
+}
+
+spec fn is_sighting(report: Report, criteria: Criteria) -> Bool {
+  report.reading is :detected(_, error) and error <= criteria.max_error
+}
+
+// The curve has the account of each image that's believed, once, and no other.
+pub spec fn LightCurve.counts_each_image_once(self, reports: [Report], criteria: Criteria) -> Bool {
+  opaque
+  tolerance = criteria.same_image_seconds * 1s
+  lists_detections(@since_event, @event_time, sightings(reports, criteria), tolerance)
+    and lists_limits(@limits, usable_reports(reports, criteria), tolerance)
+}
+
+spec fn lists_detections(
+  listed: [Detection],
+  since: Moment,
+  reports: [Report],
+  tolerance: Duration,
+) -> Bool {
+  listed.strictly_sorted((a, b) => a.image.is_before(b.image)) and every detection: Detection {
+    listed.has(detection)
+      == (detection.image.time >= since and any report in reports {
+        report.detection() == detection and report.is_believed(reports, tolerance)
+      })
+  }
+}
+
+spec fn lists_limits(listed: [Limit], reports: [Report], tolerance: Duration) -> Bool {
+  listed.strictly_sorted((a, b) => a.image.is_before(b.image)) and every limit: Limit {
+    listed.has(limit) == any report in reports {
+      report.limit() == limit and report.is_believed(reports, tolerance)
+    }
+  }
+}
+
 pub fn LightCurve.new(reports: [Report], event_time: Moment, criteria: Criteria) -> LightCurve {
   claim result.event_time == event_time and result.is_in_order()
+  claim result.counts_each_image_once(reports, criteria)
   claim every detection: Detection {
     result.before_event.has(detection)
       == (detection.image.time < event_time
@@ -47,6 +95,25 @@ pub fn LightCurve.new(reports: [Report], event_time: Moment, criteria: Criteria)
 
   // Detections are merged by themselves, or a run of shallow images could join any two of them.
   detected = usable.filter(report => report.reading is :detected(_, _))
+  tolerance = criteria.same_image_seconds * 1s
+  since_event = detections_since(event_time, detected, tolerance)
+  limits = limits_among(usable, tolerance)
+  proof same_reports_same_lists(
+    since_event,
+    limits,
+    event_time,
+    detected,
+    sightings(reports, criteria),
+    tolerance,
+  )
+  proof same_reports_same_lists(
+    since_event,
+    limits,
+    event_time,
+    usable,
+    usable_reports(reports, criteria),
+    tolerance,
+  )
 
   LightCurve {
     event_time,
@@ -54,15 +121,34 @@ pub fn LightCurve.new(reports: [Report], event_time: Moment, criteria: Criteria)
     before_event: detected
       .filter_map(report => report.detection())
       .filter(detection => detection.image.time < event_time),
-    since_event: images_of(detected, criteria)
-      .filter_map(report => report.detection())
-      .filter(detection => detection.image.time >= event_time),
-    limits: images_of(usable, criteria).filter_map(report => report.limit()),
+    since_event,
+    limits,
   }
 }
 
-fn images_of(reports: [Report], criteria: Criteria) -> List<Report> {
-  one_per_image(reports, criteria.same_image_seconds * 1s).sorted_by(report => report.image.time)
+fn detections_since(since: Moment, reports: [Report], tolerance: Duration) -> List<Detection> {
+  proved require tolerance >= 0s
+  claim lists_detections(result, since, reports, tolerance)
+
+  images_of(reports, tolerance)
+    .filter_map(report => report.detection())
+    .filter(detection => detection.image.time >= since)
+}
+
+fn limits_among(reports: [Report], tolerance: Duration) -> List<Limit> {
+  proved require tolerance >= 0s
+  claim lists_limits(result, reports, tolerance)
+
+  images_of(reports, tolerance).filter_map(report => report.limit())
+}
+
+fn images_of(reports: [Report], tolerance: Duration) -> List<Report> {
+  proved require tolerance >= 0s
+  claim result.strictly_sorted((a, b) => a.image.is_before(b.image))
+  claim are_the_believed(result, reports, tolerance)
+
+  one_per_image(reports, tolerance)
+    .sorted_by(report => (report.image.time, report.image.filter[..]))
 }
 
 // A measurement this uncertain shows neither that the object was there nor that it wasn't.

@@ -19,6 +19,14 @@ pub data Report { candidate: Text, image: Image, reading: Reading }
 
 pub Image is Ordered
 
+pub spec fn Image.is_before(self, other: Image) -> Bool {
+  @time < other.time or (@time == other.time and @filter < other.filter)
+}
+
+pub spec fn Image.is_near(self, other: Image, tolerance: Duration) -> Bool {
+  @filter == other.filter and @time - other.time <= tolerance and other.time - @time <= tolerance
+}
+
 pub data Detection { image: Image, magnitude: Magnitude, error: MagnitudeGap }
 pub data Limit { image: Image, depth: Magnitude }
 
@@ -115,19 +123,22 @@ pub spec fn Report.is_believed(self, reports: [Report], tolerance: Duration) -> 
   }
 }
 
-// Keeps one report of each image. Brokers pass an image on under other telescope names and with
-// rounded times, so it's recognized by its filter, and by a time within `tolerance` of another's.
-pub fn one_per_image(reports: [Report], tolerance: Duration) -> List<Report> {
-  proved require tolerance >= 0s
-  claim every report in result { report.is_believed(reports, tolerance) }
-  claim every report in reports {
+// `kept` has all that's believed and nothing else, under any one of the names that it came with.
+pub spec fn are_the_believed(kept: [Report], reports: [Report], tolerance: Duration) -> Bool {
+  (every report in kept { report.is_believed(reports, tolerance) }) and every report in reports {
     if report.is_believed(reports, tolerance) {
-      any same in result {
+      any same in kept {
         same.image == report.image and same.reading == report.reading
       }
     }
   }
+}
 
+// Keeps one report of each image. Brokers pass an image on under other telescope names and with
+// rounded times, so it's recognized by its filter, and by a time within `tolerance` of another's.
+pub fn one_per_image(reports: [Report], tolerance: Duration) -> List<Report> {
+  proved require tolerance >= 0s
+  claim are_the_believed(result, reports, tolerance)
   claim result.all_distinct(report => (report.image.time, report.image.filter))
 
   ordered = reports.sorted_by(report => report.image)

@@ -26,10 +26,6 @@ pub proof fn near_reports_are_one_image(
   }
 }
 
-pub spec fn Image.is_near(self, other: Image, tolerance: Duration) -> Bool {
-  @filter == other.filter and @time - other.time <= tolerance and other.time - @time <= tolerance
-}
-
 proof fn more_reports_split_no_image(
   a: Image,
   b: Image,
