@@ -67,11 +67,14 @@ pub fn assess(
   }
 }
 
-// The grade follows from the evidence, whose credible level is that of the candidate's position.
+// The grade follows from the evidence. That has the credible level of the candidate's position, and
+// rests on no image that's too shallow for the light curve.
 pub spec fn Assessment.is_justified(self, event: Event, criteria: Criteria) -> Bool {
   opaque
   @evidence.justifies(@grade, criteria)
     and identical(@evidence.credible_level, event.grid.credible_level(@candidate.position))
+    and @evidence.history.judges_depth(@evidence.curve, criteria)
+    and (if @evidence.fading is some(fading) { fading.judges_depth(@evidence.curve, criteria) })
 }
 
 // The rules in NOTES.md that are about one candidate, in terms of the reports as they came in.
@@ -97,9 +100,9 @@ pub spec fn Assessment.follows_rules(
     and (@evidence.history is :present(_)) == was_seen_before
     and (@evidence.history is :glimpsed(_)) == was_glimpsed
     and is_called_new == (@evidence.history is :absent(_))
-    and (if @evidence.history is :absent(limit) { @is_deep_enough(limit, reports) })
+    and (if @evidence.history is :absent(limit) { @is_deep_enough(limit, reports, criteria) })
     and (if @evidence.fading is some(fading) and fading.estimate is :at_least(_, limit) {
-      @is_deep_enough(limit, reports)
+      @is_deep_enough(limit, reports, criteria)
     })
     and is_called_too_fast == (@evidence.fading?.pace == :too_fast)
     and (if @evidence.fading is some(fading) { not fading.mistakes_noise_for_flare(criteria) })
@@ -110,7 +113,12 @@ pub spec fn Assessment.follows_rules(
 }
 
 // The limit was really reported, and so was a detection that its image could have shown.
-spec fn Assessment.is_deep_enough(self, limit: Limit, reports: [Report]) -> Bool {
+spec fn Assessment.is_deep_enough(
+  self,
+  limit: Limit,
+  reports: [Report],
+  criteria: Criteria,
+) -> Bool {
   was_reported = reports.any(report => {
     @is_about(report) and report.image == limit.image and report.reading == :not_seen(limit.depth)
   })
@@ -118,8 +126,8 @@ spec fn Assessment.is_deep_enough(self, limit: Limit, reports: [Report]) -> Bool
   was_reported and reports.any(report => {
     @is_about(report)
       and report.image.filter == limit.image.filter
-      and report.reading is :detected(magnitude, _)
-      and magnitude < limit.depth
+      and report.reading is :detected(magnitude, error)
+      and magnitude + error + criteria.depth_margin < limit.depth
   })
 }
 

@@ -26,15 +26,29 @@ pub spec fn Fading.mistakes_noise_for_flare(self, criteria: Criteria) -> Bool {
   @pace == :too_fast and not (least_drop > F64(criteria.flare_drop))
 }
 
+// An object is taken to have vanished only from an image that's deep enough for the last detection
+// before it in its filter, and only if that filter doesn't show it again within the window.
+pub spec fn Fading.judges_depth(self, curve: LightCurve, criteria: Criteria) -> Bool {
+  opaque
+  :at_least(_, limit) = @estimate else return true
+  window_end = curve.event_time + criteria.fade_window_days * 24h
+  curve.limits.has(limit) and any last in curve.since_event {
+    last.image.filter == limit.image.filter
+      and last.image.time < limit.image.time <= window_end
+      and is_within_reach(last, limit, criteria.depth_margin)
+      and every other in curve.since_event {
+        if other.image.filter == limit.image.filter {
+          not (last.image.time < other.image.time <= window_end)
+        }
+      }
+  }
+}
+
 // The most telling estimate in any filter. Filters are never mixed, or a color would look like
 // fading.
 pub fn fading_of(curve: LightCurve, criteria: Criteria) -> Fading? {
-  // An object is never taken to have vanished from an image too shallow to show it.
-  claim if result is some(fading) and fading.estimate is :at_least(_, limit) {
-    curve.limits.has(limit)
-      and curve.since_event.any(detection => is_within_reach(detection, limit))
-  }
-
+  proved require curve.is_in_order()
+  claim if result is some(fading) { fading.judges_depth(curve, criteria) }
   claim if result is some(fading) { not fading.mistakes_noise_for_flare(criteria) }
 
   var best: Fading? = none
@@ -49,6 +63,10 @@ pub fn fading_of(curve: LightCurve, criteria: Criteria) -> Fading? {
 
 // Measurements come first. A limit only speaks where they leave the pace open.
 fn fading_in(filter: Str, curve: LightCurve, criteria: Criteria) -> Fading? {
+  proved require curve.is_in_order()
+  claim if result is some(fading) { fading.judges_depth(curve, criteria) }
+  claim if result is some(fading) { not fading.mistakes_noise_for_flare(criteria) }
+
   window_end = curve.event_time + criteria.fade_window_days * 24h
   detections = curve.since_event.filter(detection => {
     detection.image.filter == filter and detection.image.time <= window_end
@@ -65,6 +83,7 @@ fn fading_in(filter: Str, curve: LightCurve, criteria: Criteria) -> Fading? {
 
 fn measured_fading(detections: [Detection], event_time: Moment, criteria: Criteria) -> Fading? {
   claim if result is some(fading) { fading.estimate is :fitted(_) }
+  claim if result is some(fading) { not fading.mistakes_noise_for_flare(criteria) }
 
   last = try detections.last()
 

@@ -11,20 +11,36 @@ pub type History =
   | too_shallow(Limit)   // There are recent images, and even this, the deepest, proves nothing.
   | unknown
 
+// The object is called absent if an image shows that it was, and only then.
+pub spec fn History.judges_depth(self, curve: LightCurve, criteria: Criteria) -> Bool {
+  opaque
+  if self is :absent(limit) {
+    curve.limits.has(limit) and shows_absence(limit, curve, criteria)
+  } else {
+    every limit in curve.limits { not shows_absence(limit, curve, criteria) }
+  }
+}
+
+// The image is from between the lookback and the discovery, and is deep enough both for the
+// discovery and for the first detection in its own filter.
+spec fn shows_absence(limit: Limit, curve: LightCurve, criteria: Criteria) -> Bool {
+  [discovery, ..] = curve.since_event else return false
+  curve.before_event.is_empty()
+    and curve.event_time - limit.image.time <= criteria.lookback_days * 24h
+    and limit.image.time < discovery.image.time
+    and is_within_reach(discovery, limit, criteria.depth_margin)
+    and any at, first in curve.since_event {
+      first.image.filter == limit.image.filter
+        and is_within_reach(first, limit, criteria.depth_margin)
+        and every i in 0..at { curve.since_event[i].image.filter != limit.image.filter }
+    }
+}
+
 pub fn history_of(curve: LightCurve, criteria: Criteria) -> History {
   claim (result is :present(_))
     == curve.before_event.any(detection => detection.error <= criteria.confirmed_error)
   claim (result is :present(_) | :glimpsed(_)) == (not curve.before_event.is_empty())
-  claim if result is :absent(limit) {
-    curve.before_event.is_empty()
-      and curve.limits.has(limit)
-      and proves_absence(limit, curve, criteria)
-  }
-
-  // An image is never proof of absence unless the object was later seen brighter than its depth.
-  claim if result is :absent(limit) {
-    curve.since_event.any(detection => is_within_reach(detection, limit))
-  }
+  claim result.judges_depth(curve, criteria)
 
   if curve.before_event.min_by(detection => detection.error) is some(best) {
     return if best.error <= criteria.confirmed_error { :present(best) } else { :glimpsed(best) }

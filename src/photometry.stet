@@ -50,10 +50,9 @@ pub fn Limit.would_show(self, detection: Detection, margin: MagnitudeGap) -> Boo
   @depth > detection.magnitude + detection.error + margin
 }
 
-// The least that "deep enough" can mean, whatever the criteria. Claims use it to check
-// `would_show`.
-pub spec fn is_within_reach(detection: Detection, limit: Limit) -> Bool {
-  detection.image.filter == limit.image.filter and detection.magnitude < limit.depth
+// What claims mean by "deep enough". They don't call `would_show`, so that they check it.
+pub spec fn is_within_reach(detection: Detection, limit: Limit, margin: MagnitudeGap) -> Bool {
+  limit.depth - detection.magnitude > detection.error + margin
 }
 
 // Each report once, in an order that doesn't depend on how they arrived.
