@@ -37,6 +37,7 @@ pub fn assess(
 ) -> Assessment {
   claim identical(result.candidate, candidate) and result.aliases == nearby.aliases
   claim result.evidence.variable_star == nearby.variable_star
+  claim identical(result.surroundings(), nearby.surroundings)
   claim result.is_justified(event, criteria)
   claim if reports.all(report => result.is_about(report)) {
     result.follows_rules(reports, event.time, criteria)
@@ -65,6 +66,10 @@ pub fn assess(
     grade: evidence.grade(criteria),
     evidence,
   }
+}
+
+pub spec fn Assessment.surroundings(self) -> Surroundings {
+  Surroundings { hosts: @hosts, hosting: @evidence.hosting }
 }
 
 // The grade follows from the evidence. That has the credible level of the candidate's position, and

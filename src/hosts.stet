@@ -1,7 +1,7 @@
 // The galaxies that an object may belong to, and whether they're at the event's distance.
 
 import ./criteria { Amount, Criteria }
-import ./sky { Circle, Position, arcsec_per_degree, cross_match }
+import ./sky { Circle, Position, arcsec_per_degree, cross_match, is_within }
 
 pub type Megaparsecs = F64 where 0.0 < it <= F64.max_value(), "must be above 0"
 
@@ -26,6 +26,33 @@ pub type Hosting =
 // `hosts` has the smallest offset first.
 pub data Surroundings { hosts: List<Host>, hosting: Hosting }
 
+// These are the surroundings that trying every galaxy would give.
+pub spec fn Surroundings.are_of(
+  self,
+  position: Position,
+  galaxies: [Galaxy],
+  range: DistanceRange,
+  criteria: Criteria,
+) -> Bool {
+  opaque
+  nearby = galaxies.filter(galaxy => is_within(position, reach_of(galaxy, range, criteria)))
+  identical(self, surroundings_of(position, nearby, range, criteria))
+    and @hosting.is_fair(nearby, range, criteria)
+}
+
+// No plausible host is overlooked or made up, and only a distance that's known counts against one.
+spec fn Hosting.is_fair(self, nearby: [Galaxy], range: DistanceRange, criteria: Criteria) -> Bool {
+  has_host = nearby.any(galaxy => distance_as_host(galaxy, range, criteria) is not none)
+  (self is :plausible(_) | :disputed(_, _)) == has_host
+    and if self is :wrong_distance(_) | :disputed(_, _) { has_rival(nearby, range, criteria) }
+}
+
+spec fn has_rival(nearby: [Galaxy], range: DistanceRange, criteria: Criteria) -> Bool {
+  nearby.any(
+    galaxy => galaxy.distance is not none and distance_as_host(galaxy, range, criteria) is none
+  )
+}
+
 // What surrounds each of these positions.
 pub fn find_hosts(
   positions: [Position],
@@ -34,6 +61,7 @@ pub fn find_hosts(
   criteria: Criteria,
 ) -> List<Surroundings> {
   claim result.size == positions.size
+  claim every at, found in result { found.are_of(positions[at], galaxies, range, criteria) }
 
   nearby = cross_match(positions, galaxies, galaxy => reach_of(galaxy, range, criteria))
   List.filled_by(positions.size, at => surroundings_of(positions[at], nearby[at], range, criteria))
@@ -70,8 +98,16 @@ fn surroundings_of(
   range: DistanceRange,
   criteria: Criteria,
 ) -> Surroundings {
+  claim result.hosting.is_fair(nearby, range, criteria)
+
   var hosts = List<Host>(), overlaps = List<Overlap>()
-  for galaxy in nearby {
+  for at, galaxy in nearby {
+    invariant hosts.is_empty()
+      == nearby[..at].all(each => distance_as_host(each, range, criteria) is none)
+    invariant if overlaps.any(overlap => overlap.distance_mpc is not none) {
+      has_rival(nearby, range, criteria)
+    }
+
     offset = galaxy.position.separation(position)
     offset_arcsec = offset * arcsec_per_degree
     if distance_as_host(galaxy, range, criteria) is some(as_host)

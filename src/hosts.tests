@@ -57,3 +57,47 @@ test "a nearer galaxy at the wrong distance puts a host in doubt" {
   expect around([host, galaxy("G", 4.0, 900.0)]).hosting is :plausible(_)
   expect around([host, galaxy("G", 1.0, none)]).hosting is :plausible(_)
 }
+
+// Offsets are odd numbers of half arcseconds, so none is at the very edge of a galaxy's reach.
+type Offset = Int where 0 <= it <= 12
+type Tens = Int where 5 <= it <= 15
+type Fives = Int where 0 <= it <= 3
+type Draft { offset: Offset, distance: Tens?, error: Fives }
+
+fn Draft.arcsec(self) -> F64 { F64(@offset * @offset) + 0.5 }
+
+fn Draft.is_in_range(self) -> Bool {
+  @distance is some(tens) and 8 - @error <= tens <= 12 + @error
+}
+
+fn Draft.is_host(self) -> Bool {
+  tens = @distance else return false
+  @is_in_range() and @arcsec() * 0.04848 * F64(tens.clamp(8, 12)) <= 50.0
+}
+
+test "hosts agree with a plain model" (drafts: List<Draft>) {
+  found = around(List.filled_by(drafts.size, at => {
+    draft = drafts[at]
+    galaxy(
+      at.zero_pad(6),
+      draft.arcsec(),
+      draft.distance.map(tens => Megaparsecs(F64(10 * tens))),
+      F64(5 * draft.error),
+    )
+  }))
+
+  hosts = drafts.filter(draft => draft.is_host())
+  under = drafts.filter(draft => not draft.is_in_range() and draft.arcsec() <= 5.0)
+  is_disputed =
+    under.any(rival => rival.distance is not none and hosts.all(host => rival.offset < host.offset))
+  nearest = under.min_by(draft => draft.offset)
+
+  expect found.hosts.size == hosts.size
+  expect match found.hosting {
+    :plausible(_) => hosts.size > 0 and not is_disputed
+    :disputed(_, _) => hosts.size > 0 and is_disputed
+    :wrong_distance(_) => hosts.is_empty() and nearest?.distance is not none
+    :unmeasured(_) => hosts.is_empty() and nearest is some(draft) and draft.distance is none
+    :hostless => hosts.is_empty() and under.is_empty()
+  }
+}

@@ -38,9 +38,7 @@ pub fn vet(
   claim succeeds == is_consistent(event, candidates, reports, criteria)
   claim if succeeds { has_each_once(result, candidates) }
   claim if succeeds {
-    every each in result {
-      is_matched(each, candidates, catalogs.variable_stars, criteria)
-    }
+    every each in result { is_matched(each, event, candidates, catalogs, criteria) }
   }
 
   claim if succeeds {
@@ -94,16 +92,19 @@ spec fn has_each_once(assessments: [Assessment], candidates: [Source]) -> Bool {
     })
 }
 
-// Its position, its other names and its variable star are those that the input gives it.
+// Its position, other names, variable star and galaxies are those that the input gives it.
 spec fn is_matched(
   each: Assessment,
+  event: Event,
   candidates: [Source],
-  stars: [Source],
+  catalogs: Catalogs,
   criteria: Criteria,
 ) -> Bool {
   identical(first_listing(each.candidate.name, candidates), some(each.candidate))
     and names_aliases(each.aliases, each.candidate, candidates, criteria)
-    and names_star(each.evidence.variable_star, each.candidate, stars, criteria)
+    and names_star(each.evidence.variable_star, each.candidate, catalogs.variable_stars, criteria)
+    and each.surroundings()
+      .are_of(each.candidate.position, catalogs.galaxies, event.distance, criteria)
 }
 
 // Duplicate reports add no weight, and nor does their order matter, even to a refusal.
@@ -138,9 +139,7 @@ fn vet_distinct(
   claim succeeds == is_consistent(event, candidates, reports, criteria)
   claim if succeeds { has_each_once(result, candidates) }
   claim if succeeds {
-    every each in result {
-      is_matched(each, candidates, catalogs.variable_stars, criteria)
-    }
+    every each in result { is_matched(each, event, candidates, catalogs, criteria) }
   }
 
   claim if succeeds {
@@ -220,9 +219,7 @@ fn assess_all(
   proved require candidates.all_distinct(source => source.name)
   claim result.size == candidates.size
   claim every at, each in result { identical(each.candidate, candidates[at]) }
-  claim every each in result {
-    is_matched(each, candidates, catalogs.variable_stars, criteria)
-  }
+  claim every each in result { is_matched(each, event, candidates, catalogs, criteria) }
 
   claim every each in result { each.is_justified(event, criteria) }
   claim every each in result { each.follows_rules(reports, event.time, criteria) }
