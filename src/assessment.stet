@@ -78,6 +78,8 @@ pub spec fn Assessment.is_justified(self, event: Event, criteria: Criteria) -> B
   opaque
   @evidence.justifies(@grade, criteria)
     and identical(@evidence.credible_level, event.grid.credible_level(@candidate.position))
+    and @evidence.curve.is_in_order()
+    and identical(@evidence.fading, fading_of(@evidence.curve, criteria))
     and @evidence.history.judges_depth(@evidence.curve, criteria)
     and (if @evidence.fading is some(fading) { fading.judges_depth(@evidence.curve, criteria) })
 }

@@ -14,10 +14,11 @@ pub type History =
 // The object is called absent if an image shows that it was, and only then.
 pub spec fn History.judges_depth(self, curve: LightCurve, criteria: Criteria) -> Bool {
   opaque
-  if self is :absent(limit) {
-    curve.limits.has(limit) and shows_absence(limit, curve, criteria)
-  } else {
-    every limit in curve.limits { not shows_absence(limit, curve, criteria) }
+  match self {
+    :present(_) | :glimpsed(_) => not curve.before_event.is_empty()
+    :absent(limit) => curve.limits.has(limit) and shows_absence(limit, curve, criteria)
+    :too_shallow(_) | :unknown => curve.before_event.is_empty()
+      and not curve.limits.any(limit => shows_absence(limit, curve, criteria))
   }
 }
 
@@ -39,7 +40,6 @@ spec fn shows_absence(limit: Limit, curve: LightCurve, criteria: Criteria) -> Bo
 pub fn history_of(curve: LightCurve, criteria: Criteria) -> History {
   claim (result is :present(_))
     == curve.before_event.any(detection => detection.error <= criteria.confirmed_error)
-  claim (result is :present(_) | :glimpsed(_)) == (not curve.before_event.is_empty())
   claim result.judges_depth(curve, criteria)
 
   if curve.before_event.min_by(detection => detection.error) is some(best) {

@@ -4,7 +4,8 @@ part proofs/light_curve
 
 import ./criteria { Criteria }
 import ./photometry {
-  Detection, Limit, Report, are_the_believed, one_per_image, same_reports_same_beliefs,
+  Detection, Limit, Report, adds_only_copies, are_the_believed, believed_reports_are_apart,
+  copies_change_no_belief, near_reports_are_one_image, one_per_image, same_reports_same_beliefs,
 }
 
 // `since_event` and `limits` have one entry for each image, in order of time.
@@ -68,6 +69,32 @@ spec fn lists_limits(listed: [Limit], reports: [Report], tolerance: Duration) ->
       report.limit() == limit and report.is_believed(reports, tolerance)
     }
   }
+}
+
+// No two of its entries could be copies of one report.
+pub spec fn LightCurve.has_no_copies(self, criteria: Criteria) -> Bool {
+  tolerance = criteria.same_image_seconds * 1s
+  (every at, detection in @since_event {
+    every i in 0..at {
+      not detection.image.is_near(@since_event[i].image, tolerance)
+    }
+  })
+    and (every at, limit in @limits {
+      every i in 0..at { not limit.image.is_near(@limits[i].image, tolerance) }
+    })
+    and every limit in @limits {
+      every detection in @since_event { not limit.image.is_near(detection.image, tolerance) }
+    }
+}
+
+pub spec fn is_padded_with_copies(reports: [Report], padded: [Report], criteria: Criteria) -> Bool {
+  tolerance = criteria.same_image_seconds * 1s
+  adds_only_copies(sightings(reports, criteria), sightings(padded, criteria), tolerance)
+    and adds_only_copies(
+      usable_reports(reports, criteria),
+      usable_reports(padded, criteria),
+      tolerance,
+    )
 }
 
 pub fn LightCurve.new(reports: [Report], event_time: Moment, criteria: Criteria) -> LightCurve {

@@ -133,6 +133,25 @@ pub spec fn are_the_believed(kept: [Report], reports: [Report], tolerance: Durat
   }
 }
 
+// All that `padded` adds are near copies, under any name and with any reading, which don't beat
+// their originals and don't join two images into one.
+pub spec fn adds_only_copies(reports: [Report], padded: [Report], tolerance: Duration) -> Bool {
+  opaque
+  (every report in reports { padded.has(report) })
+    and (every added in padded {
+      any original in reports {
+        added.image.is_near(original.image, tolerance) and not added.beats(original)
+      }
+    })
+    and every a in reports {
+      every b in reports {
+        if is_one_image(a.image, b.image, padded, tolerance) {
+          is_one_image(a.image, b.image, reports, tolerance)
+        }
+      }
+    }
+}
+
 // Keeps one report of each image. Brokers pass an image on under other telescope names and with
 // rounded times, so it's recognized by its filter, and by a time within `tolerance` of another's.
 pub fn one_per_image(reports: [Report], tolerance: Duration) -> List<Report> {

@@ -1,8 +1,12 @@
 // The library's entry point: `vet` grades all the candidates for one gravitational wave event.
 
+part duplicates, proofs/duplicates
+
 import ./assessment { Assessment, Event, Nearby, Source, assess, only_own_reports_matter }
 import ./criteria { Criteria }
+import ./fading { earlier_detections_change_no_fading }
 import ./hosts { Galaxy, find_hosts }
+import ./light_curve { copies_change_no_curve, counted_images_are_apart, is_padded_with_copies }
 import ./matching {
   find_aliases, find_stars, first_listing, match_circle, names_aliases, names_star,
 }
@@ -105,28 +109,6 @@ spec fn is_matched(
     and names_star(each.evidence.variable_star, each.candidate, catalogs.variable_stars, criteria)
     and each.surroundings()
       .are_of(each.candidate.position, catalogs.galaxies, event.distance, criteria)
-}
-
-// Duplicate reports add no weight, and nor does their order matter, even to a refusal.
-pub proof fn duplicates_change_nothing(
-  event: Event,
-  candidates: [Source],
-  reports: [Report],
-  repeated: [Report],
-  catalogs: Catalogs,
-  criteria: Criteria,
-) {
-  require every report in reports { repeated.has(report) }
-  require every report in repeated { reports.has(report) }
-  claim if vet(event, candidates, reports, catalogs, criteria) returns plain {
-    vet(event, candidates, repeated, catalogs, criteria) returns padded and identical(plain, padded)
-  }
-
-  claim if vet(event, candidates, reports, catalogs, criteria) fails refusal {
-    vet(event, candidates, repeated, catalogs, criteria) fails same and identical(same, refusal)
-  }
-
-  same_reports_same_list(reports, repeated)
 }
 
 fn vet_distinct(

@@ -49,3 +49,118 @@ pub proof fn same_reports_same_count(
     tolerance,
   )
 }
+
+pub proof fn counted_images_are_apart(curve: LightCurve, reports: [Report], criteria: Criteria) {
+  require curve.counts_each_image_once(reports, criteria)
+  claim curve.has_no_copies(criteria)
+
+  tolerance = criteria.same_image_seconds * 1s
+  detected = sightings(reports, criteria)
+  usable = usable_reports(reports, criteria)
+  detections_are_apart(curve.since_event, curve.event_time, detected, tolerance)
+  limits_are_apart(curve.limits, usable, tolerance)
+  prove every detection in curve.since_event {
+    any report in usable { report.detection() == detection }
+  }
+}
+
+proof fn detections_are_apart(
+  listed: [Detection],
+  since: Moment,
+  reports: [Report],
+  tolerance: Duration,
+) {
+  require lists_detections(listed, since, reports, tolerance)
+  claim every at, detection in listed {
+    every i in 0..at { not detection.image.is_near(listed[i].image, tolerance) }
+  } by {
+    prove listed.has(detection) and listed.has(listed[i])
+    believed_reports_are_apart(reports, tolerance)
+  }
+}
+
+proof fn limits_are_apart(listed: [Limit], reports: [Report], tolerance: Duration) {
+  require lists_limits(listed, reports, tolerance)
+  claim every at, limit in listed {
+    every i in 0..at { not limit.image.is_near(listed[i].image, tolerance) }
+  } by {
+    prove listed.has(limit) and listed.has(listed[i])
+    believed_reports_are_apart(reports, tolerance)
+  }
+
+  claim every limit in listed {
+    every report in reports {
+      if report.reading is :detected(_, _) { not limit.image.is_near(report.image, tolerance) }
+    }
+  } by {
+    prove listed.has(limit)
+    if reports.first_where(each => each.limit() == limit and each.is_believed(reports, tolerance))
+        is some(believed) {
+      near_reports_are_one_image(believed, report, reports, tolerance)
+      prove report.beats(believed)
+    }
+  }
+}
+
+pub proof fn copies_change_no_curve(
+  a: LightCurve,
+  b: LightCurve,
+  reports: [Report],
+  padded: [Report],
+  criteria: Criteria,
+) {
+  require a.counts_each_image_once(reports, criteria), b.counts_each_image_once(padded, criteria)
+  require a.event_time == b.event_time, is_padded_with_copies(reports, padded, criteria)
+  claim a.since_event == b.since_event and a.limits == b.limits
+
+  tolerance = criteria.same_image_seconds * 1s
+  copies_change_no_detections(
+    a.since_event,
+    b.since_event,
+    a.event_time,
+    sightings(reports, criteria),
+    sightings(padded, criteria),
+    tolerance,
+  )
+  copies_change_no_limits(
+    a.limits,
+    b.limits,
+    usable_reports(reports, criteria),
+    usable_reports(padded, criteria),
+    tolerance,
+  )
+}
+
+proof fn copies_change_no_detections(
+  a: [Detection],
+  b: [Detection],
+  since: Moment,
+  reports: [Report],
+  padded: [Report],
+  tolerance: Duration,
+) {
+  require lists_detections(a, since, reports, tolerance),
+    lists_detections(b, since, padded, tolerance)
+  require adds_only_copies(reports, padded, tolerance)
+  claim a == b
+
+  copies_change_no_belief(reports, padded, tolerance)
+  prove every detection: Detection { a.has(detection) == b.has(detection) }
+  same_members_sorted(a, b, (x, y) => x.image.is_before(y.image))
+}
+
+proof fn copies_change_no_limits(
+  a: [Limit],
+  b: [Limit],
+  reports: [Report],
+  padded: [Report],
+  tolerance: Duration,
+) {
+  require lists_limits(a, reports, tolerance), lists_limits(b, padded, tolerance)
+  require adds_only_copies(reports, padded, tolerance)
+  claim a == b
+
+  copies_change_no_belief(reports, padded, tolerance)
+  prove every limit: Limit { a.has(limit) == b.has(limit) }
+  same_members_sorted(a, b, (x, y) => x.image.is_before(y.image))
+}

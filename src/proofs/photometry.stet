@@ -1,4 +1,4 @@
-// Why `one_per_image` keeps just the reports that are believed.
+// Why `one_per_image` keeps just the reports that are believed, and why copies don't change those.
 
 part of photometry
 
@@ -205,4 +205,70 @@ proof fn merged_are_believed(kept: [Report], ordered: [Report], tolerance: Durat
   }
 
   claim kept.all_distinct(report => (report.image.time, report.image.filter))
+}
+
+pub proof fn copies_change_no_belief(reports: [Report], padded: [Report], tolerance: Duration) {
+  require adds_only_copies(reports, padded, tolerance)
+  claim every report in reports {
+    if report.is_believed(reports, tolerance) { report.is_believed(padded, tolerance) }
+  } by {
+    prove every added in padded {
+      if is_one_image(report.image, added.image, padded, tolerance) { not added.beats(report) }
+    } by {
+      if reports.first_where(
+        each => added.image.is_near(each.image, tolerance) and not added.beats(each)
+      ) is some(original) {
+        near_reports_are_one_image(added, original, padded, tolerance)
+        one_image_chains(report.image, added.image, original.image, padded, tolerance)
+        beating_is_an_order(added, original, report)
+      }
+    }
+  }
+
+  claim every added in padded {
+    if added.is_believed(padded, tolerance) {
+      any same in reports {
+        same.image == added.image
+          and same.reading == added.reading
+          and same.is_believed(reports, tolerance)
+      }
+    }
+  } by {
+    if reports.first_where(
+      each => added.image.is_near(each.image, tolerance) and not added.beats(each)
+    ) is some(original) {
+      near_reports_are_one_image(added, original, padded, tolerance)
+      beating_is_an_order(added, original, original)
+      prove original.image == added.image and original.reading == added.reading
+      prove every other in reports {
+        if is_one_image(original.image, other.image, reports, tolerance) {
+          not other.beats(original)
+        }
+      } by {
+        more_reports_split_no_image(original.image, other.image, reports, padded, tolerance)
+        beating_is_an_order(other, added, original)
+      }
+    }
+  }
+}
+
+pub proof fn believed_reports_are_apart(reports: [Report], tolerance: Duration) {
+  claim every a in reports {
+    every b in reports {
+      if a.is_believed(reports, tolerance)
+          and b.is_believed(reports, tolerance)
+          and a.image.is_near(b.image, tolerance) {
+        a.image == b.image
+      }
+    }
+  } by {
+    near_reports_are_one_image(a, b, reports, tolerance)
+    beating_is_an_order(a, b, b)
+  }
+}
+
+// A check on `adds_only_copies`, since a condition that no copy could meet would prove anything.
+pub proof fn a_near_copy_is_a_copy(original: Report, added: Report, tolerance: Duration) {
+  require added.image.is_near(original.image, tolerance), not added.beats(original)
+  claim adds_only_copies([original], [original, added], tolerance)
 }

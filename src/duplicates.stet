@@ -1,0 +1,107 @@
+// The claims that duplicate reports add no weight.
+
+part of vetting
+
+// Exact copies change nothing, and nor does the order of the reports, even in a refusal.
+pub proof fn duplicates_change_nothing(
+  event: Event,
+  candidates: [Source],
+  reports: [Report],
+  repeated: [Report],
+  catalogs: Catalogs,
+  criteria: Criteria,
+) {
+  require every report in reports { repeated.has(report) }
+  require every report in repeated { reports.has(report) }
+  claim if vet(event, candidates, reports, catalogs, criteria) returns plain {
+    vet(event, candidates, repeated, catalogs, criteria) returns padded and identical(plain, padded)
+  }
+
+  claim if vet(event, candidates, reports, catalogs, criteria) fails refusal {
+    vet(event, candidates, repeated, catalogs, criteria) fails same and identical(same, refusal)
+  }
+
+  same_reports_same_list(reports, repeated)
+}
+
+// Two reports of one light, in one filter and within `same_image_seconds`, are never both counted,
+// whatever their names, telescopes and readings.
+pub proof fn near_copies_count_once(
+  event: Event,
+  candidates: [Source],
+  reports: [Report],
+  catalogs: Catalogs,
+  criteria: Criteria,
+) {
+  claim if vet(event, candidates, reports, catalogs, criteria) returns assessments {
+    every each in assessments { each.evidence.curve.has_no_copies(criteria) }
+  }
+
+  prove every each: Assessment {
+    if each.follows_rules(reports, event.time, criteria) {
+      each.evidence.curve.has_no_copies(criteria)
+    }
+  } by {
+    counted_images_are_apart(each.evidence.curve, each.own(reports), criteria)
+  }
+}
+
+// Near copies leave a candidate's band as it was. That leaves out a copy which beats its original,
+// joins two images, or puts a detection from after the event before it.
+pub proof fn near_copies_change_no_band(
+  event: Event,
+  candidates: [Source],
+  reports: [Report],
+  padded: [Report],
+  catalogs: Catalogs,
+  criteria: Criteria,
+) {
+  claim if vet(event, candidates, reports, catalogs, criteria) returns plain {
+    if vet(event, candidates, padded, catalogs, criteria) returns with_copies {
+      every a in plain {
+        every b in with_copies {
+          if a.candidate.name == b.candidate.name
+              and gets_only_copies(a, reports, padded, event.time, criteria) {
+            a.grade.band == b.grade.band
+          }
+        }
+      }
+    }
+  }
+
+  prove every a: Assessment {
+    every b: Assessment {
+      if is_vetted(a, event, candidates, reports, catalogs, criteria)
+          and is_vetted(b, event, candidates, padded, catalogs, criteria)
+          and a.candidate.name == b.candidate.name
+          and gets_only_copies(a, reports, padded, event.time, criteria) {
+        a.grade.band == b.grade.band
+      }
+    }
+  } by {
+    same_name_same_matches(a, b, event, candidates, catalogs, criteria)
+    copies_change_no_history(a, b, reports, padded, event.time, criteria)
+    same_evidence_same_band(a, b, event, criteria)
+  }
+}
+
+spec fn gets_only_copies(
+  each: Assessment,
+  reports: [Report],
+  padded: [Report],
+  event_time: Moment,
+  criteria: Criteria,
+) -> Bool {
+  opaque
+  is_padded_with_copies(each.own(reports), each.own(padded), criteria)
+    and (every report in reports { padded.has(report) })
+    and every added in padded {
+      if each.is_about(added)
+          and added.image.time < event_time
+          and added.reading is :detected(_, error) {
+        any original in reports {
+          each.is_about(original) and original.is_detection_before(event_time, error)
+        }
+      }
+    }
+}

@@ -1,0 +1,79 @@
+// Why near copies change no band.
+
+part of vetting
+
+spec fn is_vetted(
+  each: Assessment,
+  event: Event,
+  candidates: [Source],
+  reports: [Report],
+  catalogs: Catalogs,
+  criteria: Criteria,
+) -> Bool {
+  is_matched(each, event, candidates, catalogs, criteria)
+    and each.is_justified(event, criteria)
+    and each.follows_rules(reports, event.time, criteria)
+}
+
+proof fn same_name_same_matches(
+  a: Assessment,
+  b: Assessment,
+  event: Event,
+  candidates: [Source],
+  catalogs: Catalogs,
+  criteria: Criteria,
+) {
+  require is_matched(a, event, candidates, catalogs, criteria),
+    is_matched(b, event, candidates, catalogs, criteria)
+  require a.candidate.name == b.candidate.name
+  claim identical(a.candidate, b.candidate) and identical(a.evidence.hosting, b.evidence.hosting)
+  claim (a.evidence.variable_star is none) == (b.evidence.variable_star is none)
+  claim every report: Report { a.is_about(report) == b.is_about(report) }
+}
+
+proof fn copies_change_no_history(
+  a: Assessment,
+  b: Assessment,
+  reports: [Report],
+  padded: [Report],
+  event_time: Moment,
+  criteria: Criteria,
+) {
+  require a.follows_rules(reports, event_time, criteria),
+    b.follows_rules(padded, event_time, criteria)
+  require every report: Report { a.is_about(report) == b.is_about(report) }
+  require gets_only_copies(a, reports, padded, event_time, criteria)
+  claim have_same_photometry(a, b)
+
+  prove a.own(padded) == b.own(padded)
+
+  copies_change_no_curve(
+    a.evidence.curve,
+    b.evidence.curve,
+    a.own(reports),
+    b.own(padded),
+    criteria,
+  )
+}
+
+spec fn have_same_photometry(a: Assessment, b: Assessment) -> Bool {
+  (one, other) = (a.evidence, b.evidence)
+  one.curve.event_time == other.curve.event_time
+    and one.curve.since_event == other.curve.since_event
+    and one.curve.limits == other.curve.limits
+    and (one.history is :present(_)) == (other.history is :present(_))
+    and (one.history is :glimpsed(_)) == (other.history is :glimpsed(_))
+}
+
+proof fn same_evidence_same_band(a: Assessment, b: Assessment, event: Event, criteria: Criteria) {
+  require a.is_justified(event, criteria), b.is_justified(event, criteria)
+  require identical(a.candidate, b.candidate), identical(a.evidence.hosting, b.evidence.hosting)
+  require (a.evidence.variable_star is none) == (b.evidence.variable_star is none)
+  require have_same_photometry(a, b)
+  claim a.grade.band == b.grade.band
+
+  earlier_detections_change_no_fading(a.evidence.curve, b.evidence.curve, criteria)
+  prove identical(a.evidence.fading, b.evidence.fading)
+  prove (a.evidence.history is :absent(_)) == (b.evidence.history is :absent(_))
+  prove a.evidence.curve.is_seen_twice(criteria) == b.evidence.curve.is_seen_twice(criteria)
+}
