@@ -42,3 +42,14 @@ test "no spectrum is asked of a light that has vanished, or may not be real" {
   expect outcome([:outside_region, :seen_once]) == (:low, :repeat_image)
   expect outcome([:wrong_distance, :not_seen_since_event]) == (:low, :repeat_image)
 }
+
+test "each kind of missing evidence asks for the observation that would supply it" {
+  (finding, next) = each<(Finding, Observation)>(
+    (:host_distance_unknown, :host_redshift),
+    (:fading_unknown, :light_curve),
+    (:earlier_images_shallow, :archive_search),
+    (:no_earlier_image, :archive_search),
+    (:no_known_host, :deep_image),
+  )
+  expect outcome([:inside_region, finding]) == (:medium, next)
+}

@@ -351,3 +351,43 @@ test "a detection between two others joins them, but a limit or noise doesn't" {
   )[0].evidence.curve
   expect curve.since_event.size == images and curve.limits.is_empty()
 }
+
+test "each criterion for fading and hosts is the network's own" {
+  (criteria, finding) = each<(Criteria, Finding)>(
+    (Criteria { fast_fade: 1.5, peak_hours: 35 }, :fades_slowly),
+    (Criteria { fast_fade: 1.5, peak_hours: 36 }, :fading_unknown),
+    (Criteria { flare_fade: 0.7 }, :fades_too_fast),
+    (Criteria { flare_fade: 0.9 }, :fading_unknown),
+    (Criteria { fade_sigmas: 8.0 }, :fading_unknown),
+    (Criteria { fast_fade: 1.5, peak_hours: 35, fade_sigmas: 6.0 }, :fading_unknown),
+    (Criteria { calibration_error: 0.3 }, :fading_unknown),
+    (Criteria { fade_window_days: 1 }, :fading_unknown),
+    (Criteria { host_offset_kpc: 4.0 }, :no_known_host),
+    (Criteria { distance_sigmas: 0.5 }, :no_known_host),
+    (Criteria { distance_sigmas: 0.5, overlap_arcsec: 11.0 }, :wrong_distance),
+  )
+
+  // The light fades 1.0 ± 0.1 magnitudes a day, and is 5.8 kpc from this galaxy.
+  galaxy = Galaxy { ..catalogs().galaxies[0], distance: Distance { value: 130.0, error: 10.0 } }
+  for used in [Criteria {}, criteria] {
+    grade = vet(
+      event(),
+      [source("A", 0.0)],
+      kilonova("A"),
+      Catalogs { galaxies: [galaxy] },
+      used,
+    )[0].grade
+    expect (grade.detail(finding) is not none) == (used == criteria)
+  }
+}
+
+test "odd reports and criteria are graded without a panic" (
+  odd: List<(Name, Filter, Report)>,
+  criteria: Criteria,
+) {
+  reports = odd.map(((name, filter, report)) => {
+    Report { ..report, candidate: name.name, image: Image { ..report.image, filter: filter.name } }
+  })
+
+  expect vet(event(), trio(), reports, catalogs(), criteria).size == 3
+}
