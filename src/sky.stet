@@ -56,9 +56,11 @@ pub fn cross_match<Entry: Copy + Owned>(
       }))
     }
 
-    held = held_by(circle_of(entry), south_to_north)
-    prove every at, position in positions { held.has(at) == is_within(position, circle_of(entry)) }
-    add_to_each(edit matches, held, entry)
+    prove every at, position in positions {
+      is_held(at, circle_of(entry), south_to_north) == is_within(position, circle_of(entry))
+    }
+
+    add_matches(edit matches, entry, circle_of(entry), south_to_north)
   }
 
   matches
@@ -81,48 +83,42 @@ fn by_declination(positions: [Position]) -> List<Indexed> {
 }
 
 // Only the strip of sky between the circle's southern and northern ends is searched.
-fn held_by(circle: Circle, south_to_north: [Indexed]) -> List<Int> {
+fn add_matches<Entry: Copy + Owned>(
+  edit matches: List<List<Entry>>,
+  entry: Entry,
+  circle: Circle,
+  south_to_north: [Indexed],
+) {
   proved require south_to_north.sorted((a, b) => a.position.dec < b.position.dec)
   proved require south_to_north.all_distinct(each => each.at)
-  claim result.all_distinct(at => at)
-  claim every at: Int {
-    result.has(at) == south_to_north.any(each => each.at == at and is_within(each.position, circle))
-  }
+  claim is_added_where_held(matches, old matches, entry, circle, south_to_north)
 
   south = circle.center.dec - circle.radius - rounding_allowance
   north = circle.center.dec + circle.radius + rounding_allowance
   first = south_to_north.partition_point(each => not (south <= each.position.dec))
-  var held = List<Int>()
   for next in first..south_to_north.size {
-    invariant held.all_distinct(at => at)
-    invariant every at: Int {
-      held.has(at)
-        == south_to_north[..next].any(each => each.at == at and is_within(each.position, circle))
-    }
+    invariant is_added_where_held(matches, old matches, entry, circle, south_to_north[..next])
 
     each = south_to_north[next]
-    if not (each.position.dec <= north) { break }
-    if circle.holds(each.position) { held.push(each.at) }
+    if each.position.dec > north { break }
+    if circle.holds(each.position) { matches[each.at].push(entry) }
   }
-
-  held
 }
 
-fn add_to_each<Entry: Copy + Owned>(edit lists: List<List<Entry>>, chosen: [Int], entry: Entry) {
-  proved require chosen.all_distinct(at => at)
-  claim lists.size == old lists.size
-  claim every at, list in old lists {
-    identical(lists[at], if chosen.has(at) { list + [entry] } else { list })
+spec fn is_added_where_held<Entry: Exact>(
+  now: [List<Entry>],
+  before: [List<Entry>],
+  entry: Entry,
+  circle: Circle,
+  searched: [Indexed],
+) -> Bool {
+  now.size == before.size and every at, list in before {
+    identical(now[at], if is_held(at, circle, searched) { list + [entry] } else { list })
   }
+}
 
-  for done, target in chosen {
-    invariant lists.size == old lists.size
-    invariant every at, list in old lists {
-      identical(lists[at], if chosen[..done].has(at) { list + [entry] } else { list })
-    }
-
-    lists[target].push(entry)
-  }
+spec fn is_held(at: Int, circle: Circle, searched: [Indexed]) -> Bool {
+  searched.any(each => each.at == at and is_within(each.position, circle))
 }
 
 // Widens the strip that's searched, so that `holds` alone decides a match at its edge.
