@@ -79,7 +79,6 @@ pub proof fn near_copies_change_no_band(
       }
     }
   } by {
-    same_name_same_matches(a, b, event, candidates, catalogs, criteria)
     copies_change_no_history(a, b, reports, padded, event.time, criteria)
     same_evidence_same_band(a, b, event, criteria)
   }

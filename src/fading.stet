@@ -158,11 +158,3 @@ fn vanishing_pace(rate: F64, is_seen_later: Bool, criteria: Criteria) -> Pace {
 }
 
 pub fn days(duration: Duration) -> F64 { duration.float_seconds() / 86_400.0 }
-
-pub proof fn earlier_detections_change_no_fading(a: LightCurve, b: LightCurve, criteria: Criteria) {
-  require a.is_in_order(),
-    a.event_time == b.event_time,
-    a.since_event == b.since_event,
-    a.limits == b.limits
-  claim identical(fading_of(a, criteria), fading_of(b, criteria))
-}

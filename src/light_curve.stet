@@ -4,8 +4,8 @@ part proofs/light_curve
 
 import ./criteria { Criteria }
 import ./photometry {
-  Detection, Limit, Report, adds_only_copies, are_the_believed, believed_reports_are_apart,
-  copies_change_no_belief, near_reports_are_one_image, one_per_image, same_reports_same_beliefs,
+  Detection, Limit, Report, adds_only_copies, are_the_believed, copies_change_no_belief,
+  one_per_image, same_reports_same_beliefs,
 }
 
 // `since_event` and `limits` have one entry for each image, in order of time.

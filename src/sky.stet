@@ -49,15 +49,10 @@ pub fn cross_match<Entry: Copy + Owned>(
   south_to_north = by_declination(positions)
   var matches = List.filled(positions.size, List<Entry>())
   for done, entry in catalog {
-    invariant matches.size == positions.size
     invariant every at, position in positions {
       identical(matches[at], catalog[..done].filter(earlier => {
         is_within(position, circle_of(earlier))
       }))
-    }
-
-    prove every at, position in positions {
-      is_held(at, circle_of(entry), south_to_north) == is_within(position, circle_of(entry))
     }
 
     add_matches(edit matches, entry, circle_of(entry), south_to_north)

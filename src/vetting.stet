@@ -4,14 +4,12 @@ part duplicates, proofs/duplicates
 
 import ./assessment { Assessment, Event, Nearby, Source, assess, only_own_reports_matter }
 import ./criteria { Criteria }
-import ./fading { earlier_detections_change_no_fading }
 import ./hosts { Galaxy, find_hosts }
 import ./light_curve { copies_change_no_curve, counted_images_are_apart, is_padded_with_copies }
 import ./matching {
   find_aliases, find_stars, first_listing, match_circle, names_aliases, names_star,
 }
 import ./photometry { Report, distinct_reports, same_reports_same_list }
-import ./sky
 
 pub data Catalogs { galaxies: List<Galaxy> = [], variable_stars: List<Source> = [] }
 
@@ -149,7 +147,6 @@ fn check_positions(candidates: [Source], criteria: Criteria) {
 
   var firsts = Map<Text, Source>()
   for at, source in candidates {
-    invariant positions_agree(candidates[..at], criteria)
     invariant every name: Text {
       identical(firsts.get(name), first_listing(name, candidates[..at]))
     }
@@ -202,7 +199,6 @@ fn assess_all(
   claim result.size == candidates.size
   claim every at, each in result { identical(each.candidate, candidates[at]) }
   claim every each in result { is_matched(each, event, candidates, catalogs, criteria) }
-
   claim every each in result { each.is_justified(event, criteria) }
   claim every each in result { each.follows_rules(reports, event.time, criteria) }
 

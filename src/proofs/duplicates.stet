@@ -15,22 +15,6 @@ spec fn is_vetted(
     and each.follows_rules(reports, event.time, criteria)
 }
 
-proof fn same_name_same_matches(
-  a: Assessment,
-  b: Assessment,
-  event: Event,
-  candidates: [Source],
-  catalogs: Catalogs,
-  criteria: Criteria,
-) {
-  require is_matched(a, event, candidates, catalogs, criteria),
-    is_matched(b, event, candidates, catalogs, criteria)
-  require a.candidate.name == b.candidate.name
-  claim identical(a.candidate, b.candidate) and identical(a.evidence.hosting, b.evidence.hosting)
-  claim (a.evidence.variable_star is none) == (b.evidence.variable_star is none)
-  claim every report: Report { a.is_about(report) == b.is_about(report) }
-}
-
 proof fn copies_change_no_history(
   a: Assessment,
   b: Assessment,
@@ -72,8 +56,5 @@ proof fn same_evidence_same_band(a: Assessment, b: Assessment, event: Event, cri
   require have_same_photometry(a, b)
   claim a.grade.band == b.grade.band
 
-  earlier_detections_change_no_fading(a.evidence.curve, b.evidence.curve, criteria)
-  prove identical(a.evidence.fading, b.evidence.fading)
   prove (a.evidence.history is :absent(_)) == (b.evidence.history is :absent(_))
-  prove a.evidence.curve.is_seen_twice(criteria) == b.evidence.curve.is_seen_twice(criteria)
 }

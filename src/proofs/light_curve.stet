@@ -59,9 +59,6 @@ pub proof fn counted_images_are_apart(curve: LightCurve, reports: [Report], crit
   usable = usable_reports(reports, criteria)
   detections_are_apart(curve.since_event, curve.event_time, detected, tolerance)
   limits_are_apart(curve.limits, usable, tolerance)
-  prove every detection in curve.since_event {
-    any report in usable { report.detection() == detection }
-  }
 }
 
 proof fn detections_are_apart(
@@ -73,9 +70,6 @@ proof fn detections_are_apart(
   require lists_detections(listed, since, reports, tolerance)
   claim every at, detection in listed {
     every i in 0..at { not detection.image.is_near(listed[i].image, tolerance) }
-  } by {
-    prove listed.has(detection) and listed.has(listed[i])
-    believed_reports_are_apart(reports, tolerance)
   }
 }
 
@@ -83,21 +77,11 @@ proof fn limits_are_apart(listed: [Limit], reports: [Report], tolerance: Duratio
   require lists_limits(listed, reports, tolerance)
   claim every at, limit in listed {
     every i in 0..at { not limit.image.is_near(listed[i].image, tolerance) }
-  } by {
-    prove listed.has(limit) and listed.has(listed[i])
-    believed_reports_are_apart(reports, tolerance)
   }
 
   claim every limit in listed {
     every report in reports {
       if report.reading is :detected(_, _) { not limit.image.is_near(report.image, tolerance) }
-    }
-  } by {
-    prove listed.has(limit)
-    if reports.first_where(each => each.limit() == limit and each.is_believed(reports, tolerance))
-        is some(believed) {
-      near_reports_are_one_image(believed, report, reports, tolerance)
-      prove report.beats(believed)
     }
   }
 }
@@ -145,7 +129,6 @@ proof fn copies_change_no_detections(
   claim a == b
 
   copies_change_no_belief(reports, padded, tolerance)
-  prove every detection: Detection { a.has(detection) == b.has(detection) }
   same_members_sorted(a, b, (x, y) => x.image.is_before(y.image))
 }
 
@@ -161,6 +144,5 @@ proof fn copies_change_no_limits(
   claim a == b
 
   copies_change_no_belief(reports, padded, tolerance)
-  prove every limit: Limit { a.has(limit) == b.has(limit) }
   same_members_sorted(a, b, (x, y) => x.image.is_before(y.image))
 }

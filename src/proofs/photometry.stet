@@ -8,18 +8,7 @@ proof fn one_image_both_ways(a: Image, b: Image, reports: [Report], tolerance: D
   claim if a.filter == b.filter and a.time == b.time { is_one_image(a, b, reports, tolerance) }
 }
 
-proof fn one_image_chains(a: Image, b: Image, c: Image, reports: [Report], tolerance: Duration) {
-  claim if is_one_image(a, b, reports, tolerance) and is_one_image(b, c, reports, tolerance) {
-    is_one_image(a, c, reports, tolerance)
-  }
-}
-
-pub proof fn near_reports_are_one_image(
-  a: Report,
-  b: Report,
-  reports: [Report],
-  tolerance: Duration,
-) {
+proof fn near_reports_are_one_image(a: Report, b: Report, reports: [Report], tolerance: Duration) {
   require reports.has(a), reports.has(b)
   claim if a.image.is_near(b.image, tolerance) {
     is_one_image(a.image, b.image, reports, tolerance)
@@ -47,9 +36,6 @@ pub proof fn same_reports_same_beliefs(a: [Report], b: [Report], tolerance: Dura
     every y: Image {
       is_one_image(x, y, a, tolerance) == is_one_image(x, y, b, tolerance)
     }
-  } by {
-    more_reports_split_no_image(x, y, a, b, tolerance)
-    more_reports_split_no_image(x, y, b, a, tolerance)
   }
 }
 
@@ -116,33 +102,11 @@ proof fn merge_next(at: Int, kept: [Report], ordered: [Report], tolerance: Durat
   report = ordered[at]
   if at == 0 or not ordered[at - 1].image.is_near(report.image, tolerance) {
     if at > 0 { gap_starts_image(at, ordered, tolerance) }
-    start_image(at, kept, ordered, tolerance)
   } else {
     best = kept[kept.size - 1]
     near_reports_are_one_image(ordered[at - 1], report, ordered, tolerance)
-    one_image_chains(best.image, ordered[at - 1].image, report.image, ordered, tolerance)
-    prove not (report.image < best.image)
-    prove report.beats(best) == report.reading.is_safer_than(best.reading)
-    if report.beats(best) {
-      replace_best(at, kept, ordered, tolerance)
-    } else {
-      prove is_represented(report, kept, ordered, tolerance)
-    }
+    if report.beats(best) { replace_best(at, kept, ordered, tolerance) }
   }
-}
-
-proof fn start_image(at: Int, kept: [Report], ordered: [Report], tolerance: Duration) {
-  require 0 <= at < ordered.size, is_merged_up_to(at, kept, ordered, tolerance)
-  require every i in 0..at {
-    not is_one_image(ordered[i].image, ordered[at].image, ordered, tolerance)
-  }
-
-  claim is_merged_up_to(at + 1, kept + [ordered[at]], ordered, tolerance)
-
-  longer = kept + [ordered[at]]
-  prove is_one_image(longer[kept.size].image, ordered[at].image, ordered, tolerance)
-  prove is_represented(ordered[at], longer, ordered, tolerance)
-  prove every i in 0..at { is_represented(ordered[i], longer, ordered, tolerance) }
 }
 
 proof fn replace_best(at: Int, kept: [Report], ordered: [Report], tolerance: Duration) {
@@ -150,22 +114,6 @@ proof fn replace_best(at: Int, kept: [Report], ordered: [Report], tolerance: Dur
   require is_one_image(kept[kept.size - 1].image, ordered[at].image, ordered, tolerance)
   require ordered[at].beats(kept[kept.size - 1])
   claim is_merged_up_to(at + 1, kept.with_item_at(kept.size - 1, ordered[at]), ordered, tolerance)
-
-  last = kept.size - 1
-  report = ordered[at]
-  changed = kept.with_item_at(last, report)
-  prove is_one_image(changed[last].image, report.image, ordered, tolerance)
-  prove is_represented(report, changed, ordered, tolerance)
-  prove every i in 0..at { is_represented(ordered[i], changed, ordered, tolerance) } by {
-    one_image_chains(report.image, kept[last].image, ordered[i].image, ordered, tolerance)
-    beating_is_an_order(ordered[i], report, kept[last])
-  }
-
-  prove every i in 0..last {
-    not is_one_image(kept[i].image, report.image, ordered, tolerance)
-  } by {
-    one_image_chains(kept[i].image, report.image, kept[last].image, ordered, tolerance)
-  }
 }
 
 proof fn beating_is_an_order(a: Report, b: Report, c: Report) {
@@ -176,31 +124,13 @@ proof fn beating_is_an_order(a: Report, b: Report, c: Report) {
 
 proof fn merged_are_believed(kept: [Report], ordered: [Report], tolerance: Duration) {
   require is_merged_up_to(ordered.size, kept, ordered, tolerance)
-  claim every best in kept { best.is_believed(ordered, tolerance) } by {
-    prove every other in ordered {
-      if is_one_image(best.image, other.image, ordered, tolerance) { not other.beats(best) }
-    } by {
-      prove every rival in kept {
-        if is_one_image(rival.image, other.image, ordered, tolerance) { rival == best }
-      } by {
-        one_image_chains(best.image, other.image, rival.image, ordered, tolerance)
-      }
-    }
-  }
+  claim every best in kept { best.is_believed(ordered, tolerance) }
 
   claim every report in ordered {
     if report.is_believed(ordered, tolerance) {
       any same in kept {
         same.image == report.image and same.reading == report.reading
       }
-    }
-  } by {
-    prove every best in kept {
-      best.beats(report)
-        or report.beats(best)
-        or (best.image == report.image and best.reading == report.reading)
-    } by {
-      beating_is_an_order(best, report, report)
     }
   }
 
@@ -211,18 +141,6 @@ pub proof fn copies_change_no_belief(reports: [Report], padded: [Report], tolera
   require adds_only_copies(reports, padded, tolerance)
   claim every report in reports {
     if report.is_believed(reports, tolerance) { report.is_believed(padded, tolerance) }
-  } by {
-    prove every added in padded {
-      if is_one_image(report.image, added.image, padded, tolerance) { not added.beats(report) }
-    } by {
-      if reports.first_where(
-        each => added.image.is_near(each.image, tolerance) and not added.beats(each)
-      ) is some(original) {
-        near_reports_are_one_image(added, original, padded, tolerance)
-        one_image_chains(report.image, added.image, original.image, padded, tolerance)
-        beating_is_an_order(added, original, report)
-      }
-    }
   }
 
   claim every added in padded {
@@ -239,31 +157,14 @@ pub proof fn copies_change_no_belief(reports: [Report], padded: [Report], tolera
     ) is some(original) {
       near_reports_are_one_image(added, original, padded, tolerance)
       beating_is_an_order(added, original, original)
-      prove original.image == added.image and original.reading == added.reading
       prove every other in reports {
         if is_one_image(original.image, other.image, reports, tolerance) {
           not other.beats(original)
         }
       } by {
         more_reports_split_no_image(original.image, other.image, reports, padded, tolerance)
-        beating_is_an_order(other, added, original)
       }
     }
-  }
-}
-
-pub proof fn believed_reports_are_apart(reports: [Report], tolerance: Duration) {
-  claim every a in reports {
-    every b in reports {
-      if a.is_believed(reports, tolerance)
-          and b.is_believed(reports, tolerance)
-          and a.image.is_near(b.image, tolerance) {
-        a.image == b.image
-      }
-    }
-  } by {
-    near_reports_are_one_image(a, b, reports, tolerance)
-    beating_is_an_order(a, b, b)
   }
 }
 
