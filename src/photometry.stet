@@ -30,12 +30,25 @@ pub spec fn Image.is_near(self, other: Image, tolerance: Duration) -> Bool {
 pub data Detection { image: Image, magnitude: Magnitude, error: MagnitudeGap }
 pub data Limit { image: Image, depth: Magnitude }
 
+// Other claims read a report through this and `limit`, so each has a claim of its own.
 pub fn Report.detection(self) -> Detection? {
+  claim if result is some(seen) {
+    seen.image == @image and @reading == :detected(seen.magnitude, seen.error)
+  } else {
+    @reading is :not_seen(_)
+  }
+
   :detected(magnitude, error) = @reading else return none
   Detection { image: @image, magnitude, error }
 }
 
 pub fn Report.limit(self) -> Limit? {
+  claim if result is some(limit) {
+    limit.image == @image and @reading == :not_seen(limit.depth)
+  } else {
+    @reading is :detected(_, _)
+  }
+
   :not_seen(depth) = @reading else return none
   Limit { image: @image, depth }
 }
