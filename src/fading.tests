@@ -51,6 +51,12 @@ test "a color isn't fading, and the blue filter may fade first" {
   expect fading(red[..] + blue) is some(Fading { filter: "g", pace: :fast, .. })
 }
 
+test "too fast in one filter beats fast in another, whichever is seen first" {
+  start = each(6h, 18h)
+  flare = [seen(start, 18.0, filter: "g"), seen(start + 1h, 19.5, filter: "g")]
+  expect pace(flare[..] + [seen(12h, 19.0), seen(36h, 20.0)]) == :too_fast
+}
+
 test "reports from before the event or after the window are left out" {
   expect fading([seen(-24h, 18.0), seen(24h, 20.0), seen(337h, 20.0), not_seen(338h, 30.0)]) is none
 }
@@ -60,6 +66,20 @@ test "vanishing from a deep image gives a least rate" {
   expect pace(vanished) == :fast and rate(vanished).is_near(1.0, 1e-9)
   expect pace([seen(12h, 20.0), not_seen(252h, 21.0)]) == :unclear
   expect pace([seen(12h, 20.0), not_seen(13h, 21.0)]) == :too_fast
+}
+
+test "a least rate is judged by the network's thresholds" {
+  (criteria, expected) = each<(Criteria, Pace)>(
+    (Criteria { fast_fade: 1.01 }, :unclear),
+    (Criteria { fast_fade: 1.0, flare_fade: 1.0 }, :fast),
+    (Criteria { flare_fade: 0.99 }, :too_fast),
+  )
+  expect pace([seen(12h, 20.0), not_seen(36h, 21.05)], criteria) == expected
+}
+
+test "if neither a fit nor a limit settles the pace, the fit is given" {
+  expect fading([seen(12h, 20.0), seen(13h, 20.0), not_seen(252h, 21.0)])
+    is some(Fading { pace: :unclear, estimate: :fitted(_), .. })
 }
 
 test "vanishing from a shallow image, or one in another filter, shows nothing" {

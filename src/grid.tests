@@ -45,6 +45,13 @@ test "a cropped grid isn't scaled up, and says which regions it covers" {
   expect not Grid(1.0, []).covers(0.5)
 }
 
+test "a grid's total may be off by a hundredth, and no more" {
+  grid = Grid(1.0, [cell(0.5, 0.5, 0.9)])
+  expect grid.covers(0.909) and not grid.covers(0.911)
+  expect Grid(1.0, [cell(0.5, 0.5, 1.0), cell(1.5, 0.5, 0.009)]) succeeds
+  expect Grid(1.0, [cell(0.5, 0.5, 1.0), cell(1.5, 0.5, 0.011)]) fails :over_one(_)
+}
+
 test "a grid that can't be right is refused" {
   expect Grid(1.0, [cell(10.0, 0.5, 1.0)]) fails :off_center(_)
   expect Grid(1.0, [cell(10.5, 0.25, 1.0)]) fails :off_center(_)
