@@ -1,7 +1,7 @@
 # Notes
 
 ## Open questions about the spec
-None.
+- **Can a report say which exposure it's from?** Reports have no such field, so an image is known only by its filter and its time, and two real images can be taken for one. A shallow image from another telescope then cancels a deep one that's within `same_image_seconds` of it. And a copy whose time falls between two close exposures joins them, so only one counts. Either can move a band up or down. Both are kept, since otherwise a disputed depth could prove absence, or a copy could count twice. A network whose times are exact can lower `same_image_seconds`.
 
 ## Rules that must always hold
 1. An image too shallow to show an object never counts as proof of its absence.

@@ -98,15 +98,20 @@ fn main() {
 ```
 
 ## What's proved, and what's tested
-These are proved of what `vet` returns, for any input and criteria:
-- Every candidate appears exactly once, and so in exactly one band.
-- A confirmed detection before the event rules a candidate out, whether it's under its own name or one that's given as the same light. Nothing else does, apart from a match with a variable star. Finding those other names and stars by position is only tested.
-- An image is given as showing that an object was absent, or has vanished, only if it goes deeper than a reported detection of that object in the same filter. The margin, which detection it's compared with, and that shallow images change no band are only tested.
-- A fit whose least drop is at most `flare_drop` never gets a candidate called too fast. The fit's rate, error and span of time, that a larger flare is recognized, and that the rate alone decides at 0 are only tested.
-- Repeating reports exactly, or reordering them, changes nothing in any assessment. That a copy with another telescope's name or a rounded time adds no weight is only tested.
-- Every candidate has a reason, and has a next observation unless it's ruled out.
-- Input isn't refused if the grid holds the credible region, the candidates' names differ, and each report is of one of them.
+These are proved of what `vet` returns, for any input and criteria. Each says where its proof stops.
+- **One band each.** Every candidate appears exactly once.
+- **The table of bands.** A candidate's band is the one that the table above gives for its evidence. It has a reason for each finding that holds, and for no other. The credible level of a position, the pace of fading and the reasons' wording are only tested.
+- **Ruling out.** A confirmed detection before the event rules a candidate out, under its own name or any of its other names. Nothing else does, apart from a match with a variable star.
+- **Matching.** A candidate's other names are just the other candidates within the match radius, each at its first listed position. It matches a variable star if a listed one is within that radius, and only then. The angle between two positions is only tested, as is that it's never less than their difference in declination, which the search relies on.
+- **Hosts.** A candidate has a plausible host just if a galaxy that may be in range is close enough, and only a galaxy whose distance is known counts against it. What's in range, what's close enough, and whether a nearby galaxy at the wrong distance does count against it are only tested.
+- **Each image counts once.** The detections since the event, and the limits, that are counted are just the believed account of each image, by the rule in NOTES.md. So no two of them are in one filter and within `same_image_seconds`, whatever their names, telescopes and magnitudes, and no limit changes which detections count.
+- **Depth.** An object is called new just if it has no detection before the event, and a counted image from between the lookback and its discovery is deep enough for the discovery and for the first detection in the image's filter. It's said to have vanished only from an image that's deep enough for the last detection before it in that filter. Deep enough is more than `depth_margin` past the magnitude and its error. That a shallow image changes no band, except by canceling a limit that it's taken to be the same image as, is only tested.
+- **Exact copies.** Repeating reports, or reordering them, changes nothing in any assessment or refusal.
+- **Near copies.** Copies within `same_image_seconds` of their originals change no band, even with another telescope, magnitude or name for the light. That leaves out three kinds, which can: a copy that's believed in place of its original, one that joins two images into one, and one that puts a detection from after the event before it.
+- **Small drops.** A fit whose least drop is at most `flare_drop` never gets a candidate called too fast. The fit's rate, error and span of time, that a larger flare is recognized, and that the rate alone decides at 0 are only tested.
+- **What to do next.** Every candidate has a reason, and has a next observation unless it's ruled out. That's a spectrum for a high candidate, and never for a light that hasn't been seen twice. The rest of the choice is only tested.
+- **Refusals.** Input is accepted just if the grid covers the credible region, each name that's listed again is within the match radius of its first position, and each report is of a listed candidate. How far short a grid may fall is only tested.
 
-The rest is only tested: the sky geometry, credible levels, hosts, fading rates, the choice among high, medium and low, which observation comes next, and reading and printing. The tests use made-up data, and the defaults haven't been tuned on real events. Numbers' ranges are checked as they're read.
+Reading and printing are only tested, and so is that `vet` doesn't panic. The tests use made-up data, and the defaults haven't been tuned on real events. Numbers' ranges are checked at run time, as they're read.
 
-test/large.sh grades 4,000 candidates, with 400,000 reports, a million grid cells and a million galaxies. That takes about a second and 330 MB.
+test/large.sh grades 4,000 candidates, with 400,000 reports, a million grid cells and a million galaxies. That takes one or two seconds and 340 MB.
