@@ -145,12 +145,19 @@ pub fn LightCurve.new(reports: [Report], event_time: Moment, criteria: Criteria)
   LightCurve {
     event_time,
     // These are never counted, so all are kept, and merging images can't lose an earlier sighting.
-    before_event: detected
-      .filter_map(report => report.detection())
-      .filter(detection => detection.image.time < event_time),
+    before_event: detections_before(event_time, detected),
     since_event,
     limits,
   }
+}
+
+fn detections_before(time: Moment, reports: [Report]) -> List<Detection> {
+  claim every detection: Detection {
+    result.has(detection)
+      == (detection.image.time < time and reports.any(report => report.detection() == detection))
+  }
+
+  reports.filter_map(report => report.detection()).filter(detection => detection.image.time < time)
 }
 
 fn detections_since(since: Moment, reports: [Report], tolerance: Duration) -> List<Detection> {
