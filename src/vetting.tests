@@ -146,6 +146,12 @@ test "a larger drop is too fast, and so is vanishing, whatever flare_drop is" {
   expect grade.detail(:fades_too_fast) == "too fast for a counterpart: {change}"
 }
 
+test "a flare that's seen again after the window is still too fast" {
+  flare = [seen(11h, 18.1, filter: "g"), seen(12h, 18.1), not_seen(13h, 21.0)]
+  expect new_light(flare).band == :low
+  expect new_light(flare[..] + [seen(720h, 18.0, filter: each("g", "r"))]) == new_light(flare)
+}
+
 // Generated reports use few values, so that they often share a candidate, a filter or an image.
 // A and B are one light, and C is another.
 type Name = a | b | c
