@@ -183,3 +183,41 @@ test "a flare's least drop has to be more than flare_drop, to the thousandth" (
     expect pace(unused[..] + pair, criteria) == if excess > 0 { Pace.too_fast } else { :unclear }
   }
 }
+
+// Generated reports fall in the first day after some start, where they can show any pace.
+type Filter = g | r
+type Hour = Int where 1 <= it <= 24
+type Level = Int where 0 <= it <= 5
+type Draft { filter: Filter, hour: Hour, level: Level }
+type Drafts = List<Draft> where it.size <= 4
+
+fn detections(drafts: [Draft], start: Duration = 0s) -> List<Report> {
+  drafts.map(draft => {
+    seen(
+      start + draft.hour * 1h,
+      thousandths(18_000 + 300 * draft.level),
+      filter: draft.filter.name,
+    )
+  })
+}
+
+// These are on the half hour, so none is the same image as a detection.
+fn limits(drafts: [Draft], start: Duration = 0s) -> List<Report> {
+  drafts.map(draft => {
+    not_seen(
+      start + draft.hour * 1h + 30m,
+      thousandths(19_000 + 800 * draft.level),
+      draft.filter.name,
+    )
+  })
+}
+
+test "reports from outside the window change no fading" (
+  inside: (Drafts, Drafts),
+  outside: (Drafts, Drafts),
+) {
+  reports = detections(inside.0) + limits(inside.1)
+  start = each(-25h, 336h)
+  expect fading(reports + detections(outside.0, start) + limits(outside.1, start))
+    == fading(reports)
+}
