@@ -138,7 +138,8 @@ fn vanishing(
 
   limit = try later.max_by(limit => least_rate(last, limit))
   rate = least_rate(last, limit)
-  is_seen_later = curve.since_event.any(detection => detection.image.time > limit.image.time)
+  is_seen_later =
+    curve.since_event.any(detection => limit.image.time < detection.image.time <= window_end)
   pace = vanishing_pace(rate, is_seen_later, criteria)
   Fading { filter: last.image.filter, pace, estimate: :at_least(rate, limit) }
 }
