@@ -152,6 +152,16 @@ test "a flare that's seen again after the window is still too fast" {
   expect new_light(flare[..] + [seen(720h, 18.0, filter: each("g", "r"))]) == new_light(flare)
 }
 
+test "an image that's doubted doesn't hide what a later one shows" {
+  (limit, finding) =
+    each((not_seen(15h, 22.0), Finding.fades_too_fast), (not_seen(36h, 21.5), Finding.fades_fast))
+  reports = [seen(12h, 20.0), seen(14h, 20.0, filter: "i"), limit]
+  expect new_light(reports).detail(finding) is not none
+
+  // The light was seen in i after this image missed it.
+  expect new_light(reports[..] + [not_seen(13h, 22.0)]) == new_light(reports)
+}
+
 // Generated reports use few values, so that they often share a candidate, a filter or an image.
 // A and B are one light, and C is another.
 type Name = a | b | c
