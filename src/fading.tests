@@ -221,3 +221,17 @@ test "reports from outside the window change no fading" (
   expect fading(reports + detections(outside.0, start) + limits(outside.1, start))
     == fading(reports)
 }
+
+test "the pace is the most telling that any one limit would give" (
+  sightings: Drafts,
+  images: List<Draft>,
+) {
+  reports = detections(sightings) + limits(images) + [seen(0s, 18.0)]
+  curve = LightCurve(reports, event_time, Criteria {})
+  choices = curve.limits.map(limit => List.filled(1, limit)) + [List<Limit>()]
+  paces = choices.filter_map(alone => {
+    fading_of(LightCurve { ..curve, limits: alone }, Criteria {})?.pace
+  })
+
+  expect pace(reports) == paces.min_by(each => Int(each))
+}
