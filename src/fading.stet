@@ -136,12 +136,19 @@ fn vanishing(
       and limit.would_show(last, criteria.depth_margin)
   })
 
-  limit = try later.max_by(limit => least_rate(last, limit))
-  rate = least_rate(last, limit)
-  is_seen_later =
-    curve.since_event.any(detection => limit.image.time < detection.image.time <= window_end)
-  pace = vanishing_pace(rate, is_seen_later, criteria)
-  Fading { filter: last.image.filter, pace, estimate: :at_least(rate, limit) }
+  latest = curve.since_event.last_where(detection => detection.image.time <= window_end)
+    else panic("`last` is in the window")
+
+  // The highest rate may be from an image that's doubted, so the most telling pace comes first.
+  limit = try later.min_by(limit => {
+    (Int(vanishing_pace(last, limit, latest.image.time, criteria)), -least_rate(last, limit))
+  })
+
+  Fading {
+    filter: last.image.filter,
+    pace: vanishing_pace(last, limit, latest.image.time, criteria),
+    estimate: :at_least(least_rate(last, limit), limit),
+  }
 }
 
 fn least_rate(last: Detection, limit: Limit) -> F64 {
@@ -150,9 +157,10 @@ fn least_rate(last: Detection, limit: Limit) -> F64 {
 
 // A lower bound can never show that fading is slow. And if an object vanished at once but was then
 // seen in another filter, the image is likelier to be at fault.
-fn vanishing_pace(rate: F64, is_seen_later: Bool, criteria: Criteria) -> Pace {
+fn vanishing_pace(last: Detection, limit: Limit, last_seen: Moment, criteria: Criteria) -> Pace {
+  rate = least_rate(last, limit)
   if rate > criteria.flare_fade {
-    return if is_seen_later { :unclear } else { :too_fast }
+    return if last_seen > limit.image.time { :unclear } else { :too_fast }
   }
 
   if rate >= criteria.fast_fade { :fast } else { :unclear }
