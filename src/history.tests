@@ -43,6 +43,12 @@ test "an image isn't made deep enough by the object brightening later" {
     is :too_shallow(_)
 }
 
+test "a discovery in several filters at once is as faint as the faintest" {
+  discovery = [seen(5h, 19.0), seen(5h, 21.5, filter: each("g", "z")), seen(60h, 19.0, filter: "i")]
+  expect history(discovery[..] + [not_seen(-24h, 21.0, filter: "i")]) is :too_shallow(_)
+  expect history(discovery[..] + [not_seen(-24h, 22.1, filter: "i")]) is :absent(_)
+}
+
 test "an image is judged by a detection in its own filter" {
   red = [not_seen(-24h, 21.0, filter: "g"), seen(5h, 19.0, filter: "i")]
   expect history(red) == :unknown
