@@ -22,14 +22,18 @@ pub spec fn History.judges_depth(self, curve: LightCurve, criteria: Criteria) ->
   }
 }
 
-// The image is from between the lookback and the discovery, and is deep enough both for the
-// discovery and for the first detection in its own filter.
+// The image is from between the lookback and the discovery, and is deep enough both for each
+// detection at the moment of the discovery and for the first in its own filter.
 spec fn shows_absence(limit: Limit, curve: LightCurve, criteria: Criteria) -> Bool {
   [discovery, ..] = curve.since_event else return false
   curve.before_event.is_empty()
     and curve.event_time - limit.image.time <= criteria.lookback_days * 24h
     and limit.image.time < discovery.image.time
-    and is_within_reach(discovery, limit, criteria.depth_margin)
+    and (every found in curve.since_event {
+      if found.image.time == discovery.image.time {
+        is_within_reach(found, limit, criteria.depth_margin)
+      }
+    })
     and any at, first in curve.since_event {
       first.image.filter == limit.image.filter
         and is_within_reach(first, limit, criteria.depth_margin)

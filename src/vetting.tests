@@ -208,6 +208,19 @@ test "a broker's copies, with their own name and rounded times, change no findin
   expect findings(copies + reports) == findings(reports)
 }
 
+test "what the filters and telescopes are called changes no finding" (
+  drafts: List<(Draft, Telescope)>,
+) {
+  reports = drafts.map(((draft, _)) => draft.report())
+  renamed = drafts.map(((draft, telescope)) => {
+    report = draft.report()
+    filter = if draft.filter == :g { "z" } else { "r" }
+    Report { ..report, image: Image { ..report.image, filter, telescope: telescope.name } }
+  })
+
+  expect findings(renamed) == findings(reports)
+}
+
 test "images too shallow to show anything change no band" (
   drafts: List<Draft>,
   times: List<(Draft, Step)>,
