@@ -19,7 +19,7 @@
 - A position outside the credible region only lowers the band, since one true counterpart in twenty lies outside a 95% region. So do a host at the wrong distance and slow fading.
 - Two names at one position are two candidates. Each is graded, on the reports of both, and names the other.
 - A detection at the very moment of the event isn't before it. One before it counts however old it is.
-- An image shows that an object is new only if it's from before the discovery, which may be after the event. It has to be deep enough for the discovery, and for the first detection in its own filter. With no detection in that filter, it shows nothing.
+- An image shows that an object is new only if it's from before the discovery, which may be after the event. It has to be deep enough for the discovery, in every filter that has a detection at that moment, and for the first detection in its own filter. With no detection in that filter, it shows nothing.
 - No image shows that an object is new if it has a weak detection before the event.
 - Reports that each follow the last within `same_image_seconds` are all one image, whatever their telescopes, except that a limit never joins two detections. Where they differ, a detection beats a limit, the smaller error wins and then the fainter magnitude, and the shallower limit wins. Where they agree, the earliest gives the image its time.
 - Names of candidates and filters are compared exactly, so r and R are two filters. Magnitudes are rounded to thousandths.

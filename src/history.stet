@@ -70,8 +70,11 @@ pub fn history_of(curve: LightCurve, criteria: Criteria) -> History {
 fn proves_absence(limit: Limit, curve: LightCurve, criteria: Criteria) -> Bool {
   discovery = curve.since_event.first() else return false
   same_filter = first_in_filter(curve, limit) else return false
-  limit.would_show(discovery, criteria.depth_margin)
-    and limit.would_show(same_filter, criteria.depth_margin)
+
+  // Some cameras take several filters at once, and then each of those is the discovery.
+  limit.would_show(same_filter, criteria.depth_margin) and curve.since_event.all(found => {
+    found.image.time != discovery.image.time or limit.would_show(found, criteria.depth_margin)
+  })
 }
 
 fn first_in_filter(curve: LightCurve, limit: Limit) -> read Detection? {
