@@ -51,6 +51,12 @@ test "other galaxies only matter right under the object" {
   expect around([galaxy("G", 1.0, 900.0), galaxy("H", 4.0, none)]).hosting is :wrong_distance(_)
 }
 
+test "a galaxy's distance isn't lost if it's listed again without one" {
+  listings = [galaxy("G", 1.0, 900.0), galaxy(each("F", "G", "H"), 1.0, none)]
+  expect around(listings).hosting is :wrong_distance(_)
+  expect around(listings.reversed()).hosting is :wrong_distance(_)
+}
+
 test "a nearer galaxy at the wrong distance puts a host in doubt" {
   host = galaxy("host", 3.0, 100.0)
   expect around([host, galaxy("G", 1.0, 900.0)]).hosting is :disputed(_, _)
