@@ -96,14 +96,16 @@ test "hosts agree with a plain model" (drafts: List<Draft>) {
   under = drafts.filter(draft => not draft.is_in_range() and draft.arcsec() <= 5.0)
   is_disputed =
     under.any(rival => rival.distance is not none and hosts.all(host => rival.offset < host.offset))
-  nearest = under.min_by(draft => draft.offset)
+  is_on_rival = under.any(rival => {
+    rival.distance is not none and under.all(other => rival.offset <= other.offset)
+  })
 
   expect found.hosts.size == hosts.size
   expect match found.hosting {
     :plausible(_) => hosts.size > 0 and not is_disputed
     :disputed(_, _) => hosts.size > 0 and is_disputed
-    :wrong_distance(_) => hosts.is_empty() and nearest?.distance is not none
-    :unmeasured(_) => hosts.is_empty() and nearest is some(draft) and draft.distance is none
+    :wrong_distance(_) => hosts.is_empty() and is_on_rival
+    :unmeasured(_) => hosts.is_empty() and not under.is_empty() and not is_on_rival
     :hostless => hosts.is_empty() and under.is_empty()
   }
 }
