@@ -27,7 +27,7 @@ The first row that fits applies. Missing evidence, marked `?`, counts neither wa
 | Band | Mark | When |
 |-|-|-|
 | ruled out | `x` | It has a confirmed detection before the event, or matches a variable star |
-| low | `-` | It's outside the credible region, sits on a galaxy at the wrong distance with no plausible host, or fades too slowly or too fast |
+| low | `-` | It's outside the credible region, sits on a galaxy at the wrong distance with no plausible host and no nearer galaxy of unknown distance, or fades too slowly or too fast |
 | medium | `!` | It has a weak detection before the event, hasn't been seen twice since, or sits on a galaxy at the wrong distance that's nearer than its plausible hosts |
 | high | `+` | It has at least two of these: a plausible host, a deep recent image without it, and fast fading |
 | medium | | Otherwise |

@@ -130,7 +130,11 @@ fn surroundings_of(
 
   hosts.sort_by(host => (host.offset_kpc, host.galaxy[..]))
   hosts.dedup()
-  overlaps.sort_by(overlap => (overlap.offset_arcsec, overlap.galaxy[..]))
+
+  // A galaxy may be listed twice, and a listing with no distance mustn't hide the one that has it.
+  overlaps.sort_by(
+    overlap => (overlap.offset_arcsec, overlap.distance_mpc is none, overlap.galaxy[..])
+  )
   Surroundings { hosting: hosting_of(hosts, overlaps), hosts }
 }
 
