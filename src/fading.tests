@@ -31,6 +31,11 @@ test "a drop within the errors settles nothing" {
   expect pace([seen(12h, 19.0), seen(12h + 30m, 19.25)]) == :unclear
 }
 
+test "a rate that just clears fast_fade is fast, however bright the light is" {
+  start = each(Magnitudes(15.6), 15.9)
+  expect pace([seen(12h, start), seen(36h, start + 0.5)]) == :fast
+}
+
 test "an early rise isn't held against an object" {
   rising = [seen(2h, 21.0), seen(26h, 19.0)]
   expect pace(rising) == :unclear and rate(rising).is_near(-2.0, 1e-9)

@@ -20,6 +20,15 @@ test "a position's level is the probability of all likelier cells" {
   expect grid.level_at(11.5, 1.0) is none
 }
 
+test "cells of 0.6 and 0.3 fill a 90% region" {
+  grid = Grid(1.0, [cell(0.5, 0.5, 0.6), cell(1.5, 0.5, 0.3), cell(2.5, 0.5, 0.1)])
+  expect grid.level_at(2.5, 0.5) == 0.9
+}
+
+test "a position on a border is in the cell to its east" {
+  expect Grid(0.1, [cell(197.15, 0.55, 1.0)]).level_at(197.1, 0.55) == 0.0
+}
+
 test "a small cell near a pole outranks a large one that holds more" {
   grid = Grid(1.0, [cell(0.5, 0.5, 0.75), cell(0.5, 80.5, 0.25)])
   expect grid.level_at(0.5, 80.5) == 0.0

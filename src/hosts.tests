@@ -26,6 +26,7 @@ test "a host's error bar has to reach the distance range" {
     (79.0, 0.0, false),
     (121.0, 0.0, false),
     (140.0, 10.0, true),
+    (128.4, 4.2, true),
     (141.0, 10.0, false),
     (60.0, 10.0, true),
   )
