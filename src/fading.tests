@@ -189,6 +189,38 @@ test "a flare's least drop has to be more than flare_drop, to the thousandth" (
   }
 }
 
+test "a rate is judged against each threshold to the thousandth" (
+  threshold: Threshold,
+  peak: Brightness,
+) {
+  (span, rate) = (each(1..=3), F64(threshold) / 1000.0)
+  base = Criteria {
+    flare_drop: 0,
+    peak_hours: 0,
+    depth_margin: 0,
+    fast_fade: 0.0,
+    flare_fade: 99.0,
+  }
+
+  fast = Criteria { ..base, fast_fade: rate }
+  flare = Criteria { ..base, flare_fade: rate }
+
+  for excess in -1..=1 {
+    // A fit has to clear two errors of 0.1, and a limit the detection's error of 0.05.
+    end = thousandths(peak + threshold * span + excess)
+    (first, time) = (seen(12h, thousandths(peak)), 12h + span * 24h)
+    expect (pace([first, seen(time, end + 0.2)], fast) == :fast) == (excess >= 0)
+    expect (pace([first, seen(time, end - 0.2)], fast) == :slow) == (excess < 0)
+    expect (pace([first, seen(time, end + 0.2)], flare) == :too_fast) == (excess > 0)
+    if threshold * span > 200 {
+      expect (pace([first, seen(time, end)], flare) == :fast) == (excess <= 0)
+    }
+
+    expect (pace([first, not_seen(time, end + 0.05)], fast) == :fast) == (excess >= 0)
+    expect (pace([first, not_seen(time, end + 0.05)], flare) == :too_fast) == (excess > 0)
+  }
+}
+
 // Generated reports fall in the first day after some start, where they can show any pace.
 type Filter = g | r
 type Hour = Int where 1 <= it <= 24

@@ -76,3 +76,31 @@ test "a step has to divide the sky" {
 test "any position can be looked up on any grid" (step: Step, position: Position) {
   expect Grid(step, []).credible_level(position) is none
 }
+
+type Percent = Int where 1 <= it <= 19
+type Percents = List<Percent> where 1 <= it.size <= 5
+
+fn share(percent: Int) -> Probability { F64(percent) / 100.0 }
+
+fn along_equator(percents: [Int]) -> Grid {
+  Grid(1.0, List.filled_by(percents.size, at => cell(F64(at) + 0.5, 0.5, share(percents[at]))))
+}
+
+test "levels and totals are what adding in decimals gives" (drawn: Percents) {
+  percents = drawn.map(percent => Int(percent))
+  grid = along_equator(percents)
+  for at, own in percents {
+    expect grid.level_at(F64(at) + 0.5, 0.5) == share(percents.filter(other => other > own).sum())
+  }
+
+  total = percents.sum()
+  expect grid.covers(share(total + 1)) and not grid.covers(share(total + 2))
+  expect along_equator(percents + [101 - total]) succeeds
+}
+
+type Border = Int where 0 <= it < 1800
+
+test "a cell's southwest corner is in it" (column: Border, row: Border) {
+  (ra, dec) = (F64(column) / 10.0, F64(row - 900) / 10.0)
+  expect Grid(0.1, [cell(ra + 0.05, dec + 0.05, 1.0)]).level_at(ra, dec) == 0.0
+}

@@ -110,3 +110,13 @@ test "hosts agree with a plain model" (drafts: List<Draft>) {
     :hostless => hosts.is_empty() and under.is_empty()
   }
 }
+
+type Tenths = Int where 1 <= it <= 300
+
+test "an error bar that just reaches the range is in it, to the tenth" (error: Tenths) {
+  for excess in -1..=1 {
+    tenths = each(1200 + 2 * error + excess, 800 - 2 * error - excess)
+    found = around([galaxy("G", 2.0, Megaparsecs(F64(tenths) / 10.0), F64(error) / 10.0)])
+    expect found.hosts.is_empty() == (excess > 0)
+  }
+}
