@@ -23,8 +23,9 @@
 - No image shows that an object is new if it has a weak detection before the event.
 - Reports that each follow the last within `same_image_seconds` are all one image, whatever their telescopes, except that a limit never joins two detections. Where they differ, a detection beats a limit, the smaller error wins and then the fainter magnitude, and the shallower limit wins. Where they agree, the earliest gives the image its time.
 - Names of candidates and filters are compared exactly, so r and R are two filters. Magnitudes are rounded to thousandths.
-- Fading is fitted in each filter, from the brightest detection within `peak_hours`. If that leaves the pace open, a deep limit after the last detection gives a least rate. A limit that would be too fast settles nothing if the light is seen after it, in another filter and within `fade_window_days`. Where filters or limits disagree, too fast beats fast, and fast beats slow.
-- A least drop within one part in a billion of `flare_drop` counts as equal to it.
+- Fading is fitted in each filter, from the brightest detection within `peak_hours`. If that leaves the pace open, a deep limit after the last detection gives a least rate. A limit that would be too fast settles nothing if the light is seen after it, in another filter and within `fade_window_days`. A fast rate has to clear `fast_fade` by `fade_sigmas` errors, but its error bar may reach past `flare_fade`. Where filters or limits disagree, too fast beats fast, and fast beats slow.
+- A least drop within one part in a billion of `flare_drop` counts as equal to it. Rates, distances and probabilities are compared with their thresholds to nine decimal places. Angles between positions are compared as they're computed.
+- A position on a cell's border is in the cell to its north or east.
 - A position is inside the region if the cells of higher probability density hold less than `credible_region`. The grid isn't rescaled. It's refused if its total is over 1, or under `credible_region`, by more than 0.01.
 - A galaxy's offset in kpc is its angle times its distance, with no cosmological correction. A distance outside the event's range is first moved to the range's nearer end. A blank distance error is 0.
 - A high candidate's next observation is a spectrum. Any other's comes from its first reason, except that a light that hasn't been seen twice gets a repeat image in place of a spectrum.

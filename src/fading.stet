@@ -5,6 +5,7 @@ import ./criteria { Criteria }
 import ./light_curve { LightCurve }
 import ./line_fit { Point, Slope, fit_slope }
 import ./photometry { Detection, Limit, is_within_reach }
+import ./rounding { without_float_error }
 
 // Where filters disagree, the earliest of these wins: a kilonova fades first in the blue.
 pub type Pace =
@@ -103,15 +104,19 @@ fn measured_fading(detections: [Detection], event_time: Moment, criteria: Criter
   Fading { filter: last.image.filter, pace, estimate: :fitted(slope) }
 }
 
-// A pace is named only if the whole error bar is on its side of the threshold.
+// A pace is named only if the whole error bar is on its side of the threshold, except that a fast
+// rate's bar may reach past `flare_fade`.
 fn measured_pace(slope: Slope, is_past_peak: Bool, criteria: Criteria) -> Pace {
-  slowest = slope.value - criteria.fade_sigmas * slope.error
-  fastest = slope.value + criteria.fade_sigmas * slope.error
+  margin = criteria.fade_sigmas * slope.error
+  rate = without_float_error(slope.value)
+  slowest = without_float_error(slope.value - margin)
+  fastest = without_float_error(slope.value + margin)
   if slowest > criteria.flare_fade {
-    return if exceeds_flare_drop(slowest * slope.span, criteria) { :too_fast } else { :unclear }
+    least_drop = (slope.value - margin) * slope.span
+    return if exceeds_flare_drop(least_drop, criteria) { :too_fast } else { :unclear }
   }
 
-  if slowest >= criteria.fast_fade and slope.value <= criteria.flare_fade { return :fast }
+  if slowest >= criteria.fast_fade and rate <= criteria.flare_fade { return :fast }
   if fastest < criteria.fast_fade and is_past_peak { return :slow }
   :unclear
 }
@@ -158,7 +163,7 @@ fn least_rate(last: Detection, limit: Limit) -> F64 {
 // A lower bound can never show that fading is slow. And if an object vanished at once but was then
 // seen in another filter, the image is likelier to be at fault.
 fn vanishing_pace(last: Detection, limit: Limit, last_seen: Moment, criteria: Criteria) -> Pace {
-  rate = least_rate(last, limit)
+  rate = without_float_error(least_rate(last, limit))
   if rate > criteria.flare_fade {
     return if last_seen > limit.image.time { :unclear } else { :too_fast }
   }

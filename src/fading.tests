@@ -166,7 +166,7 @@ test "ordinary scatter within a night is never too fast" (scatter: Scatter, gap:
 test "with flare_drop at 0, the rate alone decides" (scatter: Scatter, gap: GapSeconds) {
   estimated = fading(steady_light(scatter.sorted(), gap), Criteria { flare_drop: 0 })
   some(:fitted(slope)) = estimated?.estimate else panic("two detections give a fit")
-  expect (estimated?.pace == :too_fast) == (slope.value - 2.0 * slope.error > 5.0)
+  expect (estimated?.pace == :too_fast) == ((slope.value - 2.0 * slope.error).round_to(9) > 5.0)
 }
 
 type Threshold = Int where 1 <= it <= 5000

@@ -1,6 +1,7 @@
 // The probability grid: where on the sky the event may have been.
 
 import csv
+import ./rounding { without_float_error }
 import ./sky { Declination, Position, RightAscension }
 
 pub type Probability = F64 where 0.0 <= it <= 1.0, "must be 0 to 1"
@@ -21,7 +22,8 @@ fn divides_sky(step: F64) -> Bool {
 pub data Cell is csv.Csv { ra: RightAscension, dec: Declination, probability: Probability }
 
 // How far a grid's total may be off, since its probabilities were rounded when they were written.
-const rounding_allowance = 0.01
+// The billionth is for a float's error, in a total that's off by just a hundredth.
+const rounding_allowance = 0.01 + 1e-9
 
 pub type GridError = off_center(Cell) | repeated(Cell) | over_one(total: F64)
 
@@ -60,7 +62,7 @@ pub fn Grid.new(step: Step, cells: [Cell]) -> Grid {
   ranked.sort_by(cell => -cell.density)
   var levels = Map<Tile, F64>(), total = 0.0
   for tied in ranked.chunks_by(cell => cell.density) {
-    for cell in tied { levels[cell.tile] = total }
+    for cell in tied { levels[cell.tile] = without_float_error(total) }
     for cell in tied { total += cell.probability }
   }
 
@@ -97,7 +99,7 @@ fn Tiling.tile_at(self, position: Position) -> Tile {
 }
 
 fn Tiling.whole_steps(self, angle: F64) -> Int {
-  (angle / @step()).floor().to_int() else panic("an angle is at most a turn")
+  without_float_error(angle / @step()).floor().to_int() else panic("an angle is at most a turn")
 }
 
 // Allows for centers that were rounded, but not for a grid that has another step or origin.

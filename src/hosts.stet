@@ -1,6 +1,7 @@
 // The galaxies that an object may belong to, and whether they're at the event's distance.
 
 import ./criteria { Amount, Criteria }
+import ./rounding { without_float_error }
 import ./sky { Circle, Position, arcsec_per_degree, cross_match, is_within }
 
 pub type Megaparsecs = F64 where 0.0 < it <= F64.max_value(), "must be above 0"
@@ -71,9 +72,8 @@ pub fn find_hosts(
 fn distance_as_host(galaxy: Galaxy, range: DistanceRange, criteria: Criteria) -> F64? {
   distance = try galaxy.distance
   nearest_allowed = distance.value.clamp(range.near, range.far)
-  if (nearest_allowed - distance.value).abs() > criteria.distance_sigmas * distance.error {
-    return none
-  }
+  shortfall = (nearest_allowed - distance.value).abs() - criteria.distance_sigmas * distance.error
+  if without_float_error(shortfall) > 0.0 { return none }
 
   nearest_allowed
 }
