@@ -97,7 +97,8 @@ spec fn gets_only_copies(
     and every added in padded {
       if each.is_about(added)
           and added.image.time < event_time
-          and added.reading is :detected(_, error) {
+          and added.reading is :detected(_, error)
+          and error <= criteria.max_error {
         any original in reports {
           each.is_about(original) and original.is_detection_before(event_time, error)
         }
