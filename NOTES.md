@@ -1,7 +1,18 @@
 # Notes
 
 ## Open questions about the spec
-- **Can a report say which exposure it's from?** Reports have no such field, so an image is known only by its filter and its time, and two real images can be taken for one. A shallow image from another telescope then cancels a deep one that's within `same_image_seconds` of it. And a copy whose time falls between two close exposures joins them, so only one counts. Either can move a band up or down. Both are kept, since otherwise a disputed depth could prove absence, or a copy could count twice. A network whose times are exact can lower `same_image_seconds`.
+- **Can a report say which exposure it's from, and whether it's the original?** Reports have no such field, so an image is known only by its filter and its time. Rule 4 then holds for exact copies, but not for all near ones. Where two accounts would each give another band, nothing says which is the copy. An id for each exposure, and a mark on the original, would settle all of these. A network whose times are exact can lower `same_image_seconds`.
+  - A copy whose time falls between two close exposures joins them, so only one counts. If the fainter was the discovery, an image that's too shallow for it can prove absence, against rule 1.
+  - A camera that reports every 10 seconds gives one image for its whole run, which can hide a flare.
+  - A shallow image from another telescope cancels a deep one that's within `same_image_seconds` of it. That can take a new light from high to medium, or one that vanished from low to high.
+  - A copy with an earlier time moves its image. That can make two sightings of one, or put a detection from the first seconds before the event, which rules it out.
+  - A copy whose error was rounded down, as from 0.24 to 0.2, confirms a weak detection before the event, which rules it out.
+- **Should a very old MJD be refused?** Any from 0 is accepted. So a detection whose time is 0 for missing, or a year such as 2027.01, is read as from the 1800s and rules its candidate out. The alternative is a least MJD, with older times written as dates.
+- **Is a light that first appears long after the event still "new"?** It is here: one that's absent from a deep image on day 10 and found on day 12 can be high. The alternative is to count only images from before `peak_hours`.
+- **Should a rise be called slow if it could all have come within `peak_hours`?** It is here: 21.0 at 2 hours and 19.0 at 73 hours is low. The alternative is to leave that pace open.
+- **Should a high candidate need a confirmed detection?** Here two weak ones since the event are enough to be seen twice.
+- **Should a variable star rule out a light's other names?** Here it rules out only those within the match radius of the star, so two names for one light can be ruled out and high.
+- **Should a nearer galaxy of unknown distance excuse one at the wrong distance?** It does here, since it may be the host, so listing it can take a candidate from low to high. It doesn't excuse one that disputes a plausible host.
 
 ## Rules that must always hold
 1. An image too shallow to show an object never counts as proof of its absence.

@@ -67,6 +67,8 @@ The folder has to hold all seven files. A CSV has a header row, and may have oth
 
 A fit's *least drop* is its rate, less `fade_sigmas` errors, times the time from the first to the last detection that it used. Over a few minutes, noise alone can give a huge rate, but only a small drop. So a fit that's too fast by its rate alone leaves the fading unknown in that filter, and a later limit or another filter may settle it. The cost is that **a smaller flare isn't recognized**, and may be graded high. With `flare_drop` at 0, the rate alone decides. It doesn't apply to a light that vanishes from a deep image.
 
+Noise can also pass for fast fading. Of made-up steady lights with errors of 0.15, measured five to ten times over four to eight hours, one or two in a hundred are called fast. A larger `fade_sigmas` makes that rarer.
+
 ## As a library
 `vet` in src/vetting.stet does the whole job, and uses no files or clock. src/reading.stet parses the formats above, or you can build the values yourself. From a file at the top of this project:
 
@@ -105,9 +107,9 @@ These are proved of what `vet` returns, for any input and criteria. Each says wh
 - **Matching.** A candidate's other names are just the other candidates within the match radius, each at its first listed position. It matches a variable star if a listed one is within that radius, and only then. The angle between two positions is only tested, as is that it's never less than their difference in declination, which the search relies on.
 - **Hosts.** A candidate has a plausible host just if a galaxy that may be in range is close enough, and only a galaxy whose distance is known counts against it. What's in range, what's close enough, and whether a nearby galaxy at the wrong distance does count against it are only tested.
 - **Each image counts once.** The detections since the event, and the limits, that are counted are just the believed account of each image, by the rule in NOTES.md. So no two of them are in one filter and within `same_image_seconds`, whatever their names, telescopes and magnitudes, and no limit changes which detections count.
-- **Depth.** An object is called new just if it has no detection before the event, and a counted image from between the lookback and its discovery is deep enough for the discovery and for the first detection in the image's filter. It's said to have vanished only from an image that's deep enough for the last detection before it in that filter. Deep enough is more than `depth_margin` past the magnitude and its error. That a shallow image changes no band, except by canceling a limit that it's taken to be the same image as, is only tested.
+- **Depth.** An object is called new just if it has no detection before the event, apart from ignored ones, and a counted image from between the lookback and its discovery is deep enough for each detection at the moment of the discovery, and for the first in the image's filter. It's said to have vanished only from an image that's deep enough for the last detection before it in that filter. Deep enough is more than `depth_margin` past the magnitude and its error. That a shallow image changes no band, except by canceling a limit that it's taken to be the same image as, is only tested.
 - **Exact copies.** Repeating reports, or reordering them, changes nothing in any assessment or refusal.
-- **Near copies.** Copies within `same_image_seconds` of their originals change no band, even with another telescope, magnitude or name for the light. That leaves out three kinds, which can: a copy that's believed in place of its original, one that joins two images into one, and one that puts a detection from after the event before it.
+- **Near copies.** Copies within `same_image_seconds` of their originals change no band, even with another telescope, magnitude or name for the light. That leaves out three kinds, which can: a copy that's believed in place of its original, one that joins two images into one, and one that puts a detection from after the event before it. The first kind is common: a copy with the same reading is believed if its time is earlier, or is the same and its telescope's name sorts first. That telescopes' names change no band is only tested. NOTES.md has examples.
 - **Small drops.** A fit whose least drop is at most `flare_drop` never gets a candidate called too fast. The fit's rate, error and span of time, that a larger flare is recognized, and that the rate alone decides at 0 are only tested.
 - **What to do next.** Every candidate has a reason, and has a next observation unless it's ruled out. That's a spectrum for a high candidate, and never for a light that hasn't been seen twice. The rest of the choice is only tested.
 - **Refusals.** Input is accepted just if the grid covers the credible region, each name that's listed again is within the match radius of its first position, and each report is of a listed candidate. How far short a grid may fall is only tested.

@@ -381,6 +381,23 @@ test "a detection between two others joins them, but a limit or noise doesn't" {
   expect curve.since_event.size == images and curve.limits.is_empty()
 }
 
+// NOTES.md asks the owner about these, which the claim on near copies leaves out.
+test "a copy that's believed, joins two images or crosses the event can move a band" {
+  (reports, added, plain, padded) = each<(List<Report>, Report, Band, Band)>(
+    ([seen(12h, 20.0), seen(12h + 895s, 20.0)], seen(12h - 6s, 20.0), :medium, :high),
+    ([seen(-48h, 21.0, 0.24), seen(12h, 20.0)], seen(-48h, 21.0, 0.2), :medium, :ruled_out),
+    (
+      [seen(12h, 21.6, 0.2), seen(12h + 16s, 21.3, 0.1), seen(13h, 21.0, filter: "g")],
+      seen(12h + 8s, 21.6, 0.2),
+      :medium,
+      :high,
+    ),
+    ([seen(3s, 19.0), seen(24h, 20.0)], seen(-1s, 19.0), :high, :ruled_out),
+  )
+  expect new_light(reports).band == plain
+  expect new_light(reports + [relayed(added, 0s)]).band == padded
+}
+
 test "each criterion for fading and hosts is the network's own" {
   (criteria, finding) = each<(Criteria, Finding)>(
     (Criteria { fast_fade: 1.5, peak_hours: 35 }, :fades_slowly),
