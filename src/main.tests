@@ -1,5 +1,6 @@
 // These tests run the real main on a simulated machine, which starts with the files in example/.
 import json
+import time
 import server/scenarios { CommandResult, read_file, run_command, write_file }
 
 const example = embed "../example/"
@@ -85,5 +86,78 @@ test "a missing file, and a wrong command line" with scenarios {
     expect run_command("x")
       == CommandResult { exit_code: 1, stderr: "vet: x/event.json: no such file or folder\n" }
     expect run_command("").exit_code == 2
+  })
+}
+
+const event_time = "2027-01-05T12:00:00Z"
+
+fn write_event(written_time: Str) {
+  fields = `"name": "S1", "near_mpc": 30, "far_mpc": 50, "grid_step_deg": 1`
+  write_file("in/event.json", "\{{fields}, \"time\": {written_time}}")
+}
+
+fn source(name: Str, arcsec_north: F64) -> Text { "{name},30.5,{0.5 + arcsec_north / 3600.0}" }
+
+// Replaces the example with one light, A, that's inside the region and beside a plausible host.
+fn with_light(reports: [Text], scene: fn()) {
+  with_example(() => {
+    write_event("\"{event_time}\"")
+    write_file("in/criteria.json", `{}`)
+    write_file("in/grid.csv", "ra,dec,probability\n30.5,0.5,1\n")
+    write_file("in/candidates.csv", "name,ra,dec\n{source("A", 0.0)}\n")
+    write_file("in/reports.csv", "candidate,telescope,time,filter,magnitude,error,limit\n")
+    add_row("galaxies.csv", "{source("G", 10.0)},40,3")
+    add_row("reports.csv", reports.join("\n"))
+    scene()
+  })
+}
+
+fn report(after: Duration, reading: Str) -> Text {
+  event = time.parse(event_time) else panic("that's a time")
+  "A,T,{time.format(event + after)},r,{reading}"
+}
+
+fn seen(after: Duration, magnitude: F64, error: F64 = 0.05) -> Text {
+  report(after, "{magnitude},{error},")
+}
+
+fn not_seen(after: Duration, depth: F64) -> Text { report(after, ",,{depth}") }
+
+fn early_limit() -> Text { not_seen(-24h, 22.0) }
+
+fn high_light() -> List<Text> { [early_limit(), seen(12h, 19.0), seen(13h, 19.02)] }
+
+// Each candidate's name, band, findings and next observation.
+fn verdicts() -> List<Text> {
+  document = json.parse(run_command("in --json").stdout)
+  document.at("candidates").items().map(entry => {
+    findings = entry.at("reasons").items().map(reason => Text(reason.at("finding").text()))
+    next = entry.at("next").opt_text() else "nothing"
+    "{entry.at("name").text()} {entry.at("band").text()}: {findings.join(" ")}, next {next}"
+  })
+}
+
+test "a time that isn't a real MJD is refused, in a report or as the event's" with scenarios {
+  mjd = each("0", "2027.01", "46392", "49999.9")
+  with_light(high_light(), () => {
+    expect verdicts()
+      == ["A high: fading_unknown inside_region plausible_host new_object, next spectrum"]
+
+    rule = "must be a time such as 2027-01-08T06:15:00Z, or an MJD from 50000 to below 100000 "
+      + "(an older time has to be written as a date)"
+    add_row("reports.csv", "A,T,{mjd},r,19.1,0.05,")
+    expect run_command("in")
+      == CommandResult { exit_code: 1, stderr: "vet: reports.csv: time: {rule}, on line 5\n" }
+
+    write_event(mjd)
+    expect run_command("in")
+      == CommandResult { exit_code: 1, stderr: "vet: event.json: \"time\": {rule}\n" }
+  })
+}
+
+test "the oldest MJD, or a date of any age, still rules a light out" with scenarios {
+  written = each("50000", "1955-03-01T00:00:00Z", "1572-11-06T00:00:00Z")
+  with_light(high_light() + ["A,T,{written},r,19.1,0.05,"], () => {
+    expect verdicts()[0].starts_with("A ruled_out: seen_before_event ")
   })
 }
