@@ -16,6 +16,21 @@ test "a time is RFC 3339 or an MJD" {
   }
 }
 
+type Hundredths = Int where -100 <= it <= 12_000_000
+
+test "a number is a time just if it's an MJD from 1995 to 2132" (near: Hundredths, far: F64) {
+  mjd = each(F64(near) / 100.0, far)
+  first = time.parse("1995-10-10T00:00:00Z") else panic("that's a time")
+  end = time.parse("2132-09-01T00:00:00Z") else panic("that's a time")
+
+  read = Time.read("{mjd}")
+  expect (read is not none) == (50_000.0 <= mjd < 100_000.0)
+  if read is some(found) {
+    expect first <= found.moment <= end
+    expect (found.moment - first).float_seconds().is_near((mjd - 50_000.0) * 86_400.0, 0.001)
+  }
+}
+
 test "detections and limits, with spaces and more places than are kept" {
   rows = "A, T, 2027-01-15T09:00:00Z, r, 19.12345, 0.0504, 21\nA,T,2027-01-15T07:00:00Z,g,,,20.5\n"
   expect read_reports(report_header + rows) == [seen(1h, 19.123), not_seen(-1h, 20.5, filter: "g")]
