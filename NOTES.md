@@ -7,7 +7,6 @@
   - A shallow image from another telescope cancels a deep one that's within `same_image_seconds` of it. That can take a new light from high to medium, or one that vanished from low to high.
   - A copy with an earlier time moves its image. That can make two sightings of one, or put a detection from the first seconds before the event, which rules it out.
   - A copy whose error was rounded down, as from 0.24 to 0.2, confirms a weak detection before the event, which rules it out.
-- **Should a very old MJD be refused?** Any from 0 is accepted. So a detection whose time is 0 for missing, or a year such as 2027.01, is read as from the 1800s and rules its candidate out. The alternative is a least MJD, with older times written as dates.
 - **Is a light that first appears long after the event still "new"?** It is here: one that's absent from a deep image on day 10 and found on day 12 can be high. The alternative is to count only images from before `peak_hours`.
 - **Should a rise be called slow if it could all have come within `peak_hours`?** It is here: 21.0 at 2 hours and 19.0 at 73 hours is low. The alternative is to leave that pace open.
 - **Should a high candidate need a confirmed detection?** Here two weak ones since the event are enough to be seen twice.

@@ -33,7 +33,7 @@ The first row that fits applies. Missing evidence, marked `?`, counts neither wa
 | medium | | Otherwise |
 
 ## Input
-The folder has to hold all seven files. A CSV has a header row, and may have other columns too. Positions are in degrees. A time is RFC 3339, or an MJD in UTC.
+The folder has to hold all seven files. A CSV has a header row, and may have other columns too. Positions are in degrees. A time is RFC 3339, or an MJD in UTC from 50000 to below 100000. An older time, from before 10 October 1995, has to be written as a date, such as 1955-03-01T00:00:00Z.
 
 | File | Fields | |
 |-|-|-|

@@ -17,19 +17,25 @@ pub data Time { moment: Moment }
 
 const mjd_of_1970 = 40_587.0
 
+// Below this are a 0 for a missing time, a year and a spreadsheet's day. Read as an MJD, each would
+// put a new sighting long before the event.
+const min_mjd = 50_000.0
+
 // A full Julian Date is far above this. Read as an MJD, it would put an old sighting after the
 // event.
 const max_mjd = 100_000.0
 
 pub Time is Shown, FromText {
   is_number = true
-  misfit = "must be a time such as 2027-01-08T06:15:00Z, or an MJD below 100000"
+
+  misfit = "must be a time such as 2027-01-08T06:15:00Z, or an MJD from 50000 to below 100000 "
+    + "(an older time has to be written as a date)"
 
   fn text(self) -> Text { time.format(@moment) }
 
   fn read(text: Str) -> Time? {
     mjd = text.to_float() else return Time { moment: try time.parse(text) }
-    if not (0.0 <= mjd < max_mjd) { return none }
+    if not (min_mjd <= mjd < max_mjd) { return none }
     Time {
       moment: Moment.epoch() + try Duration.from_float_seconds((mjd - mjd_of_1970) * 86_400.0),
     }

@@ -44,7 +44,8 @@ test "a report that could be misread is refused, with its line" {
     ("A,T,61420,r,,,", "a report needs a magnitude or a limit"),
     (
       "A,T,2461420,r,,,21",
-      "time: must be a time such as 2027-01-08T06:15:00Z, or an MJD below 100000",
+      "time: must be a time such as 2027-01-08T06:15:00Z, or an MJD from 50000 to below 100000 "
+        + "(an older time has to be written as a date)",
     ),
     ("A,T,61420, ,,,21", "filter: can't be blank"),
   )
