@@ -137,11 +137,12 @@ fn verdicts() -> List<Text> {
   })
 }
 
+const called_new = "A high: fading_unknown inside_region plausible_host new_object, next spectrum"
+
 test "a time that isn't a real MJD is refused, in a report or as the event's" with scenarios {
   mjd = each("0", "2027.01", "46392", "49999.9")
   with_light(high_light(), () => {
-    expect verdicts()
-      == ["A high: fading_unknown inside_region plausible_host new_object, next spectrum"]
+    expect verdicts() == [called_new]
 
     rule = "must be a time such as 2027-01-08T06:15:00Z, or an MJD from 50000 to below 100000 "
       + "(an older time has to be written as a date)"
@@ -159,5 +160,32 @@ test "the oldest MJD, or a date of any age, still rules a light out" with scenar
   written = each("50000", "1955-03-01T00:00:00Z", "1572-11-06T00:00:00Z")
   with_light(high_light() + ["A,T,{written},r,19.1,0.05,"], () => {
     expect verdicts()[0].starts_with("A ruled_out: seen_before_event ")
+  })
+}
+
+const called_late =
+  "A low: appeared_late fading_unknown inside_region plausible_host, next spectrum"
+
+test "a light that turns up long after the event is low, whatever came before" with scenarios {
+  earlier = each<List<Text>>([], [early_limit()], [not_seen(100h, 23.0)])
+  with_light(earlier + [not_seen(216h, 22.0), seen(240h, 19.0), seen(241h, 19.0)], () => {
+    expect verdicts() == [called_late]
+    expect run_command("in").stdout.contains(
+      "    - appeared too late: absent down to 22.00 in r (T, 9.0 days after the event)\n"
+    )
+  })
+}
+
+test "an image has to be more than peak_hours after the event to make a light late" with scenarios {
+  (taken, verdict) = each((72h, called_new), (72h + 1s, called_late))
+  with_light([not_seen(taken, 22.0), seen(80h, 19.0), seen(81h, 19.0)], () => {
+    expect verdicts() == [verdict]
+  })
+}
+
+test "an image that's too shallow doesn't make a light late" with scenarios {
+  (depth, verdict) = each((19.55, called_new), (19.551, called_late))
+  with_light([early_limit(), not_seen(216h, depth), seen(240h, 19.0), seen(241h, 19.0)], () => {
+    expect verdicts() == [verdict]
   })
 }
