@@ -11,12 +11,18 @@ pub type History =
   | too_shallow(Limit)   // There are recent images, and even this, the deepest, proves nothing.
   | unknown
 
-// The object is called absent if an image shows that it was, and only then.
+// The object is called absent if an image shows that it was, and only then, but never if it was
+// still absent after a counterpart would have peaked.
 pub spec fn History.judges_depth(self, curve: LightCurve, criteria: Criteria) -> Bool {
   opaque
   match self {
     :present(_) | :glimpsed(_) => not curve.before_event.is_empty()
     :absent(limit) => curve.limits.has(limit) and shows_absence(limit, curve, criteria)
+      and every other in curve.limits {
+        if shows_absence(other, curve, criteria) {
+          other.image.time - curve.event_time <= criteria.peak_hours * 1h
+        }
+      }
     :too_shallow(_) | :unknown => curve.before_event.is_empty()
       and not curve.limits.any(limit => shows_absence(limit, curve, criteria))
   }

@@ -166,7 +166,7 @@ test "an image that's doubted doesn't hide what a later one shows" {
 // A and B are one light, and C is another.
 type Name = a | b | c
 type Filter = g | r
-type HalfDays = Int where -6 <= it <= 6
+type HalfDays = Int where -6 <= it <= 10
 type Step = Int where 0 <= it <= 5
 type Draft { name: Name, filter: Filter, half_days: HalfDays, level: Step, noise: Step? }
 
@@ -231,6 +231,18 @@ test "images too shallow to show anything change no band" (
   })
 
   expect bands(trio(), reports + shallow) == bands(trio(), reports)
+}
+
+// Whatever else is reported, the light is first found on day 6, and a deep image missed it before.
+test "a light that was still absent after peak_hours is never high, or called new" (
+  drafts: List<Draft>,
+  hours: Step,
+) {
+  others = drafts.filter(draft => draft.noise is none).map(draft => draft.report())
+  found = [not_seen(73h + hours * 2h, 22.0), seen(144h, 19.0), seen(168h, 20.0)]
+  for (_, band, reasons) in findings(others + found.map(report => of("a", report))) {
+    expect band != :high and not reasons.has(:new_object)
+  }
 }
 
 // Exposures in a row, which are only just far enough apart to be separate images.
