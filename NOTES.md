@@ -7,7 +7,6 @@
   - A shallow image from another telescope cancels a deep one that's within `same_image_seconds` of it. That can take a new light from high to medium, or one that vanished from low to high.
   - A copy with an earlier time moves its image. That can make two sightings of one, or put a detection from the first seconds before the event, which rules it out.
   - A copy whose error was rounded down, as from 0.24 to 0.2, confirms a weak detection before the event, which rules it out.
-- **Is a light that first appears long after the event still "new"?** It is here: one that's absent from a deep image on day 10 and found on day 12 can be high. The alternative is to count only images from before `peak_hours`.
 - **Should a rise be called slow if it could all have come within `peak_hours`?** It is here: 21.0 at 2 hours and 19.0 at 73 hours is low. The alternative is to leave that pace open.
 - **Should a high candidate need a confirmed detection?** Here two weak ones since the event are enough to be seen twice.
 - **Should a variable star rule out a light's other names?** Here it rules out only those within the match radius of the star, so two names for one light can be ruled out and high.
@@ -22,6 +21,7 @@
 6. Every candidate is given its reasons, and one that's still in the running is given an observation that could settle it.
 7. A fit whose least drop is at most `flare_drop` never gets a candidate called too fast.
 8. With `flare_drop` at 0, the least drop changes no answer: a fit is too fast by its rate alone.
+9. An image too shallow to show a light never gets it called late.
 
 ## Other rules that a user would notice
 - A confirmed detection is one measurement with an error of at most `confirmed_error`. Weaker ones never add up to a confirmation, since a long archive has a few by chance. Before the event, they keep a candidate out of the high band, and ask for a search of the archive.
@@ -30,7 +30,8 @@
 - Two names at one position are two candidates. Each is graded, on the reports of both, and names the other.
 - A detection at the very moment of the event isn't before it. One before it counts however old it is.
 - An image shows that an object is new only if it's from before the discovery, which may be after the event. It has to be deep enough for the discovery, in every filter that has a detection at that moment, and for the first detection in its own filter. With no detection in that filter, it shows nothing.
-- No image shows that an object is new if it has a weak detection before the event.
+- If any such image was taken more than `peak_hours` after the event, the object is late instead of new, whatever earlier images show. Either reason cites the latest such image.
+- No image shows that an object is new or late if it has a weak detection before the event.
 - Reports that each follow the last within `same_image_seconds` are all one image, whatever their telescopes, except that a limit never joins two detections. Where they differ, a detection beats a limit, the smaller error wins and then the fainter magnitude, and the shallower limit wins. Where they agree, the earliest gives the image its time.
 - Names of candidates and filters are compared exactly, so r and R are two filters. Magnitudes are rounded to thousandths.
 - Fading is fitted in each filter, from the brightest detection within `peak_hours`. If that leaves the pace open, a deep limit after the last detection gives a least rate. A limit that would be too fast settles nothing if the light is seen after it, in another filter and within `fade_window_days`. A fast rate has to clear `fast_fade` by `fade_sigmas` errors, but its error bar may reach past `flare_fade`. Where filters or limits disagree, too fast beats fast, and fast beats slow.

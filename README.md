@@ -27,7 +27,7 @@ The first row that fits applies. Missing evidence, marked `?`, counts neither wa
 | Band | Mark | When |
 |-|-|-|
 | ruled out | `x` | It has a confirmed detection before the event, or matches a variable star |
-| low | `-` | It's outside the credible region, sits on a galaxy at the wrong distance with no plausible host and no nearer galaxy of unknown distance, or fades too slowly or too fast |
+| low | `-` | It's outside the credible region, sits on a galaxy at the wrong distance with no plausible host and no nearer galaxy of unknown distance, fades too slowly or too fast, or appeared late: a deep image from more than `peak_hours` after the event still lacks it |
 | medium | `!` | It has a weak detection before the event, hasn't been seen twice since, or sits on a galaxy at the wrong distance that's nearer than its plausible hosts |
 | high | `+` | It has at least two of these: a plausible host, a deep recent image without it, and fast fading |
 | medium | | Otherwise |
@@ -59,7 +59,7 @@ The folder has to hold all seven files. A CSV has a header row, and may have oth
 | flare_drop | 0.5 | A fitted rate above flare_fade is too fast only if its least drop is more than this, in magnitudes |
 | fade_sigmas | 2 | How many errors a rate has to clear a threshold by |
 | calibration_error | 0.05 | Added in quadrature to each error when a rate is fitted |
-| peak_hours | 72 | A counterpart may brighten for this long, so nothing is called slow before then |
+| peak_hours | 72 | A counterpart may brighten for this long, so nothing is called slow before then. A light that's still absent after it is late |
 | fade_window_days | 14 | Later reports aren't used for fading |
 | host_offset_kpc | 50 | How far a counterpart may be from its host |
 | distance_sigmas | 2 | How many errors a host's distance may be outside the event's range |
@@ -107,7 +107,7 @@ These are proved of what `vet` returns, for any input and criteria. Each says wh
 - **Matching.** A candidate's other names are just the other candidates within the match radius, each at its first listed position. It matches a variable star if a listed one is within that radius, and only then. The angle between two positions is only tested, as is that it's never less than their difference in declination, which the search relies on.
 - **Hosts.** A candidate has a plausible host just if a galaxy that may be in range is close enough, and only a galaxy whose distance is known counts against it. What's in range, what's close enough, and whether a nearby galaxy at the wrong distance does count against it are only tested.
 - **Each image counts once.** The detections since the event, and the limits, that are counted are just the believed account of each image, by the rule in NOTES.md. So no two of them are in one filter and within `same_image_seconds`, whatever their names, telescopes and magnitudes, and no limit changes which detections count.
-- **Depth.** An object is called new just if it has no detection before the event, apart from ignored ones, and a counted image from between the lookback and its discovery is deep enough for each detection at the moment of the discovery, and for the first in the image's filter. It's said to have vanished only from an image that's deep enough for the last detection before it in that filter. Deep enough is more than `depth_margin` past the magnitude and its error. That a shallow image changes no band, except by canceling a limit that it's taken to be the same image as, is only tested.
+- **Depth.** An object is called new or late just if it has no detection before the event, apart from ignored ones, and a counted image from between the lookback and its discovery is deep enough for each detection at the moment of the discovery, and for the first in the image's filter. It's late just if the latest such image, which is the one cited, is from more than `peak_hours` after the event. It's said to have vanished only from an image that's deep enough for the last detection before it in that filter. Deep enough is more than `depth_margin` past the magnitude and its error. That a shallow image changes no band, except by canceling a limit that it's taken to be the same image as, is only tested.
 - **Exact copies.** Repeating reports, or reordering them, changes nothing in any assessment or refusal.
 - **Near copies.** Copies within `same_image_seconds` of their originals change no band, even with another telescope, magnitude or name for the light. That leaves out three kinds, which can: a copy that's believed in place of its original, one that joins two images into one, and one that puts a detection from after the event before it. The first kind is common: a copy with the same reading is believed if its time is earlier, or is the same and its telescope's name sorts first. That telescopes' names change no band is only tested. NOTES.md has examples.
 - **Small drops.** A fit whose least drop is at most `flare_drop` never gets a candidate called too fast. The fit's rate, error and span of time, that a larger flare is recognized, and that the rate alone decides at 0 are only tested.

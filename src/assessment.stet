@@ -101,13 +101,17 @@ pub spec fn Assessment.follows_rules(
   })
 
   is_called_new = @grade.reasons.any(reason => reason.finding == :new_object)
+  is_called_late = @grade.reasons.any(reason => reason.finding == :appeared_late)
   is_called_too_fast = @grade.reasons.any(reason => reason.finding == :fades_too_fast)
 
   (@grade.band == :ruled_out) == (was_seen_before or @evidence.variable_star is not none)
     and (@evidence.history is :present(_)) == was_seen_before
     and (@evidence.history is :glimpsed(_)) == was_glimpsed
     and is_called_new == (@evidence.history is :absent(_))
-    and (if @evidence.history is :absent(limit) { @is_deep_enough(limit, reports, criteria) })
+    and is_called_late == (@evidence.history is :late(_))
+    and (if @evidence.history is :absent(limit) | :late(limit) {
+      @is_deep_enough(limit, reports, criteria)
+    })
     and (if @evidence.fading is some(fading) and fading.estimate is :at_least(_, limit) {
       @is_deep_enough(limit, reports, criteria)
     })

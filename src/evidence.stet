@@ -27,6 +27,7 @@ pub spec fn Evidence.shows(self, finding: Finding, criteria: Criteria) -> Bool {
     :seen_before_event => @history is :present(_)
     :glimpsed_before_event => @history is :glimpsed(_)
     :new_object => @history is :absent(_)
+    :appeared_late => @history is :late(_)
     :earlier_images_shallow => @history is :too_shallow(_)
     :no_earlier_image => @history is :unknown
     :not_seen_since_event => @curve.since_event.is_empty()
@@ -51,6 +52,7 @@ pub spec fn Evidence.band(self, criteria: Criteria) -> Band {
     or @shows(:wrong_distance, criteria)
     or @shows(:fades_slowly, criteria)
     or @shows(:fades_too_fast, criteria)
+    or @shows(:appeared_late, criteria)
   if is_unlikely { return :low }
 
   is_doubtful = @shows(:glimpsed_before_event, criteria)
@@ -136,6 +138,8 @@ fn history_reason(history: History, event_time: Moment) -> Reason {
     :glimpsed(detection) =>
       because(:glimpsed_before_event, "perhaps seen at {show_detection(detection, event_time)}")
     :absent(limit) => because(:new_object, "absent down to {show_limit(limit, event_time)}")
+    :late(limit) =>
+      because(:appeared_late, "appeared too late: absent down to {show_limit(limit, event_time)}")
     :too_shallow(limit) => because(
       :earlier_images_shallow,
       "earlier images are too shallow: the deepest reached {show_limit(limit, event_time)}",

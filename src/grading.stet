@@ -28,6 +28,7 @@ pub table Finding        | effect: Effect | settled_by: Observation? {
   outside_region         | :against       | :spectrum
   wrong_distance         | :against       | :spectrum
   fades_slowly           | :against       | :spectrum
+  appeared_late          | :against       | :spectrum
   glimpsed_before_event  | :doubt         | :archive_search
   not_seen_since_event   | :doubt         | :repeat_image
   seen_once              | :doubt         | :repeat_image

@@ -25,6 +25,7 @@ test "one finding can outweigh all three supports" {
     (:fades_too_fast, :low, :deep_image),
     (:wrong_distance, :low, :spectrum),
     (:fades_slowly, :low, :spectrum),
+    (:appeared_late, :low, :spectrum),
     (:glimpsed_before_event, :medium, :archive_search),
     (:not_seen_since_event, :medium, :repeat_image),
     (:seen_once, :medium, :repeat_image),

@@ -1,27 +1,28 @@
-// Whether an object was there before the event.
+// Whether an object was there before the event, or turned up too long after it.
 
 import ./criteria { Criteria }
 import ./light_curve { LightCurve }
 import ./photometry { Detection, Limit, is_within_reach }
 
 pub type History =
-  | present(Detection)   // It has a confirmed detection before the event.
+  | present(Detection)  // It has a confirmed detection before the event.
   | glimpsed(Detection)  // It has a detection before the event, but none that's confirmed.
-  | absent(Limit)        // A recent image would have shown it, and didn't.
-  | too_shallow(Limit)   // There are recent images, and even this, the deepest, proves nothing.
+  | absent(Limit)  // A recent image would have shown it, and didn't.
+  | late(Limit)  // So would this one, which was taken after a counterpart would have peaked.
+  | too_shallow(Limit)  // There are recent images, and even this, the deepest, proves nothing.
   | unknown
 
-// The object is called absent if an image shows that it was, and only then, but never if it was
-// still absent after a counterpart would have peaked.
+// The object is called absent or late if an image shows that it was absent, and only then. The
+// latest such image is cited, and decides which.
 pub spec fn History.judges_depth(self, curve: LightCurve, criteria: Criteria) -> Bool {
   opaque
   match self {
     :present(_) | :glimpsed(_) => not curve.before_event.is_empty()
-    :absent(limit) => curve.limits.has(limit) and shows_absence(limit, curve, criteria)
+    :absent(limit) | :late(limit) => curve.limits.has(limit)
+      and shows_absence(limit, curve, criteria)
+      and (self is :late(_)) == (limit.image.time - curve.event_time > criteria.peak_hours * 1h)
       and every other in curve.limits {
-        if shows_absence(other, curve, criteria) {
-          other.image.time - curve.event_time <= criteria.peak_hours * 1h
-        }
+        if shows_absence(other, curve, criteria) { other.image.time <= limit.image.time }
       }
     :too_shallow(_) | :unknown => curve.before_event.is_empty()
       and not curve.limits.any(limit => shows_absence(limit, curve, criteria))
@@ -48,6 +49,7 @@ spec fn shows_absence(limit: Limit, curve: LightCurve, criteria: Criteria) -> Bo
 }
 
 pub fn history_of(curve: LightCurve, criteria: Criteria) -> History {
+  proved require curve.is_in_order()
   claim (result is :present(_))
     == curve.before_event.any(detection => detection.error <= criteria.confirmed_error)
   claim result.judges_depth(curve, criteria)
@@ -65,7 +67,8 @@ pub fn history_of(curve: LightCurve, criteria: Criteria) -> History {
   })
 
   if recent.last_where(limit => proves_absence(limit, curve, criteria)) is some(limit) {
-    return :absent(limit)
+    latest_peak = curve.event_time + criteria.peak_hours * 1h
+    return if limit.image.time > latest_peak { :late(limit) } else { :absent(limit) }
   }
 
   :too_shallow(recent.max_by(limit => limit.depth) else return :unknown)

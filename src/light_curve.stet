@@ -18,6 +18,7 @@ pub data LightCurve {
 
 pub spec fn LightCurve.is_in_order(self) -> Bool {
   @since_event.sorted((a, b) => a.image.time < b.image.time)
+    and @limits.sorted((a, b) => a.image.time < b.image.time)
 }
 
 pub spec fn LightCurve.is_seen_twice(self, criteria: Criteria) -> Bool {

@@ -146,6 +146,16 @@ test "a larger drop is too fast, and so is vanishing, whatever flare_drop is" {
   expect grade.detail(:fades_too_fast) == "too fast for a counterpart: {change}"
 }
 
+test "lateness is listed after slow fading, goes by peak_hours, and waits for a second sighting" {
+  found = [not_seen(30h, 22.0), seen(40h, 19.0)]
+  expect new_light(found, Criteria { peak_hours: 30 }).detail(:appeared_late) is none
+
+  hasty = Criteria { peak_hours: 29 }
+  expect new_light(found, hasty).band == :low and new_light(found, hasty).next == :repeat_image
+  expect new_light(found + [seen(140h, 19.0)], hasty).reasons.map(reason => reason.finding)
+    == [:fades_slowly, :appeared_late, :inside_region, :plausible_host]
+}
+
 test "a flare that's seen again after the window is still too fast" {
   flare = [seen(11h, 18.1, filter: "g"), seen(12h, 18.1), not_seen(13h, 21.0)]
   expect new_light(flare).band == :low

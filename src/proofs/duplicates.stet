@@ -57,4 +57,5 @@ proof fn same_evidence_same_band(a: Assessment, b: Assessment, event: Event, cri
   claim a.grade.band == b.grade.band
 
   prove (a.evidence.history is :absent(_)) == (b.evidence.history is :absent(_))
+  prove (a.evidence.history is :late(_)) == (b.evidence.history is :late(_))
 }
