@@ -189,3 +189,19 @@ test "an image that's too shallow doesn't make a light late" with scenarios {
     expect verdicts() == [verdict]
   })
 }
+
+test "a variable star rules out a light's other names, but not theirs" with scenarios {
+  with_light(high_light(), () => {
+    add_row("candidates.csv", source("B", 1.5))
+    add_row("candidates.csv", source("C", -1.5))
+    add_row("variable_stars.csv", source("V", 3.0))
+
+    rest = "fading_unknown inside_region plausible_host new_object"
+    expect verdicts() == [
+      "C high: {rest}, next spectrum",
+      "A ruled_out: variable_star {rest}, next nothing",
+      "B ruled_out: variable_star {rest}, next nothing",
+    ]
+    expect run_command("in").stdout.count("    x matches the variable star V\n") == 2
+  })
+}
