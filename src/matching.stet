@@ -30,18 +30,33 @@ pub spec fn names_aliases(
   }
 }
 
-// The name is that of a star within the match radius, unless there's none.
+// The star is within the match radius of the candidate, or of one of its other names.
+spec fn matches_star(
+  candidate: Source,
+  star: Source,
+  candidates: [Source],
+  criteria: Criteria,
+) -> Bool {
+  is_same_light(candidate, star, criteria) or any name: Text {
+    first_listing(name, candidates) is some(other)
+      and is_same_light(candidate, other, criteria)
+      and is_same_light(other, star, criteria)
+  }
+}
+
+// The name is that of a star that the candidate matches, unless there's none.
 pub spec fn names_star(
   name: Text?,
   candidate: Source,
+  candidates: [Source],
   stars: [Source],
   criteria: Criteria,
 ) -> Bool {
   if name is none {
-    every star in stars { not is_same_light(candidate, star, criteria) }
+    every star in stars { not matches_star(candidate, star, candidates, criteria) }
   } else {
     any star in stars {
-      name == star.name and is_same_light(candidate, star, criteria)
+      name == star.name and matches_star(candidate, star, candidates, criteria)
     }
   }
 }
@@ -71,7 +86,7 @@ fn names_except(own: Str, sources: [Source]) -> List<Text> {
 // The name of the nearest star that each candidate matches.
 pub fn find_stars(candidates: [Source], stars: [Source], criteria: Criteria) -> List<Text?> {
   claim result.size == candidates.size
-  claim every at, name in result { names_star(name, candidates[at], stars, criteria) }
+  claim every at, name in result { names_star(name, candidates[at], candidates, stars, criteria) }
 
   matched = same_lights(candidates, stars, criteria)
   List.filled_by(candidates.size, at => nearest_name(matched[at], candidates[at]))

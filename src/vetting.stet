@@ -104,7 +104,9 @@ spec fn is_matched(
 ) -> Bool {
   identical(first_listing(each.candidate.name, candidates), some(each.candidate))
     and names_aliases(each.aliases, each.candidate, candidates, criteria)
-    and names_star(each.evidence.variable_star, each.candidate, catalogs.variable_stars, criteria)
+    and names_star(
+      each.evidence.variable_star, each.candidate, candidates, catalogs.variable_stars, criteria,
+    )
     and each.surroundings()
       .are_of(each.candidate.position, catalogs.galaxies, event.distance, criteria)
 }

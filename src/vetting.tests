@@ -69,6 +69,35 @@ test "an earlier detection under another name rules out both, but doesn't spread
     == [("B", :high), ("A", :ruled_out), ("old", :ruled_out)]
 }
 
+// Places along a meridian, 0.9 arcseconds apart, so that two steps match and three don't.
+type Place = Int where -6 <= it <= 6
+type Places = List<Place> where it.size <= 5
+
+fn listed(prefix: Str, places: Places, offset: F64) -> List<Source> {
+  List.filled_by(places.size, at => source("{prefix}{at}", F64(places[at]) * 0.9 + offset))
+}
+
+test "a light is ruled out by the nearest star that matches any of its names" (
+  names: Places,
+  stars: Places,
+) {
+  // The stars are moved a little, so that no two on opposite sides are equally near.
+  catalog = Catalogs { variable_stars: listed("V", stars, 0.1) }
+  assessments = vet(event(), listed("C", names, 0.0), [], catalog, Criteria {})
+  for at, place in names {
+    same_light = names.filter(other => (other - place).abs() <= 2)
+    nearest = List
+      .filled_by(stars.size, star => star)
+      .filter(star => same_light.any(other => (stars[star] - other).abs() <= 2))
+      .min_by(star => (9 * (stars[star] - place) + 1).abs())
+    grade = assessments.first_where(each => each.candidate.name == "C{at}")?.grade
+      else panic("every candidate is graded")
+
+    expect (grade.band == :ruled_out) == (nearest is not none)
+    expect grade.detail(:variable_star) == nearest.map(star => "matches the variable star V{star}")
+  }
+}
+
 test "two surveys' reports make one light curve" {
   reports = [of("A", seen(12h, 19.0)), of("B", seen(36h, 20.0))]
   expect vetted([source("A", 0.0), source("B", 1.0)], reports)
