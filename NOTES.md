@@ -9,7 +9,6 @@
   - A copy whose error was rounded down, as from 0.24 to 0.2, confirms a weak detection before the event, which rules it out.
 - **Should a rise be called slow if it could all have come within `peak_hours`?** It is here: 21.0 at 2 hours and 19.0 at 73 hours is low. The alternative is to leave that pace open.
 - **Should a high candidate need a confirmed detection?** Here two weak ones since the event are enough to be seen twice.
-- **Should a variable star rule out a light's other names?** Here it rules out only those within the match radius of the star, so two names for one light can be ruled out and high.
 - **Should a nearer galaxy of unknown distance excuse one at the wrong distance?** It does here, since it may be the host, so listing it can take a candidate from low to high. It doesn't excuse one that disputes a plausible host.
 
 ## Rules that must always hold
@@ -17,7 +16,7 @@
 2. A confirmed detection before the event rules the candidate out.
 3. Every candidate appears in exactly one band.
 4. Duplicate reports add no weight.
-5. A candidate is ruled out only if it was already there: seen before the event, or a listed variable star. Missing evidence never throws away the real counterpart.
+5. A candidate is ruled out only by a confirmed detection before the event or a variable star, under its own name or one of its other names. Missing evidence never throws away the real counterpart.
 6. Every candidate is given its reasons, and one that's still in the running is given an observation that could settle it.
 7. A fit whose least drop is at most `flare_drop` never gets a candidate called too fast.
 8. With `flare_drop` at 0, the least drop changes no answer: a fit is too fast by its rate alone.
@@ -27,7 +26,7 @@
 - A confirmed detection is one measurement with an error of at most `confirmed_error`. Weaker ones never add up to a confirmation, since a long archive has a few by chance. Before the event, they keep a candidate out of the high band, and ask for a search of the archive.
 - The probability grid has cells of equal width in right ascension and declination. A HEALPix map has to be resampled first.
 - A position outside the credible region only lowers the band, since one true counterpart in twenty lies outside a 95% region. So do a host at the wrong distance and slow fading.
-- Two names at one position are two candidates. Each is graded, on the reports of both, and names the other.
+- Two names at one position are two candidates. Each is graded, on the reports and variable stars of both, and names the other. That goes no further, so another name's other names don't count. The reason names the matching star that's nearest to the candidate.
 - A detection at the very moment of the event isn't before it. One before it counts however old it is.
 - An image shows that an object is new only if it's from before the discovery, which may be after the event. It has to be deep enough for the discovery, in every filter that has a detection at that moment, and for the first detection in its own filter. With no detection in that filter, it shows nothing.
 - If any such image was taken more than `peak_hours` after the event, the object is late instead of new, whatever earlier images show. Either reason cites the latest such image.

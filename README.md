@@ -26,7 +26,7 @@ The first row that fits applies. Missing evidence, marked `?`, counts neither wa
 
 | Band | Mark | When |
 |-|-|-|
-| ruled out | `x` | It has a confirmed detection before the event, or matches a variable star |
+| ruled out | `x` | It has a confirmed detection before the event, or matches a variable star, under its own name or one of its other names |
 | low | `-` | It's outside the credible region, sits on a galaxy at the wrong distance with no plausible host and no nearer galaxy of unknown distance, fades too slowly or too fast, or appeared late: a deep image from more than `peak_hours` after the event still lacks it |
 | medium | `!` | It has a weak detection before the event, hasn't been seen twice since, or sits on a galaxy at the wrong distance that's nearer than its plausible hosts |
 | high | `+` | It has at least two of these: a plausible host, a deep recent image without it, and fast fading |
@@ -104,7 +104,7 @@ These are proved of what `vet` returns, for any input and criteria. Each says wh
 - **One band each.** Every candidate appears exactly once.
 - **The table of bands.** A candidate's band is the one that the table above gives for its evidence. It has a reason for each finding that holds, and for no other. The credible level of a position, the pace of fading and the reasons' wording are only tested.
 - **Ruling out.** A confirmed detection before the event rules a candidate out, under its own name or any of its other names. Nothing else does, apart from a match with a variable star.
-- **Matching.** A candidate's other names are just the other candidates within the match radius, each at its first listed position. It matches a variable star if a listed one is within that radius, and only then. The angle between two positions is only tested, as is that it's never less than their difference in declination, which the search relies on.
+- **Matching.** A candidate's other names are just the other candidates within the match radius, each at its first listed position. It matches a variable star if a listed one is within that radius of it or of one of its other names, and only then. The nearest such star is the one that's named. The angle between two positions is only tested, as is that it's never less than their difference in declination, which the search relies on.
 - **Hosts.** A candidate has a plausible host just if a galaxy that may be in range is close enough, and only a galaxy whose distance is known counts against it. What's in range, what's close enough, and whether a nearby galaxy at the wrong distance does count against it are only tested.
 - **Each image counts once.** The detections since the event, and the limits, that are counted are just the believed account of each image, by the rule in NOTES.md. So no two of them are in one filter and within `same_image_seconds`, whatever their names, telescopes and magnitudes, and no limit changes which detections count.
 - **Depth.** An object is called new or late just if it has no detection before the event, apart from ignored ones, and a counted image from between the lookback and its discovery is deep enough for each detection at the moment of the discovery, and for the first in the image's filter. It's late just if the latest such image, which is the one cited, is from more than `peak_hours` after the event. It's said to have vanished only from an image that's deep enough for the last detection before it in that filter. Deep enough is more than `depth_margin` past the magnitude and its error. That a shallow image changes no band, except by canceling a limit that it's taken to be the same image as, is only tested.

@@ -1,6 +1,8 @@
 // Finds, by position, the other candidates and the variable stars that are the same light as a
 // candidate. Either can rule it out.
 
+part proofs/matching
+
 import ./assessment { Source }
 import ./criteria { Criteria }
 import ./sky { Circle, arcsec_per_degree, cross_match, is_within }
@@ -37,6 +39,7 @@ spec fn matches_star(
   candidates: [Source],
   criteria: Criteria,
 ) -> Bool {
+  opaque
   is_same_light(candidate, star, criteria) or any name: Text {
     first_listing(name, candidates) is some(other)
       and is_same_light(candidate, other, criteria)
@@ -44,7 +47,11 @@ spec fn matches_star(
   }
 }
 
-// The name is that of a star that the candidate matches, unless there's none.
+spec fn is_nearer(star: Source, other: Source, candidate: Source) -> Bool {
+  star.position.separation(candidate.position) < other.position.separation(candidate.position)
+}
+
+// The name is that of the nearest star that the candidate matches, unless there's none.
 pub spec fn names_star(
   name: Text?,
   candidate: Source,
@@ -52,11 +59,18 @@ pub spec fn names_star(
   stars: [Source],
   criteria: Criteria,
 ) -> Bool {
+  opaque
   if name is none {
     every star in stars { not matches_star(candidate, star, candidates, criteria) }
   } else {
     any star in stars {
-      name == star.name and matches_star(candidate, star, candidates, criteria)
+      name == star.name
+        and matches_star(candidate, star, candidates, criteria)
+        and every other in stars {
+          if is_nearer(other, star, candidate) {
+            not matches_star(candidate, other, candidates, criteria)
+          }
+        }
     }
   }
 }
@@ -83,17 +97,76 @@ fn names_except(own: Str, sources: [Source]) -> List<Text> {
   sources.map(source => source.name).filter(name => name != own)
 }
 
-// The name of the nearest star that each candidate matches.
-pub fn find_stars(candidates: [Source], stars: [Source], criteria: Criteria) -> List<Text?> {
-  claim result.size == candidates.size
-  claim every at, name in result { names_star(name, candidates[at], candidates, stars, criteria) }
+// The name of the nearest star that each candidate matches, under its own name or another.
+pub fn find_stars(
+  candidates: [Source],
+  aliases: [List<Text>],
+  stars: [Source],
+  criteria: Criteria,
+) -> List<Text?> {
+  proved require candidates.all_distinct(source => source.name), aliases.size == candidates.size
+  proved require every at, names in aliases {
+    names_aliases(names, candidates[at], candidates, criteria)
+  }
 
-  matched = same_lights(candidates, stars, criteria)
-  List.filled_by(candidates.size, at => nearest_name(matched[at], candidates[at]))
+  claim result.size == candidates.size
+  claim every at, name in result {
+    names_star(name, candidates[at], candidates, stars, criteria)
+  }
+
+  by_name = stars_by_name(candidates, stars, criteria)
+  List.filled_by(candidates.size, at => {
+    matched = pooled(aliases[at] + [candidates[at].name], by_name)
+    name = nearest_name(matched, candidates[at])
+    proof pooled_stars_match(
+      matched,
+      candidates[at],
+      aliases[at],
+      by_name,
+      candidates,
+      stars,
+      criteria,
+    )
+    proof nearest_is_named(name, matched, candidates[at], candidates, stars, criteria)
+    name
+  })
+}
+
+fn stars_by_name(
+  candidates: [Source],
+  stars: [Source],
+  criteria: Criteria,
+) -> Map<Text, List<Source>> {
+  proved require candidates.all_distinct(source => source.name)
+  claim lists_own_stars(result, candidates, stars, criteria)
+
+  var by_name = Map<Text, List<Source>>()
+  for at, own in same_lights(candidates, stars, criteria) {
+    invariant lists_own_stars(by_name, candidates[..at], stars, criteria)
+
+    by_name[candidates[at].name] = own
+  }
+
+  by_name
+}
+
+// Each survey names a light for itself, so what's known of it may be under another candidate's
+// name.
+pub fn pooled<T: Copy + Owned>(names: [Text], by_name: Map<Text, List<T>>) -> List<T> {
+  claim every item: T {
+    lists(result, item) == any name in names { by_name.get(name) is some(own) and lists(own, item) }
+  }
+
+  var items = List<T>()
+  for name in names {
+    if by_name.get(name) is some(own) { items.extend(own) }
+  }
+
+  items
 }
 
 fn nearest_name(stars: [Source], candidate: Source) -> Text? {
-  claim if result is none { stars.is_empty() } else { stars.any(star => result == star.name) }
+  claim names_nearest(result, stars, candidate)
 
   stars.min_by(star => star.position.separation(candidate.position))?.name
 }

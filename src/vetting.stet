@@ -7,7 +7,8 @@ import ./criteria { Criteria }
 import ./hosts { Galaxy, find_hosts }
 import ./light_curve { copies_change_no_curve, counted_images_are_apart, is_padded_with_copies }
 import ./matching {
-  find_aliases, find_stars, first_listing, match_circle, names_aliases, names_star,
+  find_aliases, find_stars, first_listing, match_circle, names_aliases, names_star, pooled,
+  same_listings_same_star,
 }
 import ./photometry { Report, distinct_reports, same_reports_same_list }
 
@@ -139,8 +140,16 @@ fn vet_distinct(
   check_positions(candidates, criteria)
   check_names(reports, candidates)
 
-  assess_all(event, distinct_candidates(candidates), reports, catalogs, criteria)
-    .sorted_by(assessment => Int(assessment.grade.band))
+  distinct = distinct_candidates(candidates)
+  assessments = assess_all(event, distinct, reports, catalogs, criteria)
+  prove every each in assessments { is_matched(each, event, candidates, catalogs, criteria) } by {
+    same_listings_same_star(
+      each.evidence.variable_star, each.candidate, distinct, candidates, catalogs.variable_stars,
+      criteria,
+    )
+  }
+
+  assessments.sorted_by(assessment => Int(assessment.grade.band))
 }
 
 // A name may be listed again, with a position that matches its first.
@@ -205,42 +214,28 @@ fn assess_all(
   claim every each in result { each.follows_rules(reports, event.time, criteria) }
 
   aliases = find_aliases(candidates, criteria)
-  stars = find_stars(candidates, catalogs.variable_stars, criteria)
+  stars = find_stars(candidates, aliases, catalogs.variable_stars, criteria)
   positions = candidates.map(candidate => candidate.position)
   surroundings = find_hosts(positions, catalogs.galaxies, event.distance, criteria)
   reports_by_name = reports.group_by(report => report.candidate)
 
   var assessments = List<Assessment>()
   for at, candidate in candidates {
-    pooled = pooled_reports(aliases[at] + [candidate.name], reports_by_name)
+    own = pooled(aliases[at] + [candidate.name], reports_by_name)
     nearby = Nearby {
       aliases: aliases[at],
       variable_star: stars[at],
       surroundings: surroundings[at],
     }
 
-    assessment = assess(event, candidate, nearby, pooled, criteria)
+    assessment = assess(event, candidate, nearby, own, criteria)
     prove every report: Report {
-      pooled.has(report) == (reports.has(report) and assessment.is_about(report))
+      own.has(report) == (reports.has(report) and assessment.is_about(report))
     }
 
-    proof only_own_reports_matter(assessment, pooled, reports, event.time, criteria)
+    proof only_own_reports_matter(assessment, own, reports, event.time, criteria)
     assessments.push(assessment)
   }
 
   assessments
-}
-
-// Each survey names a light for itself, so its history may be under another candidate's name.
-fn pooled_reports(names: [Text], by_name: Map<Text, List<Report>>) -> List<Report> {
-  claim every report: Report {
-    result.has(report) == names.any(name => by_name.get(name) is some(own) and own.has(report))
-  }
-
-  var pooled = List<Report>()
-  for name in names {
-    if by_name.get(name) is some(own) { pooled.extend(own) }
-  }
-
-  pooled
 }
