@@ -205,3 +205,21 @@ test "a variable star rules out a light's other names, but not theirs" with scen
     expect run_command("in").stdout.count("    x matches the variable star V\n") == 2
   })
 }
+
+test "two weak detections earn a repeat image, and not a spectrum" with scenarios {
+  rest = "fading_unknown inside_region plausible_host new_object"
+  doubted = "A medium: unconfirmed {rest}, next repeat_image"
+  (error, verdict) = each<(F64, Text)>((0.35, doubted), (0.218, doubted), (0.217, called_new))
+  with_light([early_limit(), seen(12h, 21.0, 0.35), seen(13h, 21.0, error)], () => {
+    expect verdicts() == [verdict]
+  })
+}
+
+test "an unconfirmed light outside the region gets a repeat image too" with scenarios {
+  with_light([early_limit(), seen(12h, 21.0, 0.35), seen(13h, 21.0, 0.35)], () => {
+    write_file("in/grid.csv", "ra,dec,probability\n31.5,0.5,1\n")
+    rest = "fading_unknown plausible_host new_object"
+    expect verdicts() == ["A low: outside_region unconfirmed {rest}, next repeat_image"]
+    expect run_command("in").stdout.contains("    ! no detection since the event is confirmed\n")
+  })
+}
