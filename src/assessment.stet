@@ -100,11 +100,19 @@ pub spec fn Assessment.follows_rules(
     @is_about(report) and report.is_detection_before(event_time, criteria.max_error)
   })
 
+  is_confirmed = reports.any(report => {
+    @is_about(report)
+      and report.image.time >= event_time
+      and report.reading is :detected(_, error)
+      and error <= criteria.confirmed_error
+  })
+
   is_called_new = @grade.reasons.any(reason => reason.finding == :new_object)
   is_called_late = @grade.reasons.any(reason => reason.finding == :appeared_late)
   is_called_too_fast = @grade.reasons.any(reason => reason.finding == :fades_too_fast)
 
   (@grade.band == :ruled_out) == (was_seen_before or @evidence.variable_star is not none)
+    and (if @grade.band == :high { is_confirmed })
     and (@evidence.history is :present(_)) == was_seen_before
     and (@evidence.history is :glimpsed(_)) == was_glimpsed
     and is_called_new == (@evidence.history is :absent(_))

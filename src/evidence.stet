@@ -75,7 +75,7 @@ pub spec fn Evidence.band(self, criteria: Criteria) -> Band {
 pub spec fn Evidence.justifies(self, graded: Grade, criteria: Criteria) -> Bool {
   graded.band == @band(criteria)
     and (if graded.band == :high { graded.next == :spectrum })
-    and (if graded.next == :spectrum { @curve.is_seen_twice(criteria) })
+    and (if graded.next == :spectrum { @curve.is_seen_twice(criteria) and @curve.is_confirmed(criteria) })
     and every finding: Finding {
       graded.reasons.any(reason => reason.finding == finding) == @shows(finding, criteria)
     }

@@ -29,6 +29,10 @@ pub spec fn LightCurve.is_seen_twice(self, criteria: Criteria) -> Bool {
   }
 }
 
+pub spec fn LightCurve.is_confirmed(self, criteria: Criteria) -> Bool {
+  any detection in @since_event { detection.error <= criteria.confirmed_error }
+}
+
 // The reports that say whether the object was there.
 pub spec fn usable_reports(reports: [Report], criteria: Criteria) -> [Report] {
   reports.filter(report => report.reading is :not_seen(_) or is_sighting(report, criteria))

@@ -236,6 +236,15 @@ test "exactly the lights with a confirmed earlier detection are ruled out" (draf
   }
 }
 
+test "weak detections never earn a spectrum, however many there are" (drafts: List<Draft>) {
+  // The errors are 0.24 and 0.32, and 0.4, which is noise.
+  weak =
+    drafts.map(draft => Draft { ..draft, noise: draft.noise.map(noise => Step(3 + noise % 3)) })
+  for each in vetted(trio(), weak.map(draft => draft.report())) {
+    expect each.grade.band != :high and each.grade.next != :spectrum
+  }
+}
+
 test "a broker's copies, with their own name and rounded times, change no finding" (
   drafts: List<(Draft, Step)>,
 ) {
