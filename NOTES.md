@@ -8,7 +8,6 @@
   - A copy with an earlier time moves its image. That can make two sightings of one, or put a detection from the first seconds before the event, which rules it out.
   - A copy whose error was rounded down, as from 0.24 to 0.2, confirms a weak detection before the event, which rules it out.
 - **Should a rise be called slow if it could all have come within `peak_hours`?** It is here: 21.0 at 2 hours and 19.0 at 73 hours is low. The alternative is to leave that pace open.
-- **Should a high candidate need a confirmed detection?** Here two weak ones since the event are enough to be seen twice.
 - **Should a nearer galaxy of unknown distance excuse one at the wrong distance?** It does here, since it may be the host, so listing it can take a candidate from low to high. It doesn't excuse one that disputes a plausible host.
 
 ## Rules that must always hold
@@ -21,6 +20,7 @@
 7. A fit whose least drop is at most `flare_drop` never gets a candidate called too fast.
 8. With `flare_drop` at 0, the least drop changes no answer: a fit is too fast by its rate alone.
 9. An image too shallow to show a light never gets it called late.
+10. A high candidate has a confirmed detection since the event.
 
 ## Other rules that a user would notice
 - A confirmed detection is one measurement with an error of at most `confirmed_error`. Weaker ones never add up to a confirmation, since a long archive has a few by chance. Before the event, they keep a candidate out of the high band, and ask for a search of the archive.
@@ -38,6 +38,6 @@
 - A position on a cell's border is in the cell to its north or east.
 - A position is inside the region if the cells of higher probability density hold less than `credible_region`. The grid isn't rescaled. It's refused if its total is over 1, or under `credible_region`, by more than 0.01.
 - A galaxy's offset in kpc is its angle times its distance, with no cosmological correction. A distance outside the event's range is first moved to the range's nearer end. A blank distance error is 0.
-- A high candidate's next observation is a spectrum. Any other's comes from its first reason, except that a light that hasn't been seen twice gets a repeat image in place of a spectrum.
+- A high candidate's next observation is a spectrum. Any other's comes from its first reason, except that a light that hasn't been seen twice, or has no confirmed detection since the event, gets a repeat image in place of a spectrum.
 - A candidate that's listed again within the match radius keeps its first position. One that's listed elsewhere is refused, as is a report of an unlisted candidate. Nothing is graded if any input is refused.
 - Within a band, candidates are in order of name, which says nothing about their merit.

@@ -28,7 +28,7 @@ The first row that fits applies. Missing evidence, marked `?`, counts neither wa
 |-|-|-|
 | ruled out | `x` | It has a confirmed detection before the event, or matches a variable star, under its own name or one of its other names |
 | low | `-` | It's outside the credible region, sits on a galaxy at the wrong distance with no plausible host and no nearer galaxy of unknown distance, fades too slowly or too fast, or appeared late: a deep image from more than `peak_hours` after the event still lacks it |
-| medium | `!` | It has a weak detection before the event, hasn't been seen twice since, or sits on a galaxy at the wrong distance that's nearer than its plausible hosts |
+| medium | `!` | It has a weak detection before the event, hasn't been seen twice since, has no confirmed detection since, or sits on a galaxy at the wrong distance that's nearer than its plausible hosts |
 | high | `+` | It has at least two of these: a plausible host, a deep recent image without it, and fast fading |
 | medium | | Otherwise |
 
@@ -103,6 +103,7 @@ fn main() {
 These are proved of what `vet` returns, for any input and criteria. Each says where its proof stops.
 - **One band each.** Every candidate appears exactly once.
 - **The table of bands.** A candidate's band is the one that the table above gives for its evidence. It has a reason for each finding that holds, and for no other. The credible level of a position, the pace of fading and the reasons' wording are only tested.
+- **High means confirmed.** A high candidate has a confirmed detection since the event, under its own name or one of its other names.
 - **Ruling out.** A confirmed detection before the event rules a candidate out, under its own name or any of its other names. Nothing else does, apart from a match with a variable star.
 - **Matching.** A candidate's other names are just the other candidates within the match radius, each at its first listed position. It matches a variable star if a listed one is within that radius of it or of one of its other names, and only then. The nearest such star is the one that's named. The angle between two positions is only tested, as is that it's never less than their difference in declination, which the search relies on.
 - **Hosts.** A candidate has a plausible host just if a galaxy that may be in range is close enough, and only a galaxy whose distance is known counts against it. What's in range, what's close enough, and whether a nearby galaxy at the wrong distance does count against it are only tested.
@@ -111,7 +112,7 @@ These are proved of what `vet` returns, for any input and criteria. Each says wh
 - **Exact copies.** Repeating reports, or reordering them, changes nothing in any assessment or refusal.
 - **Near copies.** Copies within `same_image_seconds` of their originals change no band, even with another telescope, magnitude or name for the light. That leaves out three kinds, which can: a copy that's believed in place of its original, one that joins two images into one, and one that puts a detection from after the event before it. The first kind is common: a copy with the same reading is believed if its time is earlier, or is the same and its telescope's name sorts first. That telescopes' names change no band is only tested. NOTES.md has examples.
 - **Small drops.** A fit whose least drop is at most `flare_drop` never gets a candidate called too fast. The fit's rate, error and span of time, that a larger flare is recognized, and that the rate alone decides at 0 are only tested.
-- **What to do next.** Every candidate has a reason, and has a next observation unless it's ruled out. That's a spectrum for a high candidate, and never for a light that hasn't been seen twice. The rest of the choice is only tested.
+- **What to do next.** Every candidate has a reason, and has a next observation unless it's ruled out. That's a spectrum for a high candidate, and never for a light that hasn't been seen twice, or has no confirmed detection since the event. The rest of the choice is only tested.
 - **Refusals.** Input is accepted just if the grid covers the credible region, each name that's listed again is within the match radius of its first position, and each report is of a listed candidate. How far short a grid may fall is only tested.
 
 Reading and printing are only tested, and so is that `vet` doesn't panic. The tests use made-up data, and the defaults haven't been tuned on real events. Numbers' ranges are checked at run time, as they're read.

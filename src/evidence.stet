@@ -32,6 +32,7 @@ pub spec fn Evidence.shows(self, finding: Finding, criteria: Criteria) -> Bool {
     :no_earlier_image => @history is :unknown
     :not_seen_since_event => @curve.since_event.is_empty()
     :seen_once => not @curve.since_event.is_empty() and not @curve.is_seen_twice(criteria)
+    :unconfirmed => @curve.is_seen_twice(criteria) and not @curve.is_confirmed(criteria)
     :plausible_host => @hosting is :plausible(_)
     :host_disputed => @hosting is :disputed(_, _)
     :wrong_distance => @hosting is :wrong_distance(_)
@@ -57,6 +58,7 @@ pub spec fn Evidence.band(self, criteria: Criteria) -> Band {
 
   is_doubtful = @shows(:glimpsed_before_event, criteria)
     or not @curve.is_seen_twice(criteria)
+    or not @curve.is_confirmed(criteria)
     or @shows(:host_disputed, criteria)
   if is_doubtful { return :medium }
 
@@ -75,7 +77,9 @@ pub spec fn Evidence.band(self, criteria: Criteria) -> Band {
 pub spec fn Evidence.justifies(self, graded: Grade, criteria: Criteria) -> Bool {
   graded.band == @band(criteria)
     and (if graded.band == :high { graded.next == :spectrum })
-    and (if graded.next == :spectrum { @curve.is_seen_twice(criteria) and @curve.is_confirmed(criteria) })
+    and (if graded.next == :spectrum {
+      @curve.is_seen_twice(criteria) and @curve.is_confirmed(criteria)
+    })
     and every finding: Finding {
       graded.reasons.any(reason => reason.finding == finding) == @shows(finding, criteria)
     }
@@ -174,11 +178,19 @@ fn fading_reason(estimated: Fading?, event_time: Moment) -> Reason {
 }
 
 // Until a light has been seen twice in one place, it may be an asteroid or a flaw in the image.
+// Until a detection is confirmed, it may be only a poor subtraction of the galaxy under it.
 fn sightings_reason(curve: LightCurve, criteria: Criteria) -> Reason? {
-  claim if curve.is_in_order() { (result is none) == curve.is_seen_twice(criteria) }
+  proved require curve.is_in_order()
+  claim (result is none) == (curve.is_seen_twice(criteria) and curve.is_confirmed(criteria))
   claim if result is some(reason) {
     reason.finding
-      == if curve.since_event.is_empty() { Finding.not_seen_since_event } else { :seen_once }
+      == if curve.since_event.is_empty() {
+        Finding.not_seen_since_event
+      } else if curve.is_seen_twice(criteria) {
+        :unconfirmed
+      } else {
+        :seen_once
+      }
   }
 
   first = curve.since_event.first()
@@ -188,9 +200,16 @@ fn sightings_reason(curve: LightCurve, criteria: Criteria) -> Reason? {
     later.image.time - first.image.time >= criteria.repeat_minutes * 1m
   })
 
-  if is_repeated { return none }
+  if not is_repeated {
+    return because(
+      :seen_once,
+      "seen on one occasion only, at {show_detection(first, curve.event_time)}",
+    )
+  }
 
-  because(:seen_once, "seen on one occasion only, at {show_detection(first, curve.event_time)}")
+  if curve.since_event.any(detection => detection.error <= criteria.confirmed_error) { return none }
+
+  because(:unconfirmed, "no detection since the event is confirmed")
 }
 
 fn show_fading(fading: Fading, event_time: Moment) -> Text {

@@ -35,3 +35,12 @@ test "a second sighting has to be a quarter of an hour later, in any filter" {
   expect sightings([first, seen(5h + 14m, 20.0)]) == :seen_once
   expect sightings([first, seen(5h + 15m, 20.0, filter: "g")]) is none
 }
+
+test "only a light that was seen twice is unconfirmed, and any one detection confirms it" {
+  weak = [seen(5h, 21.0, error: 0.3), seen(6h, 21.0, error: 0.3)]
+  expect sightings(weak[..1]) == :seen_once
+  expect sightings(weak) == :unconfirmed
+  expect sightings(weak + [seen(-1h, 21.0)]) == :unconfirmed
+  expect sightings(weak + [seen(each(0s, 5h, 720h), 21.0, filter: each("g", "r"))]) is none
+  expect sightings_reason(curve_of(weak), Criteria { confirmed_error: 0.3 }) is none
+}

@@ -32,6 +32,7 @@ pub table Finding        | effect: Effect | settled_by: Observation? {
   glimpsed_before_event  | :doubt         | :archive_search
   not_seen_since_event   | :doubt         | :repeat_image
   seen_once              | :doubt         | :repeat_image
+  unconfirmed            | :doubt         | :repeat_image
   host_disputed          | :doubt         | :spectrum
   host_distance_unknown  | :open          | :host_redshift
   fading_unknown         | :open          | :light_curve

@@ -29,6 +29,7 @@ test "one finding can outweigh all three supports" {
     (:glimpsed_before_event, :medium, :archive_search),
     (:not_seen_since_event, :medium, :repeat_image),
     (:seen_once, :medium, :repeat_image),
+    (:unconfirmed, :medium, :repeat_image),
     (:host_disputed, :medium, :spectrum),
   )
   expect outcome([:plausible_host, :new_object, :fades_fast, finding]) == (band, next)
@@ -41,6 +42,8 @@ test "the reasons that decide the band come first" (first: Finding, others: List
 test "no spectrum is asked of a light that has vanished, or may not be real" {
   expect outcome([:outside_region, :fades_too_fast, :seen_once]) == (:low, :deep_image)
   expect outcome([:outside_region, :seen_once]) == (:low, :repeat_image)
+  expect outcome([:appeared_late, :unconfirmed]) == (:low, :repeat_image)
+  expect outcome([:host_disputed, :unconfirmed]) == (:medium, :repeat_image)
   expect outcome([:wrong_distance, :not_seen_since_event]) == (:low, :repeat_image)
 }
 
