@@ -1,14 +1,7 @@
 # Notes
 
 ## Open questions about the spec
-- **Can a report say which exposure it's from, and whether it's the original?** Reports have no such field, so an image is known only by its filter and its time. Rule 4 then holds for exact copies, but not for all near ones. Where two accounts would each give another band, nothing says which is the copy. An id for each exposure, and a mark on the original, would settle all of these. A network whose times are exact can lower `same_image_seconds`.
-  - A copy whose time falls between two close exposures joins them, so only one counts. If the fainter was the discovery, an image that's too shallow for it can prove absence, against rule 1.
-  - A camera that reports every 10 seconds gives one image for its whole run, which can hide a flare.
-  - A shallow image from another telescope cancels a deep one that's within `same_image_seconds` of it. That can take a new light from high to medium, or one that vanished from low to high.
-  - A copy with an earlier time moves its image. That can make two sightings of one, or put a detection from the first seconds before the event, which rules it out.
-  - A copy whose error was rounded down, as from 0.24 to 0.2, confirms a weak detection before the event, which rules it out.
-- **Should a rise be called slow if it could all have come within `peak_hours`?** It is here: 21.0 at 2 hours and 19.0 at 73 hours is low. The alternative is to leave that pace open.
-- **Should a nearer galaxy of unknown distance excuse one at the wrong distance?** It does here, since it may be the host, so listing it can take a candidate from low to high. It doesn't excuse one that disputes a plausible host.
+None.
 
 ## Rules that must always hold
 1. An image too shallow to show an object never counts as proof of its absence.
@@ -31,13 +24,20 @@
 - An image shows that an object is new only if it's from before the discovery, which may be after the event. It has to be deep enough for the discovery, in every filter that has a detection at that moment, and for the first detection in its own filter. With no detection in that filter, it shows nothing.
 - If any such image was taken more than `peak_hours` after the event, the object is late instead of new, whatever earlier images show. Either reason cites the latest such image.
 - No image shows that an object is new or late if it has a weak detection before the event.
+- Reports have no exposure id and no mark on the original, since circulars and brokers seldom carry either. An image is known by its filter and time, and rules 1, 4 and 9 are about images in that sense. So an exact copy changes nothing, but a near one can:
+  - A copy whose time falls between two close exposures joins them, so only one counts. If the fainter was the discovery, an image that's too shallow for that exposure can get the light called new or late.
+  - A shallow image from another telescope cancels a deep one that's within `same_image_seconds` of it. That can take a new light from high to medium, or one that vanished or was late from low to high.
+  - A copy with an earlier time moves its image. That can make two sightings of one, move a limit to within `peak_hours`, or put a detection from the first seconds before the event, which rules it out.
+  - A copy whose error was rounded down, as from 0.24 to 0.2, confirms a weak detection. Before the event, that rules the light out.
 - Reports that each follow the last within `same_image_seconds` are all one image, whatever their telescopes, except that a limit never joins two detections. Where they differ, a detection beats a limit, the smaller error wins and then the fainter magnitude, and the shallower limit wins. Where they agree, the earliest gives the image its time.
 - Names of candidates and filters are compared exactly, so r and R are two filters. Magnitudes are rounded to thousandths.
 - Fading is fitted in each filter, from the brightest detection within `peak_hours`. If that leaves the pace open, a deep limit after the last detection gives a least rate. A limit that would be too fast settles nothing if the light is seen after it, in another filter and within `fade_window_days`. A fast rate has to clear `fast_fade` by `fade_sigmas` errors, but its error bar may reach past `flare_fade`. Where filters or limits disagree, too fast beats fast, and fast beats slow.
+- A rise that ends after `peak_hours` can be called slow, even if it could all have come before then: 21.0 at 2 hours and 19.0 at 73 hours is low. That's what clears out the supernovae, and it only lowers a band.
 - A least drop within one part in a billion of `flare_drop` counts as equal to it. Rates, distances and probabilities are compared with their thresholds to nine decimal places. Angles between positions are compared as they're computed.
 - A position on a cell's border is in the cell to its north or east.
 - A position is inside the region if the cells of higher probability density hold less than `credible_region`. The grid isn't rescaled. It's refused if its total is over 1, or under `credible_region`, by more than 0.01.
 - A galaxy's offset in kpc is its angle times its distance, with no cosmological correction. A distance outside the event's range is first moved to the range's nearer end. A blank distance error is 0.
+- A nearer galaxy of unknown distance excuses one at the wrong distance, since it may be the host. So listing it can take a candidate from low to high. It doesn't excuse one that disputes a plausible host.
 - A high candidate's next observation is a spectrum. Any other's comes from its first reason, except that a light that hasn't been seen twice, or has no confirmed detection since the event, gets a repeat image in place of a spectrum.
 - A candidate that's listed again within the match radius keeps its first position. One that's listed elsewhere is refused, as is a report of an unlisted candidate. Nothing is graded if any input is refused.
 - Within a band, candidates are in order of name, which says nothing about their merit.

@@ -45,6 +45,13 @@ The folder has to hold all seven files. A CSV has a header row, and may have oth
 | galaxies.csv | name, ra, dec, distance_mpc, distance_error_mpc | The last two may be blank |
 | variable_stars.csv | name, ra, dec | |
 
+**An image is known only by its filter and time,** since a report has no exposure id, and no mark on the original. Reports of one light in one filter that each follow the last within `same_image_seconds` are one image, so:
+- A copy whose time is further off than that counts again.
+- Two cameras that shoot together in one filter give one image.
+- So does a fast camera's whole run, which can hide a flare.
+
+Set `same_image_seconds` above the rounding of the times, and below the fastest camera's cadence.
+
 | Criterion | Default | Meaning |
 |-|-|-|
 | credible_region | 0.95 | The share of the probability that counts as inside |

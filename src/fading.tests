@@ -44,6 +44,11 @@ test "an early rise isn't held against an object" {
   expect pace(whole) == :fast and rate(whole).is_near(0.6, 1e-9)
 }
 
+test "a rise that ends after peak_hours can be slow" {
+  expect pace([seen(2h, 21.0), seen(72h, 19.0)]) == :unclear
+  expect pace([seen(2h, 21.0), seen(73h, 19.0)]) == :slow
+}
+
 test "a late blip isn't taken for the peak" {
   expect pace([seen(24h, 19.0), seen(120h, 19.0), seen(240h, 18.9), seen(241h, 19.0)]) == :slow
 }

@@ -223,3 +223,15 @@ test "an unconfirmed light outside the region gets a repeat image too" with scen
     expect run_command("in").stdout.contains("    ! no detection since the event is confirmed\n")
   })
 }
+
+test "a fast camera's run is one image, unless same_image_seconds is below its cadence"
+    with scenarios {
+  flare = List.filled_by(361, at => seen(12h + at * 5s, 17.0 + F64(at) / 120.0))
+  with_light(flare + [early_limit()], () => {
+    rest = "inside_region plausible_host new_object"
+    expect verdicts() == ["A medium: seen_once fading_unknown {rest}, next repeat_image"]
+
+    write_file("in/criteria.json", `{"same_image_seconds": 4}`)
+    expect verdicts() == ["A low: fades_too_fast {rest}, next deep_image"]
+  })
+}

@@ -441,7 +441,7 @@ test "a detection between two others joins them, but a limit or noise doesn't" {
   expect curve.since_event.size == images and curve.limits.is_empty()
 }
 
-// NOTES.md asks the owner about these, which the claim on near copies leaves out.
+// NOTES.md lists these, which the claim on near copies leaves out.
 test "a copy that's believed, joins two images or crosses the event can move a band" {
   (reports, added, plain, padded) = each<(List<Report>, Report, Band, Band)>(
     ([seen(12h, 20.0), seen(12h + 895s, 20.0)], seen(12h - 6s, 20.0), :medium, :high),
