@@ -138,6 +138,8 @@ pub fn LightCurve.new(reports: [Report], event_time: Moment, criteria: Criteria)
     sightings(reports, criteria),
     tolerance,
   )
+
+  // The limits are merged with all the usable reports, so they need a step of their own.
   proof same_reports_same_lists(
     since_event,
     limits,

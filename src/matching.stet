@@ -141,11 +141,7 @@ fn stars_by_name(
   claim lists_own_stars(result, candidates, stars, criteria)
 
   var by_name = Map<Text, List<Source>>()
-  for at, own in same_lights(candidates, stars, criteria) {
-    invariant lists_own_stars(by_name, candidates[..at], stars, criteria)
-
-    by_name[candidates[at].name] = own
-  }
+  for at, own in same_lights(candidates, stars, criteria) { by_name[candidates[at].name] = own }
 
   by_name
 }

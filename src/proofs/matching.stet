@@ -85,8 +85,4 @@ pub proof fn same_listings_same_star(
   require every other: Text { identical(first_listing(other, a), first_listing(other, b)) }
   require names_star(name, candidate, a, stars, criteria)
   claim names_star(name, candidate, b, stars, criteria)
-
-  prove every star in stars {
-    matches_star(candidate, star, a, criteria) == matches_star(candidate, star, b, criteria)
-  }
 }

@@ -104,6 +104,8 @@ proof fn merge_next(at: Int, kept: [Report], ordered: [Report], tolerance: Durat
     if at > 0 { gap_starts_image(at, ordered, tolerance) }
   } else {
     best = kept[kept.size - 1]
+
+    // The report is of the previous one's image, and so of the best's.
     near_reports_are_one_image(ordered[at - 1], report, ordered, tolerance)
     if report.beats(best) { replace_best(at, kept, ordered, tolerance) }
   }
