@@ -46,7 +46,7 @@ The folder has to hold all seven files. A CSV has a header row, and may have oth
 | variable_stars.csv | name, ra, dec | |
 
 **An image is known only by its filter and time,** since a report has no exposure id, and no mark on the original. Reports of one light in one filter that each follow the last within `same_image_seconds` are one image, so:
-- A copy whose time is further off than that counts again.
+- A copy whose time is further off than `same_image_seconds` counts again.
 - Two cameras that shoot together in one filter give one image.
 - So does a fast camera's whole run, which can hide a flare.
 
