@@ -14,6 +14,9 @@ None.
 8. With `flare_drop` at 0, the least drop changes no answer: a fit is too fast by its rate alone.
 9. An image too shallow to show a light never gets it called late.
 10. A high candidate has a confirmed detection since the event.
+11. In a plan, no candidate goes without a slot for the sake of one that ranks below it.
+12. No instrument is given more than its slots, or a candidate that it doesn't reach.
+13. No candidate is planned together with one of its other names, and none that's ruled out is planned.
 
 ## Other rules that a user would notice
 - A confirmed detection is one measurement with an error of at most `confirmed_error`. Weaker ones never add up to a confirmation, since a long archive has a few by chance. Before the event, they keep a candidate out of the high band, and ask for a search of the archive.
@@ -40,4 +43,8 @@ None.
 - A nearer galaxy of unknown distance excuses one at the wrong distance, since it may be the host. So listing it can take a candidate from low to high. It doesn't excuse one that disputes a plausible host.
 - A high candidate's next observation is a spectrum. Any other's comes from its first reason, except that a light that hasn't been seen twice, or has no confirmed detection since the event, gets a repeat image in place of a spectrum.
 - A candidate that's listed again within the match radius keeps its first position. One that's listed elsewhere is refused, as is a report of an unlisted candidate. Nothing is graded if any input is refused.
-- Within a band, candidates are in order of name, which says nothing about their merit.
+- In the grades, a band's candidates are in order of name, which says nothing about their merit. Only a plan ranks them.
+- Instruments' names are compared exactly, and their depths are rounded to thousandths. One with no slots still counts as seeing a position, so what only it reaches is `no_slot`.
+- An instrument that sees from 0 to 360 sees every right ascension. One that sees from 360 to 0, or from a value to itself, sees just one. A position at a pole goes by the right ascension that it's listed with.
+- In a plan, the latest detection counts even if it's weak, and it and a later limit count even after `fade_window_days`.
+- `same_light` looks only at higher ranks, and not at another name's other names. So a name that's left out keeps its own why, even if one of its other names is planned further down.
