@@ -4,9 +4,10 @@ import csv
 import json { Json }
 import time
 import ./assessment { Source }
-import ./criteria { Amount, Criteria }
+import ./criteria { Amount, Count, Criteria }
 import ./grid { Cell, Grid, Step }
 import ./hosts { Distance, Galaxy, Megaparsecs }
+import ./instruments { Instrument, Kind, View }
 import ./photometry { Image, Magnitudes, Reading, Report }
 import ./sky { Declination, Position, RightAscension }
 
@@ -118,6 +119,47 @@ fn ReportRow.reading(self) -> Reading {
   }
 
   :not_seen(rounded(@limit else panic("a row has a magnitude or a limit")))
+}
+
+type WrittenDepth = F64 where -30.0 <= it <= 40.0, "must be -30 to 40"
+
+data InstrumentRow is csv.Csv {
+  name: Name,
+  kind: Kind,
+  slots: Count,
+  depth: WrittenDepth,
+  min_dec: Declination,
+  max_dec: Declination,
+  from_ra: RightAscension,
+  to_ra: RightAscension,
+} where min_dec <= max_dec, "min_dec is above max_dec"
+
+pub data RepeatedInstrument { name: Text }
+
+RepeatedInstrument is Shown {
+  fn text(self) -> Text { "the instrument {@name} is listed twice" }
+}
+
+pub fn read_instruments(text: Str) -> List<Instrument> {
+  rows = read_rows<InstrumentRow>(text)
+  var names = Set<Text>()
+  for row in rows {
+    if names.has(row.name) { fail RepeatedInstrument { name: row.name } }
+    names.add(row.name)
+  }
+
+  rows.map(row => Instrument {
+    name: row.name,
+    kind: row.kind,
+    slots: row.slots,
+    depth: rounded(row.depth),
+    view: View {
+      min_dec: row.min_dec,
+      max_dec: row.max_dec,
+      from_ra: row.from_ra,
+      to_ra: row.to_ra,
+    },
+  })
 }
 
 fn rounded(value: F64) -> Magnitudes {

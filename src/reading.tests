@@ -2,6 +2,7 @@ import ./samples { event_time, not_seen, seen }
 
 const report_header = "candidate,telescope,time,filter,magnitude,error,limit\n"
 const galaxy_header = "name,ra,dec,distance_mpc,distance_error_mpc\n"
+const instrument_header = "name,kind,slots,depth,min_dec,max_dec,from_ra,to_ra\n"
 
 fn refusal<T, E: Shown>(read: fn() -> T fails E) -> Text {
   _ = read() catch e { return "{e}" }
@@ -97,4 +98,45 @@ test "flare_drop is read and refused as depth_margin is" {
   expect refusal(() => read_criteria(`{"flare_drop": ` + value + "}"))
     == refusal(() => read_criteria(`{"depth_margin": ` + value + "}"))
       .replace("depth_margin", "flare_drop")
+}
+
+test "instruments keep their order, and are read like the other lists" {
+  rows = "x, Spec, spectrograph, 0, 19.5514, -90, 10, 350, 10\nx,Cam,camera,3,22,5,5,0,360\n"
+  expect read_instruments("site," + instrument_header + rows) == [
+    Instrument {
+      name: "Spec",
+      kind: :spectrograph,
+      slots: 0,
+      depth: 19.551,
+      view: View { min_dec: -90.0, max_dec: 10.0, from_ra: 350.0, to_ra: 10.0 },
+    },
+    Instrument {
+      name: "Cam",
+      kind: :camera,
+      slots: 3,
+      depth: 22.0,
+      view: View { min_dec: 5.0, max_dec: 5.0, from_ra: 0.0, to_ra: 360.0 },
+    },
+  ]
+  expect read_instruments(instrument_header).is_empty()
+}
+
+test "a bad instrument is refused, with its line or its name" {
+  (row, message) = each(
+    (
+      "B,radio,1,22,-90,90,0,360",
+      "kind: must be one of the allowed values (spectrograph, camera), on line 3",
+    ),
+    ("B,camera,-1,22,-90,90,0,360", "slots: can't be negative, on line 3"),
+    ("B,camera,1.5,22,-90,90,0,360", "slots: must be a whole number, on line 3"),
+    ("B,camera,1,,-90,90,0,360", "depth: is empty, but must be a number, on line 3"),
+    ("B,camera,1,99,-90,90,0,360", "depth: must be -30 to 40, on line 3"),
+    ("B,camera,1,NaN,-90,90,0,360", "depth: must be -30 to 40, on line 3"),
+    ("B,camera,1,22,-90,90,0,361", "to_ra: must be 0 to 360 degrees, on line 3"),
+    ("B,camera,1,22,10,-10,0,360", "min_dec is above max_dec, on line 3"),
+    (" ,camera,1,22,-90,90,0,360", "name: can't be blank, on line 3"),
+    ("Cam ,spectrograph,1,22,-90,90,0,360", "the instrument Cam is listed twice"),
+  )
+  text = instrument_header + "Cam,camera,1,22,-90,90,0,360\n" + row
+  expect refusal(() => read_instruments(text)) == message
 }
