@@ -1,27 +1,4 @@
-import ./assessment { Source }
-import ./criteria { Criteria }
-import ./evidence { Evidence }
-import ./grading { Grade }
-import ./light_curve { LightCurve }
-import ./samples { event_time }
-import ./sky { Position }
-
-fn in_band(band: Band, name: Str) -> Assessment {
-  Assessment {
-    candidate: Source { name, position: Position { ra: 0.0, dec: 0.0 } },
-    aliases: [],
-    hosts: [],
-    evidence: Evidence {
-      credible_level: none,
-      variable_star: none,
-      curve: LightCurve([], event_time, Criteria {}),
-      history: :unknown,
-      hosting: :hostless,
-      fading: none,
-    },
-    grade: Grade { band, reasons: [], next: none },
-  }
-}
+import ./samples { in_band }
 
 test "every candidate is printed once, in its own band" (bands: List<Band>) {
   assessments = List.filled_by(bands.size, at => in_band(bands[at], "C{at}"))

@@ -1,6 +1,12 @@
-// Short ways to write reports in tests. Times are counted from the event.
+// Short ways to write reports and assessments in tests. Times are counted from the event.
 
+import ./assessment { Assessment, Source }
+import ./criteria { Criteria }
+import ./evidence { Evidence }
+import ./grading { Band, Grade }
+import ./light_curve { LightCurve }
 import ./photometry { Image, Magnitude, MagnitudeGap, Report }
+import ./sky { Position }
 
 pub const event_time = Moment.from_seconds(1_800_000_000)
 
@@ -26,5 +32,23 @@ pub fn relayed(report: Report, delay: Duration) -> Report {
   Report {
     ..report,
     image: Image { ..report.image, time: report.image.time + delay, telescope: "broker" },
+  }
+}
+
+// A candidate with no evidence or reasons.
+pub fn in_band(band: Band, name: Str) -> Assessment {
+  Assessment {
+    candidate: Source { name, position: Position { ra: 0.0, dec: 0.0 } },
+    aliases: [],
+    hosts: [],
+    evidence: Evidence {
+      credible_level: none,
+      variable_star: none,
+      curve: LightCurve([], event_time, Criteria {}),
+      history: :unknown,
+      hosting: :hostless,
+      fading: none,
+    },
+    grade: Grade { band, reasons: [], next: none },
   }
 }
