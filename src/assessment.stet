@@ -3,7 +3,7 @@
 import ./criteria { Criteria }
 import ./evidence { Evidence }
 import ./fading { fading_of }
-import ./grading { Grade }
+import ./grading { Grade, Observation }
 import ./grid { Grid }
 import ./history { history_of }
 import ./hosts { DistanceRange, Host, Surroundings }
@@ -66,6 +66,11 @@ pub fn assess(
     grade: evidence.grade(criteria),
     evidence,
   }
+}
+
+// For a candidate that isn't ruled out.
+pub fn Assessment.next(self) -> Observation {
+  @grade.next else panic("only a candidate that's ruled out has no next observation")
 }
 
 pub spec fn Assessment.surroundings(self) -> Surroundings {

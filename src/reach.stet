@@ -12,7 +12,8 @@ import ./sky { Position }
 pub data Need { kind: Kind, position: Position, depth_to_beat: Magnitudes? }
 
 // It's none for an archive search, which needs no instrument.
-pub fn need_of(assessment: Assessment, next: Observation, criteria: Criteria) -> Need? {
+pub fn need_of(assessment: Assessment, criteria: Criteria) -> Need? {
+  next = assessment.next()
   kind = try kind_for(next)
 
   // A redshift is measured from the galaxy, however faint the candidate is.
