@@ -1,12 +1,14 @@
-// vet FOLDER [--json]
+// vet FOLDER [--plan FILE] [--json]
 //
-// Reads one event's files, and prints each candidate's band, reasons and next observation.
+// Reads one event's files, and prints each candidate's band, reasons and next observation, or else
+// a plan for the night.
 
 import cli
 import io
 import system
 import ./assessment { Event }
 import ./hosts { DistanceRange }
+import ./planning { plan }
 import ./reading
 import ./rendering
 import ./vetting { Catalogs, vet }
@@ -16,16 +18,21 @@ data Options {
   // has event.json, criteria.json, grid.csv, candidates.csv, reports.csv, galaxies.csv and
   // variable_stars.csv
   folder: cli.File,
-  json: Bool,  // print JSON
+  plan: cli.File?,  // print a plan for the instruments in this CSV, in place of the grades
+  json: Bool,       // print JSON
 }
 
-Options is cli.Cli { folder as "FOLDER" }
+Options is cli.Cli { folder as "FOLDER", plan as "--plan FILE" }
 
 type BadInput { message: Text }
 
 // Every file is required, since one that was silently missing would change the grades.
 fn load<T: Owned, E: Shown>(folder: Path, name: Str, parse: fn(Str) -> T fails E) -> T {
-  text = io.read_text("{folder}/{name}") catch e { fail BadInput { message: "{e.unquoted()}" } }
+  load_file("{folder}/{name}", name, parse)
+}
+
+fn load_file<T: Owned, E: Shown>(path: Path, name: Str, parse: fn(Str) -> T fails E) -> T {
+  text = io.read_text(path) catch e { fail BadInput { message: "{e.unquoted()}" } }
   parse(text) catch e { fail BadInput { message: "{name}: {e}" } }
 }
 
@@ -49,6 +56,16 @@ fn run(options: Options) -> Text {
 
   assessments = vet(event, candidates, reports, catalogs, criteria) catch e {
     fail BadInput { message: "{e}" }
+  }
+
+  if options.plan is some(file) {
+    instruments = load_file(file.path(), file.text(), text => reading.read_instruments(text))
+    entries = plan(assessments, instruments, criteria)
+    return if options.json {
+      rendering.plan_as_json(event.name, entries, instruments)
+    } else {
+      rendering.plan_as_text(event.name, entries, instruments)
+    }
   }
 
   if options.json {

@@ -5,6 +5,7 @@ import server/scenarios { CommandResult, read_file, run_command, write_file }
 
 const example = embed "../example/"
 const expected: [u8] = embed "../test/example.out"
+const expected_plan: [u8] = embed "../test/example_plan.out"
 
 fn with_example(scene: fn()) {
   scenarios.run(main, autostart: false, () => {
@@ -233,5 +234,78 @@ test "a fast camera's run is one image, unless same_image_seconds is below its c
 
     write_file("in/criteria.json", `{"same_image_seconds": 4}`)
     expect verdicts() == ["A low: fades_too_fast {rest}, next deep_image"]
+  })
+}
+
+const plan_command = "in --plan in/instruments.csv"
+
+test "the example's plan" with scenarios {
+  with_example(() => {
+    expect run_command(plan_command) == CommandResult { stdout: expected_plan.utf8_lossy() }
+  })
+}
+
+test "the example's plan as JSON" with scenarios {
+  with_example(() => {
+    output = run_command("{plan_command} --json").stdout.replace(" ", "").replace("\n", "")
+    expect output.starts_with(
+      `{"event":"S270105a","plan":[{"rank":1,"name":"AT2027aa","band":"high","next":"spectrum",`
+        + `"instrument":"North-Spec","why":null},`
+    )
+    expect output.ends_with(
+      `{"rank":5,"name":"AT2027ad","band":"low","next":"spectrum",`
+        + `"instrument":null,"why":"no_slot"}]}`
+    )
+  })
+}
+
+test "a name can't forge a line of a plan" with scenarios {
+  with_example(() => {
+    add_row("candidates.csv", "\"X\nY\",1,1")
+    add_row("instruments.csv", "\"I\nJ\",camera,1,22,-90,90,0,10")
+    expect run_command(plan_command).stdout
+      .contains("\nI\u{fffd}J (camera): 1 of 1 slots used\n  6. X\u{fffd}Y (low) at ra 1, dec 1\n")
+  })
+}
+
+test "any number of slots can be added up" with scenarios {
+  with_example(() => {
+    for name in ["I", "J"] {
+      add_row("instruments.csv", "{name},camera,{Int.max_value()},22,-90,90,0,360")
+    }
+
+    expect run_command(plan_command).stdout
+      .starts_with("S270105a: 4 of 18446744073709551618 slots filled\n")
+  })
+}
+
+test "a bad list of instruments is named, and nothing is planned" with scenarios {
+  (row, message) = each(
+    ("B,radio,1,22,-90,90,0,360", "kind: must be one of the allowed values (spectrograph, camera)"),
+    ("B,camera,-1,22,-90,90,0,360", "slots: can't be negative"),
+    ("B,camera,1.5,22,-90,90,0,360", "slots: must be a whole number"),
+    ("B,camera,1,,-90,90,0,360", "depth: is empty, but must be a number"),
+    ("B,camera,1,22,-90,90,0,361", "to_ra: must be 0 to 360 degrees"),
+    ("B,camera,1,22,10,-10,0,360", "min_dec is above max_dec"),
+  )
+  with_example(() => {
+    add_row("instruments.csv", row)
+    expect run_command(plan_command)
+      == CommandResult { exit_code: 1, stderr: "vet: in/instruments.csv: {message}, on line 5\n" }
+    expect run_command("in") == CommandResult { stdout: expected.utf8_lossy() }
+  })
+}
+
+test "a repeated instrument, and a list that's missing" with scenarios {
+  with_example(() => {
+    for _ in 0..2 { add_row("instruments.csv", "Cam,camera,1,22,-90,90,0,360") }
+    expect run_command(plan_command) == CommandResult {
+      exit_code: 1,
+      stderr: "vet: in/instruments.csv: the instrument Cam is listed twice\n",
+    }
+
+    expect run_command("in --plan x.csv")
+      == CommandResult { exit_code: 1, stderr: "vet: x.csv: no such file or folder\n" }
+    expect run_command("in --plan").exit_code == 2
   })
 }

@@ -1,10 +1,12 @@
-// Writes assessments out, for people and for programs.
+// Writes assessments and plans out, for people and for programs.
 
 import json { Json }
 import printf
-import ./assessment { Assessment }
+import ./assessment { Assessment, Source }
 import ./fading { Fading }
 import ./grading { Band, Effect }
+import ./instruments { Instrument }
+import ./planning
 
 table sign_of(effect: Effect) -> Str {
   :rules_out => "x"
@@ -24,8 +26,11 @@ pub fn as_text(event_name: Str, assessments: [Assessment]) -> Text {
     for member in members { lines.append(lines_of(member)) }
   }
 
-  // Names come from other people's files, and mustn't be able to forge a line or drive the
-  // terminal.
+  joined(lines)
+}
+
+// Names come from other people's files, and mustn't be able to forge a line or drive the terminal.
+fn joined(lines: [Text]) -> Text {
   lines.map(line => printf.replace_control_chars(line) + "\n").join("")
 }
 
@@ -112,3 +117,58 @@ fn fading_entry(fading: Fading) -> FadingEntry {
 
 // Further digits mean nothing, and could differ from one machine to another.
 fn rounded(value: F64) -> F64 { value.round_to(4) }
+
+pub fn plan_as_text(event_name: Str, entries: [planning.Entry], instruments: [Instrument]) -> Text {
+  left_out = entries.filter(entry => entry.outcome is :left_out(_))
+
+  // An instrument's slots have no limit, so their total may not fit in an Int.
+  var slots: i128 = 0
+  for instrument in instruments { slots += instrument.slots }
+
+  var lines: List<Text> = ["{event_name}: {entries.size - left_out.size} of {slots} slots filled"]
+  for at, instrument in instruments {
+    members = entries.filter(entry => entry.outcome == :planned(at))
+    lines.push("")
+    lines.push(
+      "{instrument.name} ({instrument.kind.name}): {members.size} of {instrument.slots} slots used"
+    )
+    for member in members { lines.append(plan_lines_of(member)) }
+  }
+
+  lines.push("")
+  lines.push("NOT PLANNED ({left_out.size})")
+  for entry in left_out { lines.append(plan_lines_of(entry)) }
+
+  joined(lines)
+}
+
+fn plan_lines_of(entry: planning.Entry) -> List<Text> {
+  Source { name, position } = entry.assessment.candidate
+  band = entry.assessment.grade.band.name
+  var lines: List<Text> = [
+    "  {entry.rank}. {name} ({band}) at ra {position.ra}, dec {position.dec}",
+    "    next: {entry.assessment.next().description}",
+  ]
+
+  if entry.outcome is :left_out(why) { lines.push("    why: {why.description}") }
+
+  lines
+}
+
+data PlanDocument is Json { event: Text, plan: List<PlanEntry> }
+data PlanEntry { rank: Int, name: Text, band: Text, next: Text, instrument: Text?, why: Text? }
+
+PlanEntry is Json { writes_null = true }
+
+pub fn plan_as_json(event_name: Str, entries: [planning.Entry], instruments: [Instrument]) -> Text {
+  plan = entries.map(entry => PlanEntry {
+    rank: entry.rank,
+    name: entry.assessment.candidate.name,
+    band: entry.assessment.grade.band.name,
+    next: entry.assessment.next().name,
+    instrument: if entry.outcome is :planned(at) { instruments[at].name } else { none },
+    why: if entry.outcome is :left_out(why) { why.name } else { none },
+  })
+
+  json.pretty(json.encode(PlanDocument { event: event_name, plan })) + "\n"
+}
