@@ -309,3 +309,141 @@ test "a repeated instrument, and a list that's missing" with scenarios {
     expect run_command("in --plan").exit_code == 2
   })
 }
+
+// Replaces the example with an empty night, whose grid has these rows.
+fn with_night(cells: Str, scene: fn()) {
+  with_example(() => {
+    write_event("\"{event_time}\"")
+    write_file("in/criteria.json", `{}`)
+    write_file("in/grid.csv", "ra,dec,probability\n{cells}\n")
+    write_file("in/candidates.csv", "name,ra,dec\n")
+    write_file("in/reports.csv", "candidate,telescope,time,filter,magnitude,error,limit\n")
+    scene()
+  })
+}
+
+fn add_reports(name: Str, reports: [Text]) {
+  for row in reports { add_row("reports.csv", name + row.trim_prefix("A")) }
+}
+
+fn add_light(name: Str, ra: F64, dec: F64, reports: [Text], has_host: Bool = true) {
+  add_row("candidates.csv", "{name},{ra},{dec}")
+  if has_host {
+    add_row("galaxies.csv", "G{name},{ra},{dec + 10.0 / 3600.0},40,3")
+  }
+
+  add_reports(name, reports)
+}
+
+fn medium_reports() -> List<Text> { [seen(12h, 19.0), seen(13h, 19.0)] }
+
+fn high_reports() -> List<Text> { medium_reports() + [early_limit()] }
+
+fn spectrograph(slots: Int, depth: F64 = 22.0) -> Text {
+  "Spec,spectrograph,{slots},{depth},-90,90,0,360"
+}
+
+fn camera(slots: Int, depth: F64 = 22.0) -> Text { "Cam,camera,{slots},{depth},-90,90,0,360" }
+
+// Each ranked candidate's name, and its instrument or why.
+fn planned_on(instruments: [Text]) -> Text {
+  write_file("in/instruments.csv", "name,kind,slots,depth,min_dec,max_dec,from_ra,to_ra\n")
+  for row in instruments { add_row("instruments.csv", row) }
+
+  var outcomes = List<Text>()
+  for at, entry in json.parse(run_command("{plan_command} --json").stdout).at("plan").items() {
+    (instrument, why) = (entry.at("instrument").opt_text(), entry.at("why").opt_text())
+    expect entry.at("rank").int() == at + 1 and (instrument is none) != (why is none)
+    outcomes.push("{entry.at("name").text()} {instrument else ""}{why else ""}")
+  }
+
+  outcomes.join(", ")
+}
+
+test "the best candidates get the slots of their kind" with scenarios {
+  with_night("30.5,0.5,0.6\n31.5,0.5,0.3\n32.5,0.5,0.1", () => {
+    add_light("A", 30.2, 0.5, medium_reports(), has_host: false)
+    add_light("B", 31.5, 0.5, medium_reports())
+    add_light("C", 30.4, 0.5, medium_reports())
+    add_light("D", 30.6, 0.5, medium_reports())
+    add_light("E", 32.5, 0.5, high_reports())
+    add_light("F", 40.5, 0.5, high_reports())
+    add_light("G", 30.8, 0.5, [seen(-24h, 19.0)])
+
+    rest = "E Spec, C Cam, D Cam, B no_slot, A no_slot"
+    expect planned_on([spectrograph(1), camera(2)]) == "{rest}, F no_slot"
+    expect planned_on([spectrograph(2), camera(2)]) == "{rest}, F Spec"
+  })
+}
+
+test "a candidate takes the first instrument that leaves room for the rest" with scenarios {
+  pair: List<Text> = [
+    "South,spectrograph,1,22,-90,10,0,360", "North,spectrograph,1,22,-10,90,0,360",
+  ]
+  with_night("30.5,0.5,0.7\n30.5,-40.5,0.3", () => {
+    add_light("A", 30.5, 0.5, high_reports())
+    expect planned_on(pair) == "A South"
+
+    add_light("B", 30.5, -40.5, high_reports())
+    expect planned_on(pair) == "A North, B South"
+  })
+}
+
+test "an instrument has to be more than depth_margin past the latest detection" with scenarios {
+  with_light(high_reports(), () => {
+    expect planned_on([spectrograph(1, 19.55)]) == "A too_faint"
+    expect planned_on([spectrograph(1, 19.551)]) == "A Spec"
+
+    write_file("in/criteria.json", `{"depth_margin": 0.501}`)
+    expect planned_on([spectrograph(1, 19.551)]) == "A too_faint"
+
+    write_file("in/criteria.json", `{}`)
+    add_reports("A", [seen(36h, 20.0)])
+    expect planned_on([spectrograph(1, 19.551)]) == "A too_faint"
+  })
+}
+
+test "a light that has vanished needs a deeper instrument than the image" with scenarios {
+  (filter, depth, outcome) =
+    each(("r", 21.0, "A too_faint"), ("r", 21.001, "A Spec"), ("g", 21.0, "A Spec"))
+  with_light(high_reports() + [not_seen(60h, 21.0).replace(",r,", ",{filter},")], () => {
+    expect planned_on([spectrograph(1, depth)]) == outcome
+  })
+}
+
+test "one light takes one slot, whatever it's called" with scenarios {
+  with_light(high_reports(), () => {
+    add_row("candidates.csv", source("B", 1.0))
+    add_light("C", 30.8, 0.8, high_reports())
+
+    expect planned_on([spectrograph(3)]) == "A Spec, B same_light, C Spec"
+    expect run_command(plan_command).stdout.starts_with("S1: 2 of 3 slots filled\n")
+    expect planned_on([spectrograph(0)]) == "A no_slot, B no_slot, C no_slot"
+  })
+}
+
+test "an archive needs no slot, and a redshift or an unseen light no depth" with scenarios {
+  with_night("30.5,0.5,1", () => {
+    add_light("A", 30.5, 0.5, medium_reports(), has_host: false)
+    add_row("galaxies.csv", "{source("GA", 2.0)},,")
+    add_light("B", 30.2, 0.5, medium_reports() + [seen(-24h, 21.0, 0.3)])
+    add_light("C", 30.8, 0.5, [])
+
+    expect planned_on([spectrograph(1, 15.0), camera(1, 15.0)]) == "B archive, C Cam, A Spec"
+    expect planned_on([]) == "B archive, C no_instrument, A no_instrument"
+    expect run_command(plan_command).stdout.starts_with(
+      "S1: 0 of 0 slots filled\n\nNOT PLANNED (3)\n  1. B (medium) at ra 30.2, dec 0.5\n"
+    )
+  })
+}
+
+test "an instrument's sky can run through right ascension 0" with scenarios {
+  with_night("350.5,0.5,0.3\n0.5,0.5,0.3\n10.5,0.5,0.3\n20.5,0.5,0.1", () => {
+    for (name, ra) in [("A", 350.0), ("B", 0.5), ("C", 10.0), ("D", 10.5)] {
+      add_light(name, ra, 0.5, high_reports())
+    }
+
+    expect planned_on(["Spec,spectrograph,4,22,-90,90,350,10"])
+      == "A Spec, B Spec, C Spec, D no_instrument"
+  })
+}
