@@ -6,18 +6,26 @@ pub type Schedule {
   reaches: List<List<Bool>>,  // For each candidate, whether each instrument reaches it.
   free: List<Int>,
   pub readonly assigned: List<Int?>,  // Each candidate's instrument.
+  exhausted: List<Bool>,  // The instruments that `add` has found it can never make room on.
 }
 
 pub fn Schedule.new(slots: [Count], take reaches: List<List<Bool>>) -> Schedule {
   Schedule {
     assigned: List<Int?>.filled(reaches.size, none),
     free: slots.map(count => Int(count)),
+    exhausted: List.filled(slots.size, false),
     reaches,
   }
 }
 
 // Fits one more candidate in, if that can be done. Others may be moved, but none loses its slot.
-pub fn Schedule.add(edit self, candidate: Int) -> Bool { @place(candidate, settled: 0) }
+pub fn Schedule.add(edit self, candidate: Int) -> Bool {
+  var tried = copy @exhausted
+  if @move(candidate, 0, edit tried) { return true }
+
+  @exhausted = tried
+  false
+}
 
 // Each candidate in turn takes the first instrument that still lets the rest be fitted in.
 pub fn Schedule.settle(edit self) {
@@ -25,18 +33,14 @@ pub fn Schedule.settle(edit self) {
     if @assigned[candidate] is none { continue }
 
     @assign(candidate, none)
-    if not @place(candidate, settled: candidate) { panic("its own slot is free") }
+    var tried = List.filled(@free.size, false)
+    if not @move(candidate, candidate, edit tried) { panic("its own slot is free") }
   }
 }
 
-// The first `settled` candidates stay where they are.
-fn Schedule.place(edit self, candidate: Int, settled: Int) -> Bool {
-  var tried = List.filled(@free.size, false)
-  @move(candidate, settled, edit tried)
-}
-
-// Moves the candidate to the first instrument that has room, or can make some. This is the search
-// for an augmenting path in a bipartite matching, so it tries each instrument only once.
+// Moves the candidate to the first instrument that has room, or can make some without moving any of
+// the first `settled` candidates. This is the search for an augmenting path in a bipartite
+// matching, so it tries each instrument only once.
 fn Schedule.move(edit self, candidate: Int, settled: Int, edit tried: List<Bool>) -> Bool {
   for instrument in 0..@free.size {
     if tried[instrument] or not @reaches[candidate][instrument] { continue }
