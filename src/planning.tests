@@ -148,3 +148,9 @@ test "a name that's left out doesn't hold back its other names, and keeps its ow
     [spectrograph],
   ) == [:left_out(:no_instrument), :planned(0), :left_out(:same_light)]
 }
+
+test "two names are one light even if only one of them says so" {
+  var pair = assessed([at_place(0), at_place(0)])
+  pair[each(0, 1)].aliases.clear()
+  expect plan(pair, [spectrograph.instrument()], Criteria {})[1].outcome == :left_out(:same_light)
+}
