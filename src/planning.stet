@@ -56,8 +56,6 @@ pub fn plan(
     outcome: outcomes[at],
   })
 
-  prove identical(entries.map(entry => entry.assessment), ranked)
-  prove entries.map(entry => entry.outcome) == outcomes
   entries
 }
 

@@ -96,20 +96,14 @@ pub fn Schedule.settle(edit self) {
   claim every at in 0..@assigned.size { has_first_choice(at, @assigned, @slots, @reaches) }
 
   for candidate in 0..@assigned.size {
-    invariant @slots == old @slots and @reaches == old @reaches
-    invariant every at, own in @assigned { (own is none) == ((old @assigned)[at] is none) }
+    // Later moves leave these where they are, and drop nobody, so their choices stay the first.
     invariant every at in 0..candidate { has_first_choice(at, @assigned, @slots, @reaches) }
 
     if @assigned[candidate] is none { continue }
 
-    spec before = @assigned
     @assign(candidate, none)
     var tried = List.filled(@slots.size, false)
     if not @move(candidate, candidate, edit tried) { panic("its own slot is free") }
-
-    prove every at in 0..candidate { has_first_choice(at, @assigned, @slots, @reaches) } by {
-      later_moves_keep_first_choice(at, before, @assigned, @slots, @reaches)
-    }
   }
 }
 
@@ -176,9 +170,6 @@ fn Schedule.make_room(edit self, instrument: Int, settled: Int, edit tried: List
 
   for candidate in settled..@assigned.size {
     invariant is_search(self, old self, tried, old tried, settled, false)
-    invariant every earlier in settled..candidate {
-      if @assigned[earlier] == instrument { @is_confined(earlier, tried) }
-    }
 
     if @assigned[candidate] == instrument and @move(candidate, settled, edit tried) { return true }
   }

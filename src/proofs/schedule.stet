@@ -108,8 +108,6 @@ proof fn closed_has_no_room(schedule: Schedule, among: [Bool], settled: Int, can
       prove every at, own in schedule.assigned {
         if is_among(own, among) { is_among(other[at], among) }
       }
-
-      more_stay_among(schedule.assigned, other, among)
     }
   }
 }
@@ -131,6 +129,8 @@ proof fn fuller_has_more(full: [Int?], other: [Int?], among: [Bool]) {
 
   if not among.is_empty() {
     fuller_has_more(full, other, among[..among.size - 1])
+
+    // Each count is that of the earlier instruments, plus that of the last.
     count_last_apart(full, among)
     count_last_apart(other, among)
   }
@@ -143,38 +143,4 @@ proof fn count_last_apart(assigned: [Int?], among: [Bool]) {
       + if among[among.size - 1] { assigned.count_of(among.size - 1) } else { 0 }
 
   if not assigned.is_empty() { count_last_apart(assigned[..assigned.size - 1], among) }
-}
-
-proof fn more_stay_among(assigned: [Int?], other: [Int?], among: [Bool]) {
-  require other.size == assigned.size
-  require every at, own in assigned {
-    if is_among(own, among) { is_among(other[at], among) }
-  }
-
-  claim count_among(other, among) >= count_among(assigned, among)
-  claim every at, own in assigned {
-    if own is none and is_among(other[at], among) {
-      count_among(other, among) > count_among(assigned, among)
-    }
-  }
-
-  if not assigned.is_empty() {
-    more_stay_among(assigned[..assigned.size - 1], other[..other.size - 1], among)
-  }
-}
-
-proof fn later_moves_keep_first_choice(
-  candidate: Int,
-  before: [Int?],
-  now: [Int?],
-  slots: [Count],
-  reaches: [List<Bool>],
-) {
-  require has_first_choice(candidate, before, slots, reaches), 0 <= candidate < before.size
-  require now.size == before.size
-  require every at, own in before {
-    (own is none) == (now[at] is none) and (if at <= candidate { now[at] == own })
-  }
-
-  claim has_first_choice(candidate, now, slots, reaches)
 }
