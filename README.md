@@ -1,6 +1,6 @@
 # Follow-up candidate vetting
 
-Grades new points of light as possible counterparts to a gravitational wave event. Each candidate gets a band, its reasons, and the observation that could settle it. It's a library in Stet, with a small command.
+Grades new points of light as possible counterparts to a gravitational wave event. Each candidate gets a band, its reasons, and the observation that could settle it. It can also [plan a night](#planning-a-night), by giving the telescope slots to the best of them. It's a library in Stet, with a small command.
 
     stet build                  # writes tmp/main
     tmp/main example            # grades the made-up event in example/
@@ -76,13 +76,76 @@ A fit's *least drop* is its rate, less `fade_sigmas` errors, times the time from
 
 Noise can also pass for fast fading. Of made-up steady lights with errors of 0.15, measured five to ten times over four to eight hours, one or two in a hundred are called fast. A larger `fade_sigmas` makes that rarer.
 
+## Planning a night
+`--plan FILE` prints a plan in place of the grades.
+
+    tmp/main example --plan example/instruments.csv
+
+```
+S270105a: 3 of 4 slots filled
+
+North-Spec (spectrograph): 1 of 1 slots used
+  1. AT2027aa (high) at ra 197.45037, dec -23.3815
+    next: take a spectrum
+
+South-Spec (spectrograph): 1 of 1 slots used
+  3. AT2027ab (medium) at ra 196.8021, dec -23.7102
+    next: measure the redshift of the galaxy under it
+
+South-Cam (camera): 1 of 2 slots used
+  2. AT2027ac (medium) at ra 197.912, dec -22.6441
+    next: image it again, to see that it's real and stays put
+
+NOT PLANNED (2)
+  4. AT2027ae (low) at ra 196.304, dec -24.8011
+    next: take a deep image, for a faint host or a flare star
+    why: no instrument of the right kind that sees it is deep enough
+  5. AT2027ad (low) at ra 198.2005, dec -23.2033
+    next: take a spectrum
+    why: the slots that it could use are all needed for higher ranks
+```
+
+With `--json`, it's `{"event": …, "plan": […]}`, with an entry for each ranked candidate, in order: `rank`, `name`, `band`, `next`, `instrument` and `why`. One of the last two is null.
+
+**A plan knows nothing of weather, exposure times, color, or fading since the last report.** Every observation takes one slot, and an instrument has one depth for all filters.
+
+FILE is a CSV like the others, with a row for each instrument:
+
+| Fields | |
+|-|-|
+| name | No two may be the same |
+| kind | `spectrograph` or `camera` |
+| slots | A whole number, 0 or more |
+| depth | A magnitude |
+| min_dec, max_dec, from_ra, to_ra | The sky that it sees tonight, ends included. A from_ra above to_ra runs through 0, and 0 and 360 are one direction |
+
+**Rank.** Every candidate that isn't ruled out is ranked: by band, then more `+` findings, then the lower credible level (with none last), then name.
+
+**Reach.** A spectrum or a host's redshift needs a spectrograph. A repeat image, a light curve or a deep image needs a camera. An instrument of that kind reaches a candidate if it sees its position and is deep enough:
+- Its depth has to be more than `depth_margin` past the magnitude and error of the latest counted detection since the event, in any filter, and of each one if several share that moment.
+- If a later counted limit in that detection's filter is deep enough for it, the light has vanished, and the instrument also has to be deeper than every such limit.
+- Any depth will do for a host's redshift, or with no detection since the event.
+
+**Sharing out.** In order of rank, a candidate is planned unless one of these applies. The first that does is its `why`.
+
+| Why | When |
+|-|-|
+| same_light | One of its other names is already planned |
+| archive | Its next observation is an archive search, which needs no slot |
+| no_instrument | None of the right kind sees its position |
+| too_faint | None of those is deep enough |
+| no_slot | It can't be fitted in together with all those already planned, however they're moved among the instruments that reach them |
+
+Then each planned candidate, in order of rank, takes the first instrument in FILE that reaches it and still lets the rest be fitted in.
+
 ## As a library
-`vet` in src/vetting.stet does the whole job, and uses no files or clock. src/reading.stet parses the formats above, or you can build the values yourself. From a file at the top of this project:
+`vet` in src/vetting.stet grades the candidates, and `plan` in src/planning.stet plans a night from its assessments. Neither uses files or a clock. src/reading.stet parses the formats above, or you can build the values yourself. From a file at the top of this project:
 
 ```stet
 import ./src/assessment { Event }
 import ./src/criteria { Criteria }
 import ./src/hosts { DistanceRange }
+import ./src/planning { plan }
 import ./src/reading
 import ./src/vetting { Catalogs, vet }
 import time
@@ -95,13 +158,24 @@ fn main() {
     distance: DistanceRange { near: 80.0, far: 120.0 },
   }
 
-  candidates = reading.read_sources("name,ra,dec\nA,10.2,0.7\n")
+  candidates = reading.read_sources("name,ra,dec\nA,10.2,0.7\nB,10.8,0.3\n")
   reports = reading.read_reports(
     "candidate,telescope,time,filter,magnitude,error,limit\nA,North,61400,r,20.1,0.1,\n"
   )
 
-  for each in vet(event, candidates, reports, Catalogs {}, Criteria {}) {
-    Console.print("{each.candidate.name}: {each.grade.band.name}")  // A: ruled_out
+  assessments = vet(event, candidates, reports, Catalogs {}, Criteria {})
+  for each in assessments {
+    Console.print("{each.candidate.name}: {each.grade.band.name}")  // B: medium, then A: ruled_out
+  }
+
+  instruments = reading.read_instruments(
+    "name,kind,slots,depth,min_dec,max_dec,from_ra,to_ra\nCam,camera,2,22,-90,90,0,360\n"
+  )
+
+  for entry in plan(assessments, instruments, Criteria {}) {
+    if entry.outcome is :planned(at) {
+      Console.print("{entry.assessment.candidate.name} on {instruments[at].name}")  // B on Cam
+    }
   }
 }
 ```
@@ -122,6 +196,15 @@ These are proved of what `vet` returns, for any input and criteria. Each says wh
 - **What to do next.** Every candidate has a reason, and has a next observation unless it's ruled out. That's a spectrum for a high candidate, and never for a light that hasn't been seen twice, or has no confirmed detection since the event. The rest of the choice is only tested.
 - **Refusals.** Input is accepted just if the grid covers the credible region, each name that's listed again is within the match radius of its first position, and each report is of a listed candidate. How far short a grid may fall is only tested.
 
-Reading and printing are only tested, and so is that `vet` doesn't panic. The tests use made-up data, and the defaults haven't been tuned on real events. Numbers' ranges are checked at run time, as they're read.
+These are proved of what `plan` returns, for any assessments, instruments and criteria. Which positions an instrument sees is only tested.
+- **Rank.** It lists just the candidates that aren't ruled out, numbered from 1 in the order above. The order is proved only if no credible level is NaN, as a hand-made one could be.
+- **No overbooking.** No instrument is given more than its slots, or a candidate that it doesn't reach by the rules above.
+- **One slot for a light.** No candidate is planned together with one of its other names.
+- **Higher ranks come first.** Each why is the first that applies, and a candidate with none is planned. `no_slot` means that any arrangement which had the candidate would have to drop a planned one that ranks above it.
+- **The first instrument.** No candidate could have an earlier instrument, unless somebody were dropped or a higher rank were moved.
+
+Reading and printing are only tested, and so is that `vet` and `plan` don't panic. The tests use made-up data, and the defaults haven't been tuned on real events. Numbers' ranges are checked at run time, as they're read.
 
 test/large.sh grades 4,000 candidates, with 400,000 reports, a million grid cells and a million galaxies. That takes one or two seconds and 340 MB.
+
+test/large_plan.sh plans 4,000 candidates on 30 instruments of 50 slots each. That adds about a tenth of a second to grading them.
