@@ -2,7 +2,7 @@
 
 import ./criteria { Criteria }
 import ./evidence { Evidence }
-import ./fading { fading_of }
+import ./fading { fading_by_filter, fast_filters, most_telling }
 import ./grading { Grade, Observation }
 import ./grid { Grid }
 import ./history { history_of }
@@ -50,12 +50,14 @@ pub fn assess(
   prove (history is :present(_) | :glimpsed(_))
     == reports.any(report => report.is_detection_before(event.time, criteria.max_error))
 
+  fadings = fading_by_filter(curve, criteria)
   evidence = Evidence {
     credible_level: event.grid.credible_level(candidate.position),
     variable_star: nearby.variable_star,
     history,
     hosting: nearby.surroundings.hosting,
-    fading: fading_of(curve, criteria),
+    fading: most_telling(fadings),
+    fast_filters: fast_filters(fadings),
     curve,
   }
 
@@ -84,7 +86,7 @@ pub spec fn Assessment.is_justified(self, event: Event, criteria: Criteria) -> B
   @evidence.justifies(@grade, criteria)
     and identical(@evidence.credible_level, event.grid.credible_level(@candidate.position))
     and @evidence.curve.is_in_order()
-    and identical(@evidence.fading, fading_of(@evidence.curve, criteria))
+    and identical(@evidence.fading, most_telling(fading_by_filter(@evidence.curve, criteria)))
     and @evidence.history.judges_depth(@evidence.curve, criteria)
     and (if @evidence.fading is some(fading) { fading.judges_depth(@evidence.curve, criteria) })
 }

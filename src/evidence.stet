@@ -15,6 +15,7 @@ pub data Evidence {
   history: History,
   hosting: Hosting,
   fading: Fading?,
+  fast_filters: List<Text>,  // Those whose fitted rate is fast, in order of name.
 }
 
 // What each finding means.

@@ -45,21 +45,25 @@ pub spec fn Fading.judges_depth(self, curve: LightCurve, criteria: Criteria) -> 
   }
 }
 
-// The most telling estimate in any filter. Filters are never mixed, or a color would look like
+// An estimate for each filter that gives one. Filters are never mixed, or a color would look like
 // fading.
-pub fn fading_of(curve: LightCurve, criteria: Criteria) -> Fading? {
+pub fn fading_by_filter(curve: LightCurve, criteria: Criteria) -> List<Fading> {
   proved require curve.is_in_order()
-  claim if result is some(fading) { fading.judges_depth(curve, criteria) }
-  claim if result is some(fading) { not fading.mistakes_noise_for_flare(criteria) }
+  claim every fading in result { fading.judges_depth(curve, criteria) }
+  claim every fading in result { not fading.mistakes_noise_for_flare(criteria) }
 
-  var best: Fading? = none
-  for filter in Set.of(curve.since_event.map(detection => detection.image.filter)) {
-    fading = fading_in(filter, curve, criteria) else continue
-    if best is some(other) and Int(other.pace) <= Int(fading.pace) { continue }
-    best = fading
-  }
+  filters = Set.of(curve.since_event.map(detection => detection.image.filter))
+  filters.filter_map(filter => fading_in(filter, curve, criteria))
+}
 
-  best
+pub fn most_telling(fadings: [Fading]) -> Fading? { fadings.min_by(fading => Int(fading.pace)) }
+
+// The filters whose fitted rate is fast, in order of name. A least rate from a limit doesn't count.
+pub fn fast_filters(fadings: [Fading]) -> List<Text> {
+  fadings
+    .filter(fading => fading.pace == :fast and fading.estimate is :fitted(_))
+    .map(fading => fading.filter)
+    .sorted()
 }
 
 // Measurements come first. A limit only speaks where they leave the pace open.

@@ -3,7 +3,7 @@ import ./photometry { Magnitudes, Report }
 import ./samples { event_time, not_seen, relayed, seen }
 
 fn fading(reports: [Report], criteria: Criteria = Criteria {}) -> Fading? {
-  fading_of(LightCurve(reports, event_time, criteria), criteria)
+  most_telling(fading_by_filter(LightCurve(reports, event_time, criteria), criteria))
 }
 
 fn pace(reports: [Report], criteria: Criteria = Criteria {}) -> Pace? {
@@ -59,6 +59,12 @@ test "a color isn't fading, and the blue filter may fade first" {
   red = [seen(12h, 19.0, filter: "z"), seen(108h, 19.1, filter: "z")]
   blue = [seen(13h, 19.0, filter: "g"), seen(37h, 20.0, filter: "g")]
   expect fading(red[..] + blue) is some(Fading { filter: "g", pace: :fast, .. })
+}
+
+test "of two filters with the same pace, the one that was seen first is given" {
+  (start, filter) = each((6h, "z"), (18h, "r"))
+  infrared = [seen(start, 19.0, filter: "z"), seen(start + 24h, 20.0, filter: "z")]
+  expect fading(infrared[..] + [seen(12h, 19.0), seen(36h, 20.0)])?.filter == filter
 }
 
 test "too fast in one filter beats fast in another, whichever is seen first" {
@@ -272,8 +278,45 @@ test "the pace is the most telling that any one limit would give" (
   curve = LightCurve(reports, event_time, Criteria {})
   choices = curve.limits.map(limit => List.filled(1, limit)) + [List<Limit>()]
   paces = choices.filter_map(alone => {
-    fading_of(LightCurve { ..curve, limits: alone }, Criteria {})?.pace
+    most_telling(fading_by_filter(LightCurve { ..curve, limits: alone }, Criteria {}))?.pace
   })
 
   expect pace(reports) == paces.min_by(each => Int(each))
+}
+
+fn fast_in(reports: [Report]) -> List<Text> {
+  fast_filters(fading_by_filter(LightCurve(reports, event_time, Criteria {}), Criteria {}))
+}
+
+test "the filters whose fit is fast are listed by name, whichever was seen first" {
+  reports = [("r", 10h), ("K", 11h), ("g", 12h)].flat_map(((filter, start)) => {
+    List.filled_by(2, day => seen(start + day * 24h, Magnitudes(19 + day), filter: filter))
+  })
+
+  expect fast_in(reports) == ["K", "g", "r"]
+}
+
+test "only a fit makes a filter fast, and a later limit doesn't undo it" {
+  (later, is_fast) = each<(List<Report>, Bool)>(
+    ([seen(36h, 20.0)], true),
+    ([seen(36h, 20.0), not_seen(37h, 23.0)], true),
+    ([not_seen(36h, 21.0)], false),
+    ([seen(13h, 19.0), not_seen(36h, 21.0)], false),
+    ([seen(13h, 21.0)], false),
+    ([seen(96h, 19.0)], false),
+    ([seen(337h, 30.0)], false),
+  )
+  expect fast_in(later + [seen(12h, 19.0)]).has("r") == is_fast
+}
+
+test "a filter is fast just if its detections alone would be" (
+  sightings: (Drafts, Drafts),
+  images: Drafts,
+) {
+  found = detections(sightings.0) + detections(sightings.1, 24h)
+  alone = Filter.all.filter(filter => {
+    pace(found.filter(report => report.image.filter == filter.name)) == :fast
+  })
+
+  expect fast_in(found + limits(images, 24h)) == alone.map(filter => Text(filter.name))
 }

@@ -48,6 +48,7 @@ pub fn in_band(band: Band, name: Str) -> Assessment {
       history: :unknown,
       hosting: :hostless,
       fading: none,
+      fast_filters: [],
     },
     grade: Grade { band, reasons: [], next: none },
   }
