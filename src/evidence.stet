@@ -41,6 +41,8 @@ pub spec fn Evidence.shows(self, finding: Finding, criteria: Criteria) -> Bool {
     :no_known_host => @hosting is :hostless
     :fades_too_fast => @fading?.pace == :too_fast
     :fades_fast => @fading?.pace == :fast
+    :fast_in_two_filters =>
+      @fading?.pace == :fast and @curve.is_seen_twice(criteria) and @fast_filters.size >= 2
     :fades_slowly => @fading?.pace == :slow
     :fading_unknown => @fading is none or @fading?.pace == :unclear
   }
@@ -62,6 +64,7 @@ pub spec fn Evidence.band(self, criteria: Criteria) -> Band {
     or not @curve.is_confirmed(criteria)
     or @shows(:host_disputed, criteria)
   if is_doubtful { return :medium }
+  if @shows(:fast_in_two_filters, criteria) { return :high }
 
   match (
     @shows(:plausible_host, criteria),
@@ -117,6 +120,11 @@ fn Evidence.reasons(self, criteria: Criteria) -> List<Reason> {
   if sightings_reason(@curve, criteria) is some(reason) { reasons.push(reason) }
   if @variable_star is some(star) {
     reasons.push(because(:variable_star, "matches the variable star {star}"))
+  }
+
+  // Noise can pass for fast fading in one filter, but hardly ever in two.
+  if @fading?.pace == :fast and @fast_filters.size >= 2 and is_repeated(@curve, criteria) {
+    reasons.push(because(:fast_in_two_filters, "fades fast in {show_list(@fast_filters)}"))
   }
 
   reasons
@@ -197,11 +205,7 @@ fn sightings_reason(curve: LightCurve, criteria: Criteria) -> Reason? {
   first = curve.since_event.first()
     else return because(:not_seen_since_event, "no detection since the event is reported")
 
-  is_repeated = curve.since_event[1..].any(later => {
-    later.image.time - first.image.time >= criteria.repeat_minutes * 1m
-  })
-
-  if not is_repeated {
+  if not is_repeated(curve, criteria) {
     return because(
       :seen_once,
       "seen on one occasion only, at {show_detection(first, curve.event_time)}",
@@ -211,6 +215,24 @@ fn sightings_reason(curve: LightCurve, criteria: Criteria) -> Reason? {
   if curve.since_event.any(detection => detection.error <= criteria.confirmed_error) { return none }
 
   because(:unconfirmed, "no detection since the event is confirmed")
+}
+
+fn is_repeated(curve: LightCurve, criteria: Criteria) -> Bool {
+  proved require curve.is_in_order()
+  claim result == curve.is_seen_twice(criteria)
+
+  first = curve.since_event.first() else return false
+  curve.since_event[1..].any(later => {
+    later.image.time - first.image.time >= criteria.repeat_minutes * 1m
+  })
+}
+
+// As in "g, i and r".
+fn show_list(names: [Text]) -> Text {
+  require names.size >= 2
+
+  last = names.size - 1
+  "{names[..last].join(", ")} and {names[last]}"
 }
 
 fn show_fading(fading: Fading, event_time: Moment) -> Text {

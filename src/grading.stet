@@ -43,6 +43,7 @@ pub table Finding        | effect: Effect | settled_by: Observation? {
   plausible_host         | :supports      | :spectrum
   new_object             | :supports      | :spectrum
   fades_fast             | :supports      | :spectrum
+  fast_in_two_filters    | :supports      | :spectrum
 }
 
 pub data Reason { finding: Finding, detail: Text }

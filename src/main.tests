@@ -113,16 +113,18 @@ fn with_light(reports: [Text], scene: fn()) {
   })
 }
 
-fn report(after: Duration, reading: Str) -> Text {
+fn report(after: Duration, filter: Str, reading: Str) -> Text {
   event = time.parse(event_time) else panic("that's a time")
-  "A,T,{time.format(event + after)},r,{reading}"
+  "A,T,{time.format(event + after)},{filter},{reading}"
 }
 
-fn seen(after: Duration, magnitude: F64, error: F64 = 0.05) -> Text {
-  report(after, "{magnitude},{error},")
+fn seen(after: Duration, magnitude: F64, error: F64 = 0.05, filter: Str = "r") -> Text {
+  report(after, filter, "{magnitude},{error},")
 }
 
-fn not_seen(after: Duration, depth: F64) -> Text { report(after, ",,{depth}") }
+fn not_seen(after: Duration, depth: F64, filter: Str = "r") -> Text {
+  report(after, filter, ",,{depth}")
+}
 
 fn early_limit() -> Text { not_seen(-24h, 22.0) }
 
@@ -406,7 +408,7 @@ test "an instrument has to be more than depth_margin past the latest detection" 
 test "a light that has vanished needs a deeper instrument than the image" with scenarios {
   (filter, depth, outcome) =
     each(("r", 21.0, "A too_faint"), ("r", 21.001, "A Spec"), ("g", 21.0, "A Spec"))
-  with_light(high_reports() + [not_seen(60h, 21.0).replace(",r,", ",{filter},")], () => {
+  with_light(high_reports() + [not_seen(60h, 21.0, filter)], () => {
     expect planned_on([spectrograph(1, depth)]) == outcome
   })
 }
@@ -445,5 +447,84 @@ test "an instrument's sky can run through right ascension 0" with scenarios {
 
     expect planned_on(["Spec,spectrograph,4,22,-90,90,350,10"])
       == "A Spec, B Spec, C Spec, D no_instrument"
+  })
+}
+
+fn fading_to(magnitude: F64, filter: Str) -> List<Text> {
+  [seen(12h, 19.0, filter: filter), seen(36h, magnitude, filter: filter)]
+}
+
+fn fading_light() -> List<Text> { fading_to(20.0, "g") + fading_to(19.6, "r") }
+
+// Replaces the example with one light, A, that's inside the region and has no galaxy near it.
+fn with_hostless_light(reports: [Text], scene: fn()) {
+  with_night("30.5,0.5,1", () => {
+    add_light("A", 30.5, 0.5, reports, has_host: false)
+    scene()
+  })
+}
+
+const only_fading = "no_earlier_image no_known_host inside_region fades_fast"
+const called_fast_in_two = "A high: {only_fading} fast_in_two_filters, next spectrum"
+const called_fast_in_one = "A medium: {only_fading}, next archive_search"
+
+test "a light that fades fast in two filters is high, and the reason names them" with scenarios {
+  (more, filters) = each<(List<Text>, Text)>(
+    ([], "g and r"),
+    (fading_to(19.6, "i"), "g, i and r"),
+    ([seen(12h, 19.0, filter: "K"), seen(96h, 19.0, filter: "K")], "g and r"),
+    ([seen(12h, 19.0, filter: "z"), not_seen(36h, 21.0, "z")], "g and r"),
+  )
+  with_hostless_light(fading_light() + more, () => {
+    expect verdicts() == [called_fast_in_two]
+    expect run_command("in").stdout.contains(
+      "    + fades 1.00 ± 0.10 mag/day in g\n    + fades fast in {filters}\n    next: take a spectrum\n"
+    )
+
+    entry = json.parse(run_command("in --json").stdout).at("candidates").item(0)
+    expect entry.at("reasons").item(4).at("effect").text() == "supports"
+    expect entry.at("reasons").item(4).at("detail").text() == "fades fast in {filters}"
+    expect entry.at("fading").at("filter").text() == "g"
+  })
+}
+
+test "the second filter needs a fast fit of its own" with scenarios {
+  second_telescope = [seen(13h, 19.04, filter: "g"), seen(37h, 20.04, filter: "g")]
+  (more, verdict) = each<(List<Text>, Text)>(
+    (fading_to(19.5, "r"), called_fast_in_two),
+    (fading_to(19.49, "r"), called_fast_in_one),
+    ([seen(12h, 19.0), not_seen(36h, 21.0)], called_fast_in_one),
+    (second_telescope.map(row => row.replace(",T,", ",U,")), called_fast_in_one),
+  )
+  with_hostless_light(fading_to(20.0, "g") + more, () => { expect verdicts() == [verdict] })
+}
+
+test "two fast filters count for nothing if a third is too fast" with scenarios {
+  flare = each(seen(13h, 21.0, filter: "u"), not_seen(37h, 30.0, "u"))
+  with_hostless_light(fading_light() + [seen(12h, 19.0, filter: "u"), flare], () => {
+    expect verdicts()
+      == ["A low: fades_too_fast no_earlier_image no_known_host inside_region, next deep_image"]
+  })
+}
+
+test "two fast filters count only once the light has been seen twice" with scenarios {
+  seen_once = "A medium: seen_once {only_fading}, next repeat_image"
+  (minutes, verdict) =
+    each<(Int, Text)>((2000, seen_once), (1441, seen_once), (1440, called_fast_in_two))
+  with_hostless_light(fading_light(), () => {
+    write_file("in/criteria.json", "\{\"repeat_minutes\": {minutes}}")
+    expect verdicts() == [verdict]
+  })
+}
+
+test "fading fast in two filters is one more + in the rank" with scenarios {
+  with_night("30.5,0.5,1", () => {
+    add_light("A", 30.2, 0.5, high_reports())
+    add_light("B", 30.5, 0.5, fading_light(), has_host: false)
+    add_light("C", 30.8, 0.5, fading_light())
+
+    expect run_command("in").stdout.contains("HIGH (3)\n")
+    expect planned_on([spectrograph(3)]) == "C Spec, A Spec, B Spec"
+    expect planned_on([spectrograph(2)]) == "C Spec, A Spec, B no_slot"
   })
 }

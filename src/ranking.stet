@@ -31,7 +31,7 @@ spec fn outranks(one: Assessment, other: Assessment) -> Bool {
 
 spec fn plus_count(assessment: Assessment) -> Int {
   assessment.grade.reasons.count(
-    reason => reason.finding is :plausible_host | :new_object | :fades_fast
+    reason => reason.finding is :plausible_host | :new_object | :fades_fast | :fast_in_two_filters
   )
 }
 
