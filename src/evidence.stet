@@ -58,13 +58,13 @@ pub spec fn Evidence.band(self, criteria: Criteria) -> Band {
     or @shows(:fades_too_fast, criteria)
     or @shows(:appeared_late, criteria)
   if is_unlikely { return :low }
+  if @shows(:fast_in_two_filters, criteria) and @curve.is_confirmed(criteria) { return :high }
 
   is_doubtful = @shows(:glimpsed_before_event, criteria)
     or not @curve.is_seen_twice(criteria)
     or not @curve.is_confirmed(criteria)
     or @shows(:host_disputed, criteria)
   if is_doubtful { return :medium }
-  if @shows(:fast_in_two_filters, criteria) { return :high }
 
   match (
     @shows(:plausible_host, criteria),

@@ -14,7 +14,7 @@ pub table Observation | description: Str {
 pub type Effect =
   | rules_out
   | against
-  | doubt  // It keeps a candidate out of the high band.
+  | doubt  // It keeps a candidate out of the high band, unless `band_of` finds it outweighed.
   | open   // Evidence is missing, which counts neither way.
   | neutral
   | supports
@@ -74,17 +74,24 @@ fn next_observation(band: Band, ordered: [Reason]) -> Observation? {
 
   // But a spectrum is costly, so it waits until the light is known to be real.
   wanted = try ordered[0].finding.settled_by
-  needs_repeat = ordered.any(reason => reason.finding.settled_by == :repeat_image)
-  if wanted == :spectrum and needs_repeat { :repeat_image } else { wanted }
+  if wanted == :spectrum and needs_repeat(ordered) { :repeat_image } else { wanted }
 }
 
 fn band_of(reasons: [Reason]) -> Band {
   if has_effect(reasons, :rules_out) { return :ruled_out }
   if has_effect(reasons, :against) { return :low }
+
+  // Such fading outweighs any doubt, except whether the light is real (rule 10 in NOTES.md).
+  is_fast_in_two = reasons.any(reason => reason.finding == :fast_in_two_filters)
+  if is_fast_in_two and not needs_repeat(reasons) { return :high }
   if has_effect(reasons, :doubt) { return :medium }
 
   supports = reasons.count(reason => reason.finding.effect == :supports)
   if supports >= supports_for_high { :high } else { :medium }
+}
+
+fn needs_repeat(reasons: [Reason]) -> Bool {
+  reasons.any(reason => reason.finding.settled_by == :repeat_image)
 }
 
 fn has_effect(reasons: [Reason], effect: Effect) -> Bool {

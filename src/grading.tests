@@ -35,6 +35,26 @@ test "one finding can outweigh all three supports" {
   expect outcome([:plausible_host, :new_object, :fades_fast, finding]) == (band, next)
 }
 
+test "fading fast in two filters outweighs a doubt, unless the light may not be real" {
+  (findings, band, next) = each<(List<Finding>, Band, Observation?)>(
+    ([:glimpsed_before_event], :high, :spectrum),
+    ([:host_disputed], :high, :spectrum),
+    ([:glimpsed_before_event, :host_disputed], :high, :spectrum),
+    ([:unconfirmed], :medium, :repeat_image),
+    ([:unconfirmed, :plausible_host, :new_object], :medium, :repeat_image),
+    ([:unconfirmed, :glimpsed_before_event], :medium, :archive_search),
+  )
+  expect outcome(findings + [:fades_fast, :fast_in_two_filters]) == (band, next)
+}
+
+test "fading fast in two filters changes nothing for one that's ruled out or low" (
+  others: List<Finding>,
+) {
+  decisive = each(Finding.all.filter(finding => finding.effect is :rules_out | :against))
+  findings = others.filter(finding => finding != :fast_in_two_filters) + [decisive, :fades_fast]
+  expect outcome(findings + [:fast_in_two_filters]) == outcome(findings)
+}
+
 test "the reasons that decide the band come first" (first: Finding, others: List<Finding>) {
   expect graded(others + [first]).reasons.map(reason => Int(reason.finding.effect)).is_sorted()
 }

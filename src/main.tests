@@ -528,3 +528,34 @@ test "fading fast in two filters is one more + in the rank" with scenarios {
     expect planned_on([spectrograph(2)]) == "C Spec, A Spec, B no_slot"
   })
 }
+
+const fast_in_two = "inside_region fades_fast fast_in_two_filters"
+
+test "two fast filters outweigh a glimpse before the event, but not a confirmed detection"
+    with scenarios {
+  (error, verdict) = each<(F64, Text)>(
+    (0.3, "A high: glimpsed_before_event no_known_host {fast_in_two}, next spectrum"),
+    (0.1, "A ruled_out: seen_before_event no_known_host {fast_in_two}, next nothing"),
+  )
+  with_hostless_light(fading_light() + [seen(-24h, 21.0, error)], () => {
+    expect verdicts() == [verdict]
+  })
+}
+
+test "two fast filters outweigh a disputed host, but not a wrong distance" with scenarios {
+  with_hostless_light(fading_light(), () => {
+    add_row("galaxies.csv", "{source("Far", 2.0)},400,3")
+    expect verdicts() == ["A low: wrong_distance no_earlier_image {fast_in_two}, next spectrum"]
+
+    add_row("galaxies.csv", "{source("Near", 10.0)},40,3")
+    expect verdicts() == ["A high: host_disputed no_earlier_image {fast_in_two}, next spectrum"]
+  })
+}
+
+test "two fast filters don't make a light high until one detection is confirmed" with scenarios {
+  weak = [seen(12h, 20.0, 0.3, "g"), seen(36h, 22.0, 0.3, "g"), seen(36h, 22.0, 0.3)]
+  doubted = "A medium: unconfirmed {only_fading} fast_in_two_filters, next repeat_image"
+  (error, verdict) =
+    each<(F64, Text)>((0.3, doubted), (0.218, doubted), (0.217, called_fast_in_two))
+  with_hostless_light(weak[..] + [seen(12h, 20.0, error)], () => { expect verdicts() == [verdict] })
+}

@@ -245,6 +245,34 @@ test "weak detections never earn a spectrum, however many there are" (drafts: Li
   }
 }
 
+// Few generated lights fade fast in two filters, so this one starts out that way.
+test "two fast filters make a light high just if it's confirmed, and nothing is against it" (
+  drafts: List<Draft>,
+  noise: Step,
+) {
+  fading = [Filter.g, :r].flat_map(filter => {
+    List.filled_by(2, day => {
+      Draft { name: :a, filter, half_days: 1 + 2 * day, level: 4 * day, noise }.report()
+    })
+  })
+
+  for each in vetted(trio(), fading + drafts.map(draft => draft.report())) {
+    (curve, grade) = (each.evidence.curve, each.grade)
+    fits = Filter.all.map(filter => {
+      own = curve.since_event.filter(detection => detection.image.filter == filter.name)
+      new_light(own.map(one => seen(one.image.time - event_time, one.magnitude, one.error)))
+    })
+
+    is_fast_in_two = fits.all(alone => alone.detail(:fades_fast) is not none)
+    expect (grade.detail(:fast_in_two_filters) is not none) == is_fast_in_two
+    if is_fast_in_two {
+      is_confirmed = curve.since_event.any(detection => detection.error <= 0.217)
+      is_opposed = grade.reasons.any(reason => reason.finding.effect is :rules_out | :against)
+      expect (grade.band == :high) == (is_confirmed and not is_opposed)
+    }
+  }
+}
+
 test "a broker's copies, with their own name and rounded times, change no finding" (
   drafts: List<(Draft, Step)>,
 ) {
