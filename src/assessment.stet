@@ -2,7 +2,7 @@
 
 import ./criteria { Criteria }
 import ./evidence { Evidence }
-import ./fading { fading_by_filter, fast_filters, most_telling }
+import ./fading { fading_by_filter, fast_filters, has_fast_fit, lists_fast_fits, most_telling }
 import ./grading { Grade, Observation }
 import ./grid { Grid }
 import ./history { history_of }
@@ -87,6 +87,7 @@ pub spec fn Assessment.is_justified(self, event: Event, criteria: Criteria) -> B
     and identical(@evidence.credible_level, event.grid.credible_level(@candidate.position))
     and @evidence.curve.is_in_order()
     and identical(@evidence.fading, most_telling(fading_by_filter(@evidence.curve, criteria)))
+    and lists_fast_fits(@evidence.fast_filters, @evidence.curve, criteria)
     and @evidence.history.judges_depth(@evidence.curve, criteria)
     and (if @evidence.fading is some(fading) { fading.judges_depth(@evidence.curve, criteria) })
 }
@@ -163,6 +164,21 @@ pub spec fn Assessment.is_about(self, report: Report) -> Bool {
 
 pub spec fn Assessment.own(self, reports: [Report]) -> [Report] {
   reports.filter(report => @is_about(report))
+}
+
+// However many reports and limits show it, fast fading in one filter never passes for two.
+pub proof fn one_fast_filter_is_not_enough(
+  assessment: Assessment,
+  only: Text,
+  event: Event,
+  criteria: Criteria,
+) {
+  require assessment.is_justified(event, criteria)
+  require every filter: Text {
+    if has_fast_fit(filter, assessment.evidence.curve, criteria) { filter == only }
+  }
+
+  claim not assessment.grade.reasons.any(reason => reason.finding == :fast_in_two_filters)
 }
 
 // Other lights' reports, repeats and order make no difference to the rules.

@@ -45,21 +45,70 @@ pub spec fn Fading.judges_depth(self, curve: LightCurve, criteria: Criteria) -> 
   }
 }
 
+// The fit to this filter's own detections, within the window, is fast. No limit has a say.
+pub spec fn has_fast_fit(filter: Str, curve: LightCurve, criteria: Criteria) -> Bool {
+  opaque
+  window_end = curve.event_time + criteria.fade_window_days * 24h
+  own = curve.since_event.filter(detection => {
+    detection.image.filter == filter and detection.image.time <= window_end
+  })
+
+  measured_fading(own, curve.event_time, criteria)?.pace == :fast
+}
+
+// `names` has each filter with a fast fit, once and in order, and no other.
+pub spec fn lists_fast_fits(names: [Text], curve: LightCurve, criteria: Criteria) -> Bool {
+  names.strictly_sorted((a, b) => a < b)
+    and every filter: Text { names.has(filter) == has_fast_fit(filter, curve, criteria) }
+}
+
+pub spec fn shows_fast_fit(fadings: [Fading], filter: Str) -> Bool {
+  any fading in fadings {
+    fading.filter == filter and fading.pace == :fast and fading.estimate is :fitted(_)
+  }
+}
+
 // An estimate for each filter that gives one. Filters are never mixed, or a color would look like
 // fading.
 pub fn fading_by_filter(curve: LightCurve, criteria: Criteria) -> List<Fading> {
   proved require curve.is_in_order()
   claim every fading in result { fading.judges_depth(curve, criteria) }
   claim every fading in result { not fading.mistakes_noise_for_flare(criteria) }
+  claim result.all_distinct(fading => fading.filter)
+  claim every filter: Text {
+    shows_fast_fit(result, filter) == has_fast_fit(filter, curve, criteria)
+  }
 
-  filters = Set.of(curve.since_event.map(detection => detection.image.filter))
-  filters.filter_map(filter => fading_in(filter, curve, criteria))
+  filters = Set.of(curve.since_event.map(detection => detection.image.filter)).keys()
+  var fadings = List<Fading>()
+  for at, filter in filters {
+    invariant fadings.all_distinct(fading => fading.filter)
+    invariant every fading in fadings { filters[..at].has(fading.filter) }
+    invariant every name: Text {
+      shows_fast_fit(fadings, name)
+        == (filters[..at].has(name) and has_fast_fit(name, curve, criteria))
+    }
+
+    if fading_in(filter, curve, criteria) is some(fading) { fadings.push(fading) }
+  }
+
+  fadings
 }
 
-pub fn most_telling(fadings: [Fading]) -> Fading? { fadings.min_by(fading => Int(fading.pace)) }
+pub fn most_telling(fadings: [Fading]) -> Fading? {
+  claim if result is some(best) {
+    any fading in fadings { identical(fading, best) }
+  }
+
+  fadings.min_by(fading => Int(fading.pace))
+}
 
 // The filters whose fitted rate is fast, in order of name. A least rate from a limit doesn't count.
 pub fn fast_filters(fadings: [Fading]) -> List<Text> {
+  proved require fadings.all_distinct(fading => fading.filter)
+  claim result.strictly_sorted((a, b) => a < b)
+  claim every filter: Text { result.has(filter) == shows_fast_fit(fadings, filter) }
+
   fadings
     .filter(fading => fading.pace == :fast and fading.estimate is :fitted(_))
     .map(fading => fading.filter)
@@ -71,6 +120,9 @@ fn fading_in(filter: Str, curve: LightCurve, criteria: Criteria) -> Fading? {
   proved require curve.is_in_order()
   claim if result is some(fading) { fading.judges_depth(curve, criteria) }
   claim if result is some(fading) { not fading.mistakes_noise_for_flare(criteria) }
+  claim if result is some(fading) { fading.filter == filter }
+  claim has_fast_fit(filter, curve, criteria)
+    == (result is some(fading) and fading.pace == :fast and fading.estimate is :fitted(_))
 
   window_end = curve.event_time + criteria.fade_window_days * 24h
   detections = curve.since_event.filter(detection => {
