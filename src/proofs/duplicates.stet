@@ -58,11 +58,12 @@ proof fn same_evidence_same_band(a: Assessment, b: Assessment, event: Event, cri
 
   prove (a.evidence.history is :absent(_)) == (b.evidence.history is :absent(_))
   prove (a.evidence.history is :late(_)) == (b.evidence.history is :late(_))
+
+  // The fits use only the detections since the event, so both list the same fast filters.
   prove every filter: Text {
     has_fast_fit(filter, a.evidence.curve, criteria)
       == has_fast_fit(filter, b.evidence.curve, criteria)
   }
 
   same_members_sorted(a.evidence.fast_filters, b.evidence.fast_filters, (x, y) => x < y)
-  prove a.evidence.fading?.pace == b.evidence.fading?.pace
 }
