@@ -28,9 +28,12 @@ The first row that fits applies. Missing evidence, marked `?`, counts neither wa
 |-|-|-|
 | ruled out | `x` | It has a confirmed detection before the event, or matches a variable star, under its own name or one of its other names |
 | low | `-` | It's outside the credible region, sits on a galaxy at the wrong distance with no plausible host and no nearer galaxy of unknown distance, fades too slowly or too fast, or appeared late: a deep image from more than `peak_hours` after the event still lacks it |
+| high | `+` | It fades fast in two filters, and has a confirmed detection since the event. It needs no host and no earlier image, and any `!` findings are still listed |
 | medium | `!` | It has a weak detection before the event, hasn't been seen twice since, has no confirmed detection since, or sits on a galaxy at the wrong distance that's nearer than its plausible hosts |
 | high | `+` | It has at least two of these: a plausible host, a deep recent image without it, and fast fading |
 | medium | | Otherwise |
+
+A light *fades fast in two filters* (`fast_in_two_filters`) if it has `fades_fast`, has been seen twice, and has a fast fitted rate in each of two or more filters. A least rate from a limit doesn't count. The finding is one more `+` in a plan's rank, whatever the band.
 
 ## Input
 The folder has to hold all seven files. A CSV has a header row, and may have other columns too. Positions are in degrees. A time is RFC 3339, or an MJD in UTC from 50000 to below 100000. An older time, from before 10 October 1995, has to be written as a date, such as 1955-03-01T00:00:00Z.
@@ -193,6 +196,7 @@ These are proved of what `vet` returns, for any input and criteria. Each says wh
 - **Exact copies.** Repeating reports, or reordering them, changes nothing in any assessment or refusal.
 - **Near copies.** Copies within `same_image_seconds` of their originals change no band, even with another telescope, magnitude or name for the light. That leaves out three kinds, which can: a copy that's believed in place of its original, one that joins two images into one, and one that puts a detection from after the event before it. The first kind is common: a copy with the same reading is believed if its time is earlier, or is the same and its telescope's name sorts first. That telescopes' names change no band is only tested. NOTES.md has examples.
 - **Small drops.** A fit whose least drop is at most `flare_drop` never gets a candidate called too fast. The fit's rate, error and span of time, that a larger flare is recognized, and that the rate alone decides at 0 are only tested.
+- **Two filters.** A candidate has `fast_in_two_filters` just if it has `fades_fast`, has been seen twice, and the fit to a filter's own detections within `fade_window_days` is fast in two different filters. So one filter is never enough, and a limit never supplies the second. Whether a fit is fast, and the names in the reason, are only tested.
 - **What to do next.** Every candidate has a reason, and has a next observation unless it's ruled out. That's a spectrum for a high candidate, and never for a light that hasn't been seen twice, or has no confirmed detection since the event. The rest of the choice is only tested.
 - **Refusals.** Input is accepted just if the grid covers the credible region, each name that's listed again is within the match radius of its first position, and each report is of a listed candidate. How far short a grid may fall is only tested.
 
