@@ -184,26 +184,36 @@ fn main() {
 ```
 
 ## What's proved, and what's tested
-These are proved of what `vet` returns, for any input and criteria. Each says where its proof stops.
+These are proved of what `vet` returns, for any input and criteria. Each says where its proof stops, and two gaps run through several of them:
+- **How fast a light fades is only tested.** One line is fitted to a filter's detections, so a flare that's seen again the next night can pass for fast fading, and be graded high.
+- **A filter is known by its exact name.** A copy that gives r as R counts as another image, in a second filter, and can make a light high.
+
+The rules:
 - **One band each.** Every candidate appears exactly once.
-- **The table of bands.** A candidate's band is the one that the table above gives for its evidence. It has a reason for each finding that holds, and for no other. The credible level of a position, the pace of fading and the reasons' wording are only tested.
+- **The table of bands.** A candidate's band is the one that the table above gives for its findings. It has a reason for each finding that holds, and for no other. The credible level of a position and the reasons' wording are only tested.
 - **High means confirmed.** A high candidate has a confirmed detection since the event, under its own name or one of its other names.
 - **Ruling out.** A confirmed detection before the event rules a candidate out, under its own name or any of its other names. Nothing else does, apart from a match with a variable star.
 - **Matching.** A candidate's other names are just the other candidates within the match radius, each at its first listed position. It matches a variable star if a listed one is within that radius of it or of one of its other names, and only then. The nearest such star is the one that's named. The angle between two positions is only tested, as is that it's never less than their difference in declination, which the search relies on.
 - **Hosts.** A candidate has a plausible host just if a galaxy that may be in range is close enough, and only a galaxy whose distance is known counts against it. What's in range, what's close enough, and whether a nearby galaxy at the wrong distance does count against it are only tested.
-- **Each image counts once.** The detections since the event, and the limits, that are counted are just the believed account of each image, by the rule in NOTES.md. So no two of them are in one filter and within `same_image_seconds`, whatever their names, telescopes and magnitudes, and no limit changes which detections count.
-- **Depth.** An object is called new or late just if it has no detection before the event, apart from ignored ones, and a counted image from between the lookback and its discovery is deep enough for each detection at the moment of the discovery, and for the first in the image's filter. It's late just if the latest such image, which is the one cited, is from more than `peak_hours` after the event. It's said to have vanished only from an image that's deep enough for the last detection before it in that filter. Deep enough is more than `depth_margin` past the magnitude and its error. That a shallow image changes no band, except by canceling a limit that it's taken to be the same image as, is only tested.
+- **Each image counts once.** Of the reports of one image, only the one that's believed is counted, by the rule in NOTES.md. That holds for limits, and for detections since the event. So no two that count are in one filter and within `same_image_seconds`, whatever their names, telescopes and magnitudes, and no limit changes which detections count.
+- **Depth.** A light is called new, late or vanished only from an image that's deep enough: more than `depth_margin` past a detection's magnitude and error. That a shallow image changes no band is only tested, and it can change one by canceling a deep image within `same_image_seconds` of it.
+  - *New or late:* just if a counted image from between the lookback and the discovery is deep enough for each detection at the discovery's moment, and for the first in the image's own filter. The latest such image is cited, and the light is late if that's from more than `peak_hours` after the event.
+  - *Neither,* if the light has even a weak detection before the event. So a weak one can take a late light out of the low band, and as far as high.
+  - *Vanished:* the image has to be deep enough for the last detection before it in that filter.
 - **Exact copies.** Repeating reports, or reordering them, changes nothing in any assessment or refusal.
-- **Near copies.** Copies within `same_image_seconds` of their originals change no band, even with another telescope, magnitude or name for the light. That leaves out three kinds, which can: a copy that's believed in place of its original, one that joins two images into one, and one that puts a detection from after the event before it. The first kind is common: a copy with the same reading is believed if its time is earlier, or is the same and its telescope's name sorts first. That telescopes' names change no band is only tested. NOTES.md has examples.
-- **Small drops.** A fit whose least drop is at most `flare_drop` never gets a candidate called too fast. The fit's rate, error and span of time, that a larger flare is recognized, and that the rate alone decides at 0 are only tested.
-- **Two filters.** A candidate has `fast_in_two_filters` just if it has `fades_fast`, has been seen twice, and the fit to a filter's own detections within `fade_window_days` is fast in two different filters. So one filter is never enough, and a limit never supplies the second. Whether a fit is fast, and the names in the reason, are only tested.
+- **Near copies.** With three exceptions, a copy in its original's filter, and within `same_image_seconds` of it, changes no band, even with another telescope, magnitude or name for the light. That telescopes' names change no band is only tested. These copies can change a band, and NOTES.md has examples:
+  - One that's believed in place of its original. This is common: it's enough to have a smaller error, the same error and a fainter magnitude, or a shallower limit. With the same reading, it's enough to have an earlier time, or the same time and a telescope whose name sorts first.
+  - One that joins two images into one.
+  - One that puts a detection from after the event before it.
+- **Small drops.** A fit whose least drop is at most `flare_drop` never gets a candidate called too fast. The fit's rate, error and span of time are only tested, as is that the rate alone decides when `flare_drop` is 0. It isn't proved that a larger flare is recognized, and it isn't always.
+- **Two filters.** A candidate has `fast_in_two_filters` just if it has `fades_fast`, has been seen twice, and has a fast fit in each of two filters. Each fit uses only its own filter's detections within `fade_window_days`, so one filter is never enough, and a limit never supplies the second. The filters' names in the reason are only tested.
 - **What to do next.** Every candidate has a reason, and has a next observation unless it's ruled out. That's a spectrum for a high candidate, and never for a light that hasn't been seen twice, or has no confirmed detection since the event. The rest of the choice is only tested.
-- **Refusals.** Input is accepted just if the grid covers the credible region, each name that's listed again is within the match radius of its first position, and each report is of a listed candidate. How far short a grid may fall is only tested.
+- **Refusals.** `vet` accepts its input just if the grid covers the credible region, each name that's listed again is within the match radius of its first position, and each report is of a listed candidate. How far short a grid may fall is only tested.
 
 These are proved of what `plan` returns, for any assessments, instruments and criteria. Which positions an instrument sees is only tested.
 - **Rank.** It lists just the candidates that aren't ruled out, numbered from 1 in the order above. The order is proved only if no credible level is NaN, as a hand-made one could be.
 - **No overbooking.** No instrument is given more than its slots, or a candidate that it doesn't reach by the rules above.
-- **One slot for a light.** No candidate is planned together with one of its other names.
+- **Other names.** No candidate is planned together with one of its other names. Two that are each within the match radius of a third, but not of each other, can both get a slot.
 - **Higher ranks come first.** Each why is the first that applies, and a candidate with none is planned. `no_slot` means that any arrangement which had the candidate would have to drop a planned one that ranks above it.
 - **The first instrument.** No candidate could have an earlier instrument, unless somebody were dropped or a higher rank were moved.
 
