@@ -559,3 +559,34 @@ test "two fast filters don't make a light high until one detection is confirmed"
     each<(F64, Text)>((0.3, doubted), (0.218, doubted), (0.217, called_fast_in_two))
   with_hostless_light(weak[..] + [seen(12h, 20.0, error)], () => { expect verdicts() == [verdict] })
 }
+
+// The first candidate's band and first finding, as in "A low: fades_slowly".
+fn headline() -> Text { verdicts()[0].words().list()[..3].join(" ") }
+
+test "a weak detection that's then missed doesn't sink a counterpart" with scenarios {
+  rest = "inside_region plausible_host new_object"
+  (error, verdict) = each<(F64, Text)>(
+    (0.35, "A high: {rest} fades_fast fast_in_two_filters, next spectrum"),
+    (0.2, "A low: fades_too_fast {rest}, next deep_image"),
+  )
+  blip = [early_limit(), seen(36h, 21.0, error, "u"), not_seen(37h, 22.0, "u")]
+  with_light(fading_light() + blip, () => { expect verdicts() == [verdict] })
+}
+
+test "a weak detection that's then missed doesn't lift a supernova" with scenarios {
+  steady = List.filled_by(13, night => seen(12h + night * 24h, 19.0))
+  blip = [early_limit(), seen(12h, 21.0, 0.35, "u"), not_seen(36h, 22.0, "u")]
+  with_light(steady + blip, () => { expect headline() == "A low: fades_slowly" })
+}
+
+test "only a confirmed detection shows that a vanished light came back" with scenarios {
+  flare = [early_limit(), seen(12h, 17.0), seen(12h + 18m, 17.1), not_seen(13h, 22.0)]
+  (error, verdict) = each((0.35, "A low: fades_too_fast"), (0.2, "A high: fading_unknown"))
+  with_light(flare[..] + [seen(36h, 22.0, error, "i")], () => { expect headline() == verdict })
+}
+
+test "a weak detection that spoils a fit doesn't let a limit overrule it" with scenarios {
+  reports = fading_to(20.0, "r") + [early_limit(), not_seen(37h, 22.0)]
+  stray = each(seen(30h, 22.5, 0.35), seen(60h, 19.0, 0.35))
+  with_light(reports + [stray], () => { expect verdicts() == [called_new] })
+}
