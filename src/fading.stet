@@ -27,18 +27,19 @@ pub spec fn Fading.mistakes_noise_for_flare(self, criteria: Criteria) -> Bool {
   @pace == :too_fast and not (least_drop > F64(criteria.flare_drop))
 }
 
-// An object is taken to have vanished only from an image that's deep enough for the last detection
-// before it in its filter, and only if that filter doesn't show it again within the window.
+// An object is taken to have vanished only from an image that's deep enough for the last confirmed
+// detection before it in its filter, and only if none there shows it again within the window.
 pub spec fn Fading.judges_depth(self, curve: LightCurve, criteria: Criteria) -> Bool {
   opaque
   :at_least(_, limit) = @estimate else return true
   window_end = curve.event_time + criteria.fade_window_days * 24h
   curve.limits.has(limit) and any last in curve.since_event {
     last.image.filter == limit.image.filter
+      and last.error <= criteria.confirmed_error
       and last.image.time < limit.image.time <= window_end
       and is_within_reach(last, limit, criteria.depth_margin)
       and every other in curve.since_event {
-        if other.image.filter == limit.image.filter {
+        if other.image.filter == limit.image.filter and other.error <= criteria.confirmed_error {
           not (last.image.time < other.image.time <= window_end)
         }
       }

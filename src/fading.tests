@@ -320,3 +320,34 @@ test "a filter is fast just if its detections alone would be" (
 
   expect fast_in(found + limits(images, 24h)) == alone.map(filter => Text(filter.name))
 }
+
+// These are at a quarter past the hour, so none is the same image as a detection or a limit.
+fn weak_detections(drafts: [Draft]) -> List<Report> {
+  drafts.map(draft => {
+    seen(draft.hour * 2h + 15m, thousandths(16_000 + 1200 * draft.level), 0.3, draft.filter.name)
+  })
+}
+
+fn fading_of(filter: Filter, reports: [Report]) -> Fading? {
+  curve = LightCurve(reports, event_time, Criteria {})
+  fading_by_filter(curve, Criteria {}).first_where(fading => fading.filter == filter.name)
+}
+
+test "weak detections change a filter's pace only by a fit in that filter" (
+  sightings: Drafts,
+  images: Drafts,
+  blips: Drafts,
+) {
+  (filter, start) = (each(Filter.all), each(0h, 12h))
+  sound = detections(sightings) + limits(images, start)
+  (before, after) = (fading_of(filter, sound), fading_of(filter, sound + weak_detections(blips)))
+
+  if not blips.any(blip => blip.filter == filter) { expect after == before }
+  if after is some(fading) and fading.estimate is :at_least(_, _) {
+    expect fading.pace == before?.pace
+  }
+
+  if before is some(fading) and fading.estimate is :at_least(_, _) and fading.pace != :unclear {
+    expect after == before or (after?.estimate is some(:fitted(_)) and after?.pace != :unclear)
+  }
+}
