@@ -1,7 +1,7 @@
 # Notes
 
 ## Open questions about the spec
-- Should a light that fades fast in two filters be high if none of its detections since the event is confirmed? The ticket for `fast_in_two_filters` says that no `!` finding holds such a light at medium, and `unconfirmed` is one. But rule 10 forbids it, and the ticket doesn't name that rule, so the rule is kept. For example, 20.0 at 12 hours and 22.0 at 36 hours, all ± 0.3, in both g and r, has the finding and its `+` in the rank, but is medium with a repeat image.
+- Should a weak detection excuse a light that vanished, if it's in the same filter and gives a fast fit? Only a confirmed one shows that a light came back, but fits use weak detections, and a limit never overrules a fit. So 17.0 at 12 hours, 17.1 at 12.3 hours and a limit of 22.0 at 13 hours is too fast, but with 22.0 ± 0.35 in that filter at 36 hours, it fades fast.
 
 ## Rules that must always hold
 1. An image too shallow to show an object never counts as proof of its absence.
@@ -19,9 +19,10 @@
 13. No candidate is planned together with one of its other names, and none that's ruled out is planned.
 14. A light whose fitted rate is fast in only one filter never has `fast_in_two_filters`.
 15. Fading fast in two filters never lifts a candidate that's ruled out or low.
+16. A weak detection never gets a light called vanished.
 
 ## Other rules that a user would notice
-- A confirmed detection is one measurement with an error of at most `confirmed_error`. Weaker ones never add up to a confirmation, since a long archive has a few by chance. Before the event, they keep a candidate out of the high band, and ask for a search of the archive, unless `fast_in_two_filters` makes it high.
+- A confirmed detection is one measurement with an error of at most `confirmed_error`. Any other that's counted is weak. Weak ones never add up to a confirmation, since a long archive has a few by chance. Before the event, they keep a candidate out of the high band, and ask for a search of the archive, unless `fast_in_two_filters` makes it high.
 - The probability grid has cells of equal width in right ascension and declination. A HEALPix map has to be resampled first.
 - A position outside the credible region only lowers the band, since one true counterpart in twenty lies outside a 95% region. So do a host at the wrong distance and slow fading.
 - Two names at one position are two candidates. Each is graded, on the reports and variable stars of both, and names the other. That goes no further, so another name's other names don't count. The reason names the matching star that's nearest to the candidate.
@@ -36,8 +37,8 @@
   - A copy whose error was rounded down, as from 0.24 to 0.2, confirms a weak detection. Before the event, that rules the light out.
 - Reports that each follow the last within `same_image_seconds` are all one image, whatever their telescopes, except that a limit never joins two detections. Where they differ, a detection beats a limit, the smaller error wins and then the fainter magnitude, and the shallower limit wins. Where they agree, the earliest gives the image its time.
 - Names of candidates and filters are compared exactly, so r and R are two filters, and a copy that renames its filter counts as a second one for `fast_in_two_filters`. Magnitudes are rounded to thousandths.
-- Fading is fitted in each filter, from the brightest detection within `peak_hours`. If that leaves the pace open, a deep limit after the last detection gives a least rate. A limit that would be too fast settles nothing if the light is seen after it, in another filter and within `fade_window_days`. A fast rate has to clear `fast_fade` by `fade_sigmas` errors, but its error bar may reach past `flare_fade`. Where filters or limits disagree, too fast beats fast, and fast beats slow.
-- `fast_in_two_filters` names every filter whose fitted rate is fast, in order of name, with capitals first: "fades fast in K, g and r". The two sightings that it needs may be in any filters.
+- Fading is fitted in each filter, from the brightest detection within `peak_hours`. If that leaves the pace open, a deep limit after the filter's last confirmed detection gives a least rate. That settles nothing if a fit to the filter's confirmed detections alone names another pace (rule 16). Nor does a limit that would be too fast, if the light has a confirmed detection after it, in another filter and within `fade_window_days`. A fast rate has to clear `fast_fade` by `fade_sigmas` errors, but its error bar may reach past `flare_fade`. Where filters or limits disagree, too fast beats fast, and fast beats slow.
+- `fast_in_two_filters` names every filter whose fitted rate is fast, in order of name, with capitals first: "fades fast in K, g and r". The two sightings that it needs may be in any filters. With no confirmed detection since the event, such a light still has the finding, and its `+` in the rank.
 - A rise that ends after `peak_hours` can be called slow, even if it could all have come before then: 21.0 at 2 hours and 19.0 at 73 hours is low. That's what clears out the supernovae, and it only lowers a band.
 - A least drop within one part in a billion of `flare_drop` counts as equal to it. Rates, distances and probabilities are compared with their thresholds to nine decimal places. Angles between positions are compared as they're computed.
 - A position on a cell's border is in the cell to its north or east.

@@ -199,7 +199,7 @@ The rules:
 - **Depth.** A light is called new, late or vanished only from an image that's deep enough: more than `depth_margin` past a detection's magnitude and error. That a shallow image changes no band is only tested, and it can change one by canceling a deep image within `same_image_seconds` of it.
   - *New or late:* just if a counted image from between the lookback and the discovery is deep enough for each detection at the discovery's moment, and for the first in the image's own filter. The latest such image is cited, and the light is late if that's from more than `peak_hours` after the event.
   - *Neither,* if the light has even a weak detection before the event. So a weak one can take a late light out of the low band, and as far as high.
-  - *Vanished:* the image has to be deep enough for the last detection before it in that filter.
+  - *Vanished:* the image has to come after the last confirmed detection in that filter, within `fade_window_days`, and be deep enough for it. That a weak detection in another filter changes nothing, and that one which spoils a fit doesn't let a limit overrule it, are only tested.
 - **Exact copies.** Repeating reports, or reordering them, changes nothing in any assessment or refusal.
 - **Near copies.** With three exceptions, a copy in its original's filter, and within `same_image_seconds` of it, changes no band, even with another telescope, magnitude or name for the light. That telescopes' names change no band is only tested. These copies can change a band, and NOTES.md has examples:
   - One that's believed in place of its original. This is common: it's enough to have a smaller error, the same error and a fainter magnitude, or a shallower limit. With the same reading, it's enough to have an earlier time, or the same time and a telescope whose name sorts first.

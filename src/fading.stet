@@ -133,10 +133,15 @@ fn fading_in(filter: Str, curve: LightCurve, criteria: Criteria) -> Fading? {
   measured = measured_fading(detections, curve.event_time, criteria)
   if measured is some(fading) and fading.pace != :unclear { return measured }
 
-  vanished = vanishing(try detections.last(), window_end, curve, criteria)
-  if vanished is some(fading) and fading.pace != :unclear { return vanished }
+  // A weak detection may be noise, so it can't show that a light was there to vanish.
+  confirmed = detections.filter(detection => detection.error <= criteria.confirmed_error)
+  last = confirmed.last() else return measured
+  vanished = vanishing(last, window_end, curve, criteria) else return measured
+  if vanished.pace == :unclear { return measured else vanished }
 
-  measured else vanished
+  // Nor can it let a limit overrule the confirmed detections, by spoiling their fit.
+  settled = measured_fading(confirmed, curve.event_time, criteria)?.pace else :unclear
+  if settled == :unclear or settled == vanished.pace { vanished } else { measured }
 }
 
 fn measured_fading(detections: [Detection], event_time: Moment, criteria: Criteria) -> Fading? {
@@ -185,7 +190,8 @@ fn exceeds_flare_drop(least_drop: F64, criteria: Criteria) -> Bool {
   least_drop > threshold and not least_drop.is_near(threshold, threshold * 1e-9)
 }
 
-// The least that an object must have faded, if a deep image after its last detection missed it.
+// The least that an object must have faded, if a deep image missed it after `last`, which is its
+// last confirmed detection in that filter.
 fn vanishing(
   last: Detection,
   window_end: Moment,
@@ -198,8 +204,9 @@ fn vanishing(
       and limit.would_show(last, criteria.depth_margin)
   })
 
-  latest = curve.since_event.last_where(detection => detection.image.time <= window_end)
-    else panic("`last` is in the window")
+  latest = curve.since_event.last_where(detection => {
+    detection.image.time <= window_end and detection.error <= criteria.confirmed_error
+  }) else panic("`last` is confirmed, and in the window")
 
   // The highest rate may be from an image that's doubted, so the most telling pace comes first.
   limit = try later.min_by(limit => {
@@ -218,7 +225,7 @@ fn least_rate(last: Detection, limit: Limit) -> F64 {
 }
 
 // A lower bound can never show that fading is slow. And if an object vanished at once but was then
-// seen in another filter, the image is likelier to be at fault.
+// confirmed in another filter, the image is likelier to be at fault.
 fn vanishing_pace(last: Detection, limit: Limit, last_seen: Moment, criteria: Criteria) -> Pace {
   rate = without_float_error(least_rate(last, limit))
   if rate > criteria.flare_fade {
