@@ -590,3 +590,43 @@ test "a weak detection that spoils a fit doesn't let a limit overrule it" with s
   stray = each(seen(30h, 22.5, 0.35), seen(60h, 19.0, 0.35))
   with_light(reports + [stray], () => { expect verdicts() == [called_new] })
 }
+
+fn flare_to(magnitude: F64, error: F64 = 0.05) -> List<Text> {
+  [early_limit(), seen(12h, 17.0), seen(12h + 30m, magnitude, error)]
+}
+
+const called_flare =
+  "A low: fades_too_fast inside_region plausible_host new_object, next deep_image"
+
+test "a flare stays low when it's measured the next night" with scenarios {
+  with_light(flare_to(18.0) + [seen(36h, 21.0)], () => {
+    expect verdicts() == [called_flare]
+    expect run_command("in").stdout
+      .contains("    - too fast for a counterpart: fades 48.00 ± 4.80 mag/day in r\n")
+
+    fading = json.parse(run_command("in --json").stdout).at("candidates").item(0).at("fading")
+    expect fading.at("pace").text() == "too_fast" and fading.at("mag_per_day").float() == 48.0
+
+    write_file("in/criteria.json", `{"flare_drop": 0.6}`)
+    expect headline().starts_with("A high: ")
+  })
+}
+
+test "a pair has to be confirmed, and drop more than 1.5 times flare_drop" with scenarios {
+  next_night = [seen(36h, 21.0)]
+  (reports, start) = each<(List<Text>, Text)>(
+    (flare_to(17.951) + next_night, called_flare),
+    (flare_to(17.95) + next_night, "A high: "),
+    (flare_to(17.95), called_flare),
+    (flare_to(19.0, 0.3) + next_night, "A high: "),
+  )
+  with_light(reports, () => { expect verdicts()[0].starts_with(start) })
+}
+
+test "a flare stays low when it's measured better on the same night" with scenarios {
+  reports = each<List<Text>>(
+    [seen(12h, 17.0), seen(12h + 15m, 19.0), seen(13h, 20.0)],
+    [seen(100h, 21.0), seen(101h, 17.0), seen(101h + 30m, 19.0), seen(102h, 20.8)],
+  )
+  with_light(reports + [early_limit()], () => { expect verdicts() == [called_flare] })
+}
