@@ -1,7 +1,8 @@
+import ./fading { fading_by_filter }
 import ./grading { Band, Finding, Grade }
 import ./grid { Cell, Grid }
 import ./hosts { Distance, DistanceRange }
-import ./photometry { Image, Magnitudes }
+import ./photometry { Detection, Image, Magnitudes }
 import ./samples { event_time, not_seen, relayed, seen }
 import ./sky { Position }
 
@@ -524,4 +525,45 @@ test "odd reports and criteria are graded without a panic" (
   })
 
   expect vet(event(), trio(), reports, catalogs(), criteria).size == 3
+}
+
+// Measurements on two nights, of which the second straddles the end of the window.
+type Minutes = Int where 0 <= it <= 360
+type Tenths = Int where 0 <= it <= 30
+type Visit { filter: Filter, is_last_night: Bool, minutes: Minutes, tenths: Tenths, noise: Step }
+
+fn Visit.report(self) -> Report {
+  time = @minutes * 1m + if @is_last_night { 333h } else { 12h }
+  seen(time, Magnitudes(17) + Magnitudes(0.1) * @tenths, Magnitudes(0.06) * @noise, @filter.name)
+}
+
+// A slow model of a pair that's too fast by the default criteria. It uses no fit and no floats.
+fn is_flare(earlier: Detection, later: Detection) -> Bool {
+  drop = (later.magnitude - earlier.magnitude).units
+  (one, other) = (earlier.error.units, later.error.units)
+  seconds = (later.image.time - earlier.image.time).seconds()
+
+  // In thousandths of a magnitude, times the seconds in a day. It has to be more than two errors.
+  spare = i128(drop * 86_400 - max(750 * 86_400, 5000 * seconds))
+  variance = i128(one * one + other * other + 2 * 50 * 50) * 86_400 * 86_400
+  earlier.image.filter == later.image.filter
+    and earlier.image.time < later.image.time <= event_time + 336h
+    and max(one, other) <= 217
+    and spare > 0
+    and spare * spare > 4 * variance
+}
+
+test "a light is too fast just if a pair, a filter's fit or a limit shows it, and is then low" (
+  visits: List<Visit>,
+  drafts: List<Draft>,
+) {
+  reports = visits.map(visit => of("a", visit.report())) + drafts.map(draft => draft.report())
+  for each in vetted(trio(), reports) {
+    curve = each.evidence.curve
+    is_too_fast = curve.since_event.any(one => curve.since_event.any(other => is_flare(one, other)))
+      or fading_by_filter(curve, Criteria {}).any(fading => fading.pace == :too_fast)
+
+    expect (each.grade.detail(:fades_too_fast) is not none) == is_too_fast
+    if is_too_fast { expect each.grade.band is :low | :ruled_out }
+  }
 }
