@@ -20,6 +20,7 @@
 14. A light whose fitted rate is fast in only one filter never has `fast_in_two_filters`.
 15. Fading fast in two filters never lifts a candidate that's ruled out or low.
 16. A weak detection never gets a light called vanished.
+17. A light with a pair of confirmed detections that's too fast, as README.md defines it, is never above low.
 
 ## Other rules that a user would notice
 - A confirmed detection is one measurement with an error of at most `confirmed_error`. Any other that's counted is weak. Weak ones never add up to a confirmation, since a long archive has a few by chance. Before the event, they keep a candidate out of the high band, and ask for a search of the archive, unless `fast_in_two_filters` makes it high.
@@ -38,9 +39,10 @@
 - Reports that each follow the last within `same_image_seconds` are all one image, whatever their telescopes, except that a limit never joins two detections. Where they differ, a detection beats a limit, the smaller error wins and then the fainter magnitude, and the shallower limit wins. Where they agree, the earliest gives the image its time.
 - Names of candidates and filters are compared exactly, so r and R are two filters, and a copy that renames its filter counts as a second one for `fast_in_two_filters`. Magnitudes are rounded to thousandths.
 - Fading is fitted in each filter, from the brightest detection within `peak_hours`. If that leaves the pace open, a deep limit after the filter's last confirmed detection gives a least rate. That settles nothing if a fit to the filter's confirmed detections alone names another pace (rule 16). Nor does a limit that would be too fast, if the light has a confirmed detection after it, in another filter and within `fade_window_days`. A fast rate has to clear `fast_fade` by `fade_sigmas` errors, but its error bar may reach past `flare_fade`. Where filters or limits disagree, too fast beats fast, and fast beats slow.
+- Where only pairs of detections show a flare, the reason gives one from the filter that was seen first: of those that end earliest, the shortest.
 - `fast_in_two_filters` names every filter whose fitted rate is fast, in order of name, with capitals first: "fades fast in K, g and r". The two sightings that it needs may be in any filters. With no confirmed detection since the event, such a light still has the finding, and its `+` in the rank.
 - A rise that ends after `peak_hours` can be called slow, even if it could all have come before then: 21.0 at 2 hours and 19.0 at 73 hours is low. That's what clears out the supernovae, and it only lowers a band.
-- A least drop within one part in a billion of `flare_drop` counts as equal to it. Rates, distances and probabilities are compared with their thresholds to nine decimal places. Angles between positions are compared as they're computed.
+- A least drop within one part in a billion of `flare_drop`, or for a pair of 1.5 times that, counts as equal to it. Rates, distances and probabilities are compared with their thresholds to nine decimal places. Angles between positions are compared as they're computed.
 - A position on a cell's border is in the cell to its north or east.
 - A position is inside the region if the cells of higher probability density hold less than `credible_region`. The grid isn't rescaled. It's refused if its total is over 1, or under `credible_region`, by more than 0.01.
 - A galaxy's offset in kpc is its angle times its distance, with no cosmological correction. A distance outside the event's range is first moved to the range's nearer end. A blank distance error is 0.

@@ -77,6 +77,8 @@ Set `same_image_seconds` above the rounding of the times, and below the fastest 
 
 A fit's *least drop* is its rate, less `fade_sigmas` errors, times the time from the first to the last detection that it used. Over a few minutes, noise alone can give a huge rate, but only a small drop. So a fit that's too fast by its rate alone leaves the fading unknown in that filter, and a later limit or another filter may settle it. The cost is that **a smaller flare isn't recognized**, and may be graded high. With `flare_drop` at 0, the rate alone decides. It doesn't apply to a light that vanishes from a deep image.
 
+A flare soon levels off, so one line through all its reports can hide it. So a light is also too fast if any *pair* of its confirmed detections, in one filter and within `fade_window_days`, is too fast when fitted on its own. Since a light has many pairs, a pair's least drop has to be more than 1.5 times `flare_drop`. That has two limits: **a smaller flare can still be hidden by other reports, and one badly wrong measurement can pass for a flare.**
+
 Noise can also pass for fast fading. Of made-up steady lights with errors of 0.15, measured five to ten times over four to eight hours, one or two in a hundred are called fast. A larger `fade_sigmas` makes that rarer.
 
 ## Planning a night
@@ -185,7 +187,7 @@ fn main() {
 
 ## What's proved, and what's tested
 These are proved of what `vet` returns, for any input and criteria. Each says where its proof stops, and two gaps run through several of them:
-- **How fast a light fades is only tested.** One line is fitted to a filter's detections, so a flare that's seen again the next night can pass for fast fading, and be graded high.
+- **How fast a light fades is only tested.** That goes for a filter's fit, a pair's fit and a least rate from a limit.
 - **A filter is known by its exact name.** A copy that gives r as R counts as another image, in a second filter, and can make a light high.
 
 The rules:
@@ -205,7 +207,8 @@ The rules:
   - One that's believed in place of its original. This is common: it's enough to have a smaller error, the same error and a fainter magnitude, or a shallower limit. With the same reading, it's enough to have an earlier time, or the same time and a telescope whose name sorts first.
   - One that joins two images into one.
   - One that puts a detection from after the event before it.
-- **Small drops.** A fit whose least drop is at most `flare_drop` never gets a candidate called too fast. The fit's rate, error and span of time are only tested, as is that the rate alone decides when `flare_drop` is 0. It isn't proved that a larger flare is recognized, and it isn't always.
+- **Small drops.** A fit whose least drop is at most `flare_drop` never gets a candidate called too fast. The fit's rate, error and span of time are only tested, as is that the rate alone decides when `flare_drop` is 0.
+- **Flares.** A light with a pair of counted, confirmed detections that's too fast is never above low, whatever else is reported. Whether a given pair is too fast is only tested, as is that no other pair gets a light called a flare.
 - **Two filters.** A candidate has `fast_in_two_filters` just if it has `fades_fast`, has been seen twice, and has a fast fit in each of two filters. Each fit uses only its own filter's detections within `fade_window_days`, so one filter is never enough, and a limit never supplies the second. The filters' names in the reason are only tested.
 - **What to do next.** Every candidate has a reason, and has a next observation unless it's ruled out. That's a spectrum for a high candidate, and never for a light that hasn't been seen twice, or has no confirmed detection since the event. The rest of the choice is only tested.
 - **Refusals.** `vet` accepts its input just if the grid covers the credible region, each name that's listed again is within the match radius of its first position, and each report is of a listed candidate. How far short a grid may fall is only tested.

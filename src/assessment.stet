@@ -2,7 +2,8 @@
 
 import ./criteria { Criteria }
 import ./evidence { Evidence }
-import ./fading { fading_by_filter, fast_filters, has_fast_fit, lists_fast_fits, most_telling }
+import ./fading { fading_by_filter, fast_filters, has_fast_fit, lists_fast_fits }
+import ./flares { has_flare_pair, overall_fading }
 import ./grading { Grade, Observation }
 import ./grid { Grid }
 import ./history { history_of }
@@ -56,7 +57,7 @@ pub fn assess(
     variable_star: nearby.variable_star,
     history,
     hosting: nearby.surroundings.hosting,
-    fading: most_telling(fadings),
+    fading: overall_fading(fadings, curve, criteria),
     fast_filters: fast_filters(fadings),
     curve,
   }
@@ -86,7 +87,11 @@ pub spec fn Assessment.is_justified(self, event: Event, criteria: Criteria) -> B
   @evidence.justifies(@grade, criteria)
     and identical(@evidence.credible_level, event.grid.credible_level(@candidate.position))
     and @evidence.curve.is_in_order()
-    and identical(@evidence.fading, most_telling(fading_by_filter(@evidence.curve, criteria)))
+    and identical(
+      @evidence.fading,
+      overall_fading(fading_by_filter(@evidence.curve, criteria), @evidence.curve, criteria),
+    )
+    and (if has_flare_pair(@evidence.curve, criteria) { @grade.band is :low | :ruled_out })
     and lists_fast_fits(@evidence.fast_filters, @evidence.curve, criteria)
     and @evidence.history.judges_depth(@evidence.curve, criteria)
     and (if @evidence.fading is some(fading) { fading.judges_depth(@evidence.curve, criteria) })

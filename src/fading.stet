@@ -144,7 +144,7 @@ fn fading_in(filter: Str, curve: LightCurve, criteria: Criteria) -> Fading? {
   if settled == :unclear or settled == vanished.pace { vanished } else { measured }
 }
 
-fn measured_fading(detections: [Detection], event_time: Moment, criteria: Criteria) -> Fading? {
+pub fn measured_fading(detections: [Detection], event_time: Moment, criteria: Criteria) -> Fading? {
   claim if result is some(fading) { fading.estimate is :fitted(_) }
   claim if result is some(fading) { not fading.mistakes_noise_for_flare(criteria) }
 
@@ -174,8 +174,11 @@ fn measured_pace(slope: Slope, is_past_peak: Bool, criteria: Criteria) -> Pace {
   slowest = without_float_error(slope.value - margin)
   fastest = without_float_error(slope.value + margin)
   if slowest > criteria.flare_fade {
-    least_drop = (slope.value - margin) * slope.span
-    return if exceeds_flare_drop(least_drop, criteria) { :too_fast } else { :unclear }
+    return if exceeds_drop(slope, F64(criteria.flare_drop), criteria) {
+      :too_fast
+    } else {
+      :unclear
+    }
   }
 
   if slowest >= criteria.fast_fade and rate <= criteria.flare_fade { return :fast }
@@ -184,9 +187,10 @@ fn measured_pace(slope: Slope, is_past_peak: Bool, criteria: Criteria) -> Pace {
 }
 
 // Over a few minutes, noise alone can give a huge rate, so a flare also needs a large drop.
-fn exceeds_flare_drop(least_drop: F64, criteria: Criteria) -> Bool {
+pub fn exceeds_drop(slope: Slope, threshold: F64, criteria: Criteria) -> Bool {
+  least_drop = (slope.value - criteria.fade_sigmas * slope.error) * slope.span
+
   // The fit's rounding mustn't tip a tie. The allowance is relative, so any drop still exceeds 0.
-  threshold = F64(criteria.flare_drop)
   least_drop > threshold and not least_drop.is_near(threshold, threshold * 1e-9)
 }
 

@@ -1,4 +1,5 @@
 import random
+import ./flares { overall_fading }
 import ./photometry { Magnitudes, Report }
 import ./samples { event_time, not_seen, relayed, seen }
 
@@ -8,6 +9,12 @@ fn fading(reports: [Report], criteria: Criteria = Criteria {}) -> Fading? {
 
 fn pace(reports: [Report], criteria: Criteria = Criteria {}) -> Pace? {
   fading(reports, criteria)?.pace
+}
+
+// This tries each pair of detections too, which gives noise many more chances.
+fn overall_pace(reports: [Report]) -> Pace? {
+  curve = LightCurve(reports, event_time, Criteria {})
+  overall_fading(fading_by_filter(curve, Criteria {}), curve, Criteria {})?.pace
 }
 
 fn rate(reports: [Report]) -> F64 {
@@ -146,7 +153,7 @@ test "of 1,000 noisy kilonovae on their first night, none is too fast" {
       seen(time, magnitude, error: 0.15, filter: ["g", "r", "i"][at / 5])
     })
 
-    if pace(reports) == :too_fast { too_fast += 1 }
+    if overall_pace(reports) == :too_fast { too_fast += 1 }
   }
 
   expect too_fast == 0
@@ -169,7 +176,7 @@ fn steady_light(scatter: Scatter, gap: GapSeconds) -> List<Report> {
 
 test "ordinary scatter within a night is never too fast" (scatter: Scatter, gap: GapSeconds) {
   // Sorted scatter looks most like fading. Over more than an hour, it can pass for a kilonova's.
-  judged = pace(steady_light(each(scatter, scatter.sorted()), gap))
+  judged = overall_pace(steady_light(each(scatter, scatter.sorted()), gap))
   span = (scatter.size - 1) * gap * 1s
   expect judged == :unclear or (judged == :fast and span > 1h)
 }
