@@ -2,7 +2,7 @@
 // flare soon levels off.
 
 import ./criteria { Criteria }
-import ./fading { Fading, exceeds_drop, measured_fading, most_telling }
+import ./fading { Fading, days, exceeds_drop, measured_fading, most_telling }
 import ./light_curve { LightCurve }
 import ./photometry { Detection }
 
@@ -75,15 +75,35 @@ fn first_flare(detections: [Detection], event_time: Moment, criteria: Criteria) 
     }
   }
 
+  // The least lead up to each detection, which says how far back a pair could still start.
+  var least_leads = List<F64>(), least = F64.infinity()
   for at, later in detections {
+    invariant least_leads.size == at and not least.is_nan()
+    invariant every i in 0..at { not (lead(detections[i], event_time, criteria) < least) }
+    invariant every back, floor in least_leads {
+      not floor.is_nan()
+        and every i in 0..=back { not (lead(detections[i], event_time, criteria) < floor) }
+    }
+
+    own = lead(later, event_time, criteria)
     for back in reverse 0..at {
+      if not (least_leads[back] < own) { break }
       if flare_between(detections[back], later, event_time, criteria) is some(flare) {
         return flare
       }
     }
+
+    if own < least { least = own }
+    least_leads.push(least)
   }
 
   none
+}
+
+// How far a detection is ahead of a light that fades at `flare_fade`, in magnitudes. In a pair
+// that's too fast, the later one has the greater lead.
+fn lead(detection: Detection, event_time: Moment, criteria: Criteria) -> F64 {
+  F64(detection.magnitude) - criteria.flare_fade * days(detection.image.time - event_time)
 }
 
 fn flare_between(
@@ -93,6 +113,10 @@ fn flare_between(
   criteria: Criteria,
 ) -> Fading? {
   claim if result is some(flare) { is_fitted_flare(flare, criteria) }
+
+  // Nearly every pair fails one of these, which cost much less than a fit.
+  if later.magnitude - earlier.magnitude <= criteria.flare_drop { return none }
+  if not (lead(earlier, event_time, criteria) < lead(later, event_time, criteria)) { return none }
 
   fading = try measured_fading([earlier, later], event_time, criteria)
   :fitted(slope) = fading.estimate else panic("a measured fading is a fit")
