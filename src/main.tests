@@ -630,3 +630,37 @@ test "a flare stays low when it's measured better on the same night" with scenar
   )
   with_light(reports + [early_limit()], () => { expect verdicts() == [called_flare] })
 }
+
+// It fades fast in two filters from day 10, and an image from day 9 has this depth.
+fn late_light(depth: F64 = 22.0) -> List<Text> {
+  red = [seen(240h, 19.0), seen(264h, 20.0)]
+  red[..] + [seen(240h, 19.2, filter: "g"), seen(264h, 20.4, filter: "g"), not_seen(216h, depth)]
+}
+
+test "a weak detection before the event doesn't excuse a late light" with scenarios {
+  rest = "glimpsed_before_event no_known_host {fast_in_two}, next spectrum"
+  (depth, verdict) =
+    each<(F64, Text)>((22.0, "A low: appeared_late {rest}"), (19.5, "A high: {rest}"))
+  with_hostless_light(late_light(depth) + [seen(-24h, 21.0, 0.3)], () => {
+    expect verdicts() == [verdict]
+    expect run_command("in").stdout
+      .contains("    ! perhaps seen at 21.00 ± 0.30 in r (T, 24.0 hours before the event)\n")
+  })
+}
+
+test "nor does one after the event, though a confirmed one does" with scenarios {
+  rest = "no_known_host {fast_in_two}, next spectrum"
+  (error, verdict) = each<(F64, Text)>(
+    (0.35, "A low: appeared_late {rest}"),
+    (0.2, "A high: no_earlier_image {rest}"),
+  )
+  with_hostless_light(late_light() + [seen(12h, 21.0, error, "i")], () => {
+    expect verdicts() == [verdict]
+  })
+}
+
+test "a light with only weak detections can still be late" with scenarios {
+  with_hostless_light([not_seen(216h, 22.0), seen(240h, 21.0, 0.3), seen(264h, 21.0, 0.3)], () => {
+    expect headline() == "A low: appeared_late"
+  })
+}
