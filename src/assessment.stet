@@ -94,6 +94,7 @@ pub spec fn Assessment.is_justified(self, event: Event, criteria: Criteria) -> B
     and (if has_flare_pair(@evidence.curve, criteria) { @grade.band is :low | :ruled_out })
     and lists_fast_fits(@evidence.fast_filters, @evidence.curve, criteria)
     and @evidence.history.judges_depth(@evidence.curve, criteria)
+    and @evidence.history.excuses_no_lateness(@evidence.curve, criteria)
     and (if @evidence.fading is some(fading) { fading.judges_depth(@evidence.curve, criteria) })
 }
 

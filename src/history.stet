@@ -18,33 +18,68 @@ pub spec fn History.judges_depth(self, curve: LightCurve, criteria: Criteria) ->
   opaque
   match self {
     :present(_) | :glimpsed(_) => not curve.before_event.is_empty()
-    :absent(limit) | :late(limit) => curve.limits.has(limit)
-      and shows_absence(limit, curve, criteria)
-      and (self is :late(_)) == (limit.image.time - curve.event_time > criteria.peak_hours * 1h)
-      and every other in curve.limits {
-        if shows_absence(other, curve, criteria) { other.image.time <= limit.image.time }
-      }
+    :absent(limit) | :late(limit) => curve.before_event.is_empty()
+      and is_latest_absence(limit, curve.since_event, curve, criteria)
+      and (self is :late(_)) == is_after_peak(limit, curve, criteria)
     :too_shallow(_) | :unknown => curve.before_event.is_empty()
-      and not curve.limits.any(limit => shows_absence(limit, curve, criteria))
+      and not curve.limits.any(
+        limit => shows_absence(limit, curve.since_event, curve.event_time, criteria)
+      )
   }
 }
 
-// The image is from between the lookback and the discovery, and is deep enough both for each
-// detection at the moment of the discovery and for the first in its own filter.
-spec fn shows_absence(limit: Limit, curve: LightCurve, criteria: Criteria) -> Bool {
-  [discovery, ..] = curve.since_event else return false
-  curve.before_event.is_empty()
-    and curve.event_time - limit.image.time <= criteria.lookback_days * 24h
+// If its confirmed detections show that the object is late, it's called so, whatever weak ones say.
+pub spec fn History.excuses_no_lateness(self, curve: LightCurve, criteria: Criteria) -> Bool {
+  opaque
+  self is :present(_) | :late(_) or not curve.limits.any(limit => {
+    is_after_peak(limit, curve, criteria)
+      and shows_absence(limit, confirmed_since_event(curve, criteria), curve.event_time, criteria)
+  })
+}
+
+spec fn confirmed_since_event(curve: LightCurve, criteria: Criteria) -> [Detection] {
+  curve.since_event.filter(detection => detection.error <= criteria.confirmed_error)
+}
+
+spec fn is_after_peak(limit: Limit, curve: LightCurve, criteria: Criteria) -> Bool {
+  limit.image.time - curve.event_time > criteria.peak_hours * 1h
+}
+
+spec fn is_latest_absence(
+  limit: Limit,
+  detections: [Detection],
+  curve: LightCurve,
+  criteria: Criteria,
+) -> Bool {
+  curve.limits.has(limit)
+    and shows_absence(limit, detections, curve.event_time, criteria)
+    and every other in curve.limits {
+      if shows_absence(other, detections, curve.event_time, criteria) {
+        other.image.time <= limit.image.time
+      }
+    }
+}
+
+// The image is from between the lookback and the discovery, which is the first of `detections`.
+// It's deep enough both for each of them at that moment and for the first in its own filter.
+spec fn shows_absence(
+  limit: Limit,
+  detections: [Detection],
+  event_time: Moment,
+  criteria: Criteria,
+) -> Bool {
+  [discovery, ..] = detections else return false
+  event_time - limit.image.time <= criteria.lookback_days * 24h
     and limit.image.time < discovery.image.time
-    and (every found in curve.since_event {
+    and (every found in detections {
       if found.image.time == discovery.image.time {
         is_within_reach(found, limit, criteria.depth_margin)
       }
     })
-    and any at, first in curve.since_event {
+    and any at, first in detections {
       first.image.filter == limit.image.filter
         and is_within_reach(first, limit, criteria.depth_margin)
-        and every i in 0..at { curve.since_event[i].image.filter != limit.image.filter }
+        and every i in 0..at { detections[i].image.filter != limit.image.filter }
     }
 }
 
@@ -53,6 +88,7 @@ pub fn history_of(curve: LightCurve, criteria: Criteria) -> History {
   claim (result is :present(_))
     == curve.before_event.any(detection => detection.error <= criteria.confirmed_error)
   claim result.judges_depth(curve, criteria)
+  claim result.excuses_no_lateness(curve, criteria)
 
   if curve.before_event.min_by(detection => detection.error) is some(best) {
     return if best.error <= criteria.confirmed_error { :present(best) } else { :glimpsed(best) }

@@ -567,3 +567,36 @@ test "a light is too fast just if a pair, a filter's fit or a limit shows it, an
     if is_too_fast { expect each.grade.band is :low | :ruled_out }
   }
 }
+
+// These are an hour after a draft's time, so none is the same image as another kind of report.
+fn weak_detections(drafts: [Draft]) -> List<Report> {
+  drafts.map(draft => relayed(Draft { ..draft, name: :a, noise: 4 }.report(), 1h))
+}
+
+test "a light that's late is late with any weak detections, and a glimpse is still listed" (
+  drafts: List<Draft>,
+  blips: List<Draft>,
+) {
+  // With a peak this early, many of the drawn lights are late.
+  criteria = Criteria { peak_hours: 0 }
+  sound = drafts.filter(
+    draft => draft.noise is none or (draft.noise is some(0..=2) and draft.half_days > 2)
+  )
+  reports = sound.map(draft => of("a", draft.report()))
+  before = vet(event(), [source("a", 0.0)], reports, catalogs(), criteria)[0].grade
+  after = vet(
+    event(),
+    [source("a", 0.0)],
+    reports + weak_detections(blips),
+    catalogs(),
+    criteria,
+  )[0].grade
+
+  if before.detail(:appeared_late) is not none {
+    expect after.band == :low and after.detail(:appeared_late) is not none
+  }
+
+  is_glimpsed = blips.any(blip => blip.half_days < 0)
+  expect (after.detail(:glimpsed_before_event) is not none) == is_glimpsed
+  if is_glimpsed { expect after.detail(:new_object) is none }
+}
