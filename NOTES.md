@@ -19,7 +19,7 @@
 13. No candidate is planned together with one of its other names, and none that's ruled out is planned.
 14. A light whose fitted rate is fast in only one filter never has `fast_in_two_filters`.
 15. Fading fast in two filters never lifts a candidate that's ruled out or low.
-16. A weak detection never gets a light called vanished.
+16. A weak detection never gets a light called vanished, and never excuses one that its confirmed detections show to be late.
 17. A light with a pair of confirmed detections that's too fast, as README.md defines it, is never above low.
 
 ## Other rules that a user would notice
@@ -30,7 +30,9 @@
 - A detection at the very moment of the event isn't before it. One before it counts however old it is.
 - An image shows that an object is new only if it's from before the discovery, which may be after the event. It has to be deep enough for the discovery, in every filter that has a detection at that moment, and for the first detection in its own filter. With no detection in that filter, it shows nothing.
 - If any such image was taken more than `peak_hours` after the event, the object is late instead of new, whatever earlier images show. Either reason cites the latest such image.
-- No image shows that an object is new or late if it has a weak detection before the event.
+- No image shows that an object is new if it has a weak detection before the event, and only its confirmed detections can then show that it's late.
+- An object that's late only on its confirmed detections has `appeared_late` in place of any other finding about earlier images, apart from `glimpsed_before_event`. The reason cites the latest image that's deep enough for those detections.
+- A weak detection within `same_image_seconds` of a limit in its filter is the same image, and is believed. That limit then shows neither lateness nor vanishing, or a copy would add weight (rule 4).
 - Reports have no exposure id and no mark on the original, since circulars and brokers seldom carry either. An image is known by its filter and time, and rules 1, 4 and 9 are about images in that sense. So an exact copy changes nothing, but a near one can:
   - A copy whose time falls between two close exposures joins them, so only one counts. If the fainter was the discovery, an image that's too shallow for that exposure can get the light called new or late.
   - A shallow image from another telescope cancels a deep one that's within `same_image_seconds` of it. That can take a new light from high to medium, or one that vanished or was late from low to high.

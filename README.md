@@ -27,7 +27,7 @@ The first row that fits applies. Missing evidence, marked `?`, counts neither wa
 | Band | Mark | When |
 |-|-|-|
 | ruled out | `x` | It has a confirmed detection before the event, or matches a variable star, under its own name or one of its other names |
-| low | `-` | It's outside the credible region, sits on a galaxy at the wrong distance with no plausible host and no nearer galaxy of unknown distance, fades too slowly or too fast, or appeared late: a deep image from more than `peak_hours` after the event still lacks it |
+| low | `-` | It's outside the credible region, sits on a galaxy at the wrong distance with no plausible host and no nearer galaxy of unknown distance, fades too slowly or too fast, or appeared late: a deep image from more than `peak_hours` after the event still lacks it, judged by all its detections or by the confirmed ones alone |
 | high | `+` | It fades fast in two filters, and has a confirmed detection since the event. It needs no host and no earlier image, and any `!` findings are still listed |
 | medium | `!` | It has a weak detection before the event, hasn't been seen twice since, has no confirmed detection since, or sits on a galaxy at the wrong distance that's nearer than its plausible hosts |
 | high | `+` | It has at least two of these: a plausible host, a deep recent image without it, and fast fading |
@@ -200,7 +200,8 @@ The rules:
 - **Each image counts once.** Of the reports of one image, only the one that's believed is counted, by the rule in NOTES.md. That holds for limits, and for detections since the event. So no two that count are in one filter and within `same_image_seconds`, whatever their names, telescopes and magnitudes, and no limit changes which detections count.
 - **Depth.** A light is called new, late or vanished only from an image that's deep enough: more than `depth_margin` past a detection's magnitude and error. That a shallow image changes no band is only tested, and it can change one by canceling a deep image within `same_image_seconds` of it.
   - *New or late:* just if a counted image from between the lookback and the discovery is deep enough for each detection at the discovery's moment, and for the first in the image's own filter. The latest such image is cited, and the light is late if that's from more than `peak_hours` after the event.
-  - *Neither,* if the light has even a weak detection before the event. So a weak one can take a late light out of the low band, and as far as high.
+  - *Neither* by that rule, if the light has even a weak detection before the event.
+  - *Also late,* and not new, if that rule makes it late on its confirmed detections alone. So a weak detection never excuses such a light, unless it's of the deep image itself, which then isn't counted as a limit.
   - *Vanished:* the image has to come after the last confirmed detection in that filter, within `fade_window_days`, and be deep enough for it. That a weak detection in another filter changes nothing, and that one which spoils a fit doesn't let a limit overrule it, are only tested.
 - **Exact copies.** Repeating reports, or reordering them, changes nothing in any assessment or refusal.
 - **Near copies.** With three exceptions, a copy in its original's filter, and within `same_image_seconds` of it, changes no band, even with another telescope, magnitude or name for the light. That telescopes' names change no band is only tested. These copies can change a band, and NOTES.md has examples:

@@ -48,7 +48,7 @@ pub fn assess(
   history = history_of(curve, criteria)
   prove (history is :present(_))
     == reports.any(report => report.is_detection_before(event.time, criteria.confirmed_error))
-  prove (history is :present(_) | :glimpsed(_))
+  prove (history is :present(_) or history.is_glimpsed())
     == reports.any(report => report.is_detection_before(event.time, criteria.max_error))
 
   fadings = fading_by_filter(curve, criteria)
@@ -62,13 +62,21 @@ pub fn assess(
     curve,
   }
 
-  Assessment {
+  assessment = Assessment {
     candidate,
     aliases: nearby.aliases,
     hosts: nearby.surroundings.hosts,
     grade: evidence.grade(criteria),
     evidence,
   }
+
+  prove if reports.all(report => assessment.is_about(report)) {
+    assessment.cites_deep_images(reports, criteria)
+  } by {
+    cited_images_were_reported(assessment, reports, criteria)
+  }
+
+  assessment
 }
 
 // For a candidate that isn't ruled out.
@@ -128,21 +136,26 @@ pub spec fn Assessment.follows_rules(
   (@grade.band == :ruled_out) == (was_seen_before or @evidence.variable_star is not none)
     and (if @grade.band == :high { is_confirmed })
     and (@evidence.history is :present(_)) == was_seen_before
-    and (@evidence.history is :glimpsed(_)) == was_glimpsed
+    and @evidence.history.is_glimpsed() == was_glimpsed
     and is_called_new == (@evidence.history is :absent(_))
-    and is_called_late == (@evidence.history is :late(_))
-    and (if @evidence.history is :absent(limit) | :late(limit) {
-      @is_deep_enough(limit, reports, criteria)
-    })
-    and (if @evidence.fading is some(fading) and fading.estimate is :at_least(_, limit) {
-      @is_deep_enough(limit, reports, criteria)
-    })
+    and is_called_late == (@evidence.history is :late(_, _))
+    and @cites_deep_images(reports, criteria)
     and is_called_too_fast == (@evidence.fading?.pace == :too_fast)
     and (if @evidence.fading is some(fading) { not fading.mistakes_noise_for_flare(criteria) })
     and @evidence.curve.event_time == event_time
     and @evidence.curve.counts_each_image_once(@own(reports), criteria)
     and not @grade.reasons.is_empty()
     and (@grade.next is none) == (@grade.band == :ruled_out)
+}
+
+spec fn Assessment.cites_deep_images(self, reports: [Report], criteria: Criteria) -> Bool {
+  opaque
+  (if @evidence.history is :absent(limit) | :late(limit, _) {
+    @is_deep_enough(limit, reports, criteria)
+  })
+    and (if @evidence.fading is some(fading) and fading.estimate is :at_least(_, limit) {
+      @is_deep_enough(limit, reports, criteria)
+    })
 }
 
 // The limit was really reported, and so was a detection that its image could have shown.
@@ -185,6 +198,25 @@ pub proof fn one_fast_filter_is_not_enough(
   }
 
   claim not assessment.grade.reasons.any(reason => reason.finding == :fast_in_two_filters)
+}
+
+// An image that's deep enough for the light curve is deep enough for the reports behind it.
+proof fn cited_images_were_reported(assessment: Assessment, reports: [Report], criteria: Criteria) {
+  require every report in reports { assessment.is_about(report) }
+  require every limit in assessment.evidence.curve.limits {
+    reports.any(report => report.limit() == limit)
+  }
+
+  require every detection in assessment.evidence.curve.since_event {
+    reports.any(report => report.detection() == detection)
+  }
+
+  require assessment.evidence.history.judges_depth(assessment.evidence.curve, criteria)
+  require if assessment.evidence.fading is some(fading) {
+    fading.judges_depth(assessment.evidence.curve, criteria)
+  }
+
+  claim assessment.cites_deep_images(reports, criteria)
 }
 
 // Other lights' reports, repeats and order make no difference to the rules.

@@ -26,9 +26,9 @@ pub spec fn Evidence.shows(self, finding: Finding, criteria: Criteria) -> Bool {
     :outside_region => not is_inside
     :variable_star => @variable_star is not none
     :seen_before_event => @history is :present(_)
-    :glimpsed_before_event => @history is :glimpsed(_)
+    :glimpsed_before_event => @history.is_glimpsed()
     :new_object => @history is :absent(_)
-    :appeared_late => @history is :late(_)
+    :appeared_late => @history is :late(_, _)
     :earlier_images_shallow => @history is :too_shallow(_)
     :no_earlier_image => @history is :unknown
     :not_seen_since_event => @curve.since_event.is_empty()
@@ -117,6 +117,10 @@ fn Evidence.reasons(self, criteria: Criteria) -> List<Reason> {
     fading_reason(@fading, @curve.event_time),
   ]
 
+  if @history is :late(_, some(glimpse)) {
+    reasons.push(history_reason(:glimpsed(glimpse), @curve.event_time))
+  }
+
   if sightings_reason(@curve, criteria) is some(reason) { reasons.push(reason) }
   if @variable_star is some(star) {
     reasons.push(because(:variable_star, "matches the variable star {star}"))
@@ -151,7 +155,7 @@ fn history_reason(history: History, event_time: Moment) -> Reason {
     :glimpsed(detection) =>
       because(:glimpsed_before_event, "perhaps seen at {show_detection(detection, event_time)}")
     :absent(limit) => because(:new_object, "absent down to {show_limit(limit, event_time)}")
-    :late(limit) =>
+    :late(limit, _) =>
       because(:appeared_late, "appeared too late: absent down to {show_limit(limit, event_time)}")
     :too_shallow(limit) => because(
       :earlier_images_shallow,

@@ -8,19 +8,26 @@ pub type History =
   | present(Detection)  // It has a confirmed detection before the event.
   | glimpsed(Detection)  // It has a detection before the event, but none that's confirmed.
   | absent(Limit)  // A recent image would have shown it, and didn't.
-  | late(Limit)  // So would this one, which was taken after a counterpart would have peaked.
+  | late(limit: Limit, glimpse: Detection?)  // So would this, from after a counterpart's peak.
   | too_shallow(Limit)  // There are recent images, and even this, the deepest, proves nothing.
   | unknown
 
+// It has a detection before the event, but none that's confirmed.
+pub spec fn History.is_glimpsed(self) -> Bool { self is :glimpsed(_) | :late(_, some(_)) }
+
 // The object is called absent or late if an image shows that it was absent, and only then. The
-// latest such image is cited, and decides which.
+// latest such image is cited, and decides which. For lateness, the confirmed detections are enough.
 pub spec fn History.judges_depth(self, curve: LightCurve, criteria: Criteria) -> Bool {
   opaque
   match self {
     :present(_) | :glimpsed(_) => not curve.before_event.is_empty()
-    :absent(limit) | :late(limit) => curve.before_event.is_empty()
+    :absent(limit) => curve.before_event.is_empty()
       and is_latest_absence(limit, curve.since_event, curve, criteria)
-      and (self is :late(_)) == is_after_peak(limit, curve, criteria)
+      and not is_after_peak(limit, curve, criteria)
+    :late(limit, glimpse) => (glimpse is none) == curve.before_event.is_empty()
+      and is_after_peak(limit, curve, criteria)
+      and ((glimpse is none and is_latest_absence(limit, curve.since_event, curve, criteria))
+        or is_latest_absence(limit, confirmed_since_event(curve, criteria), curve, criteria))
     :too_shallow(_) | :unknown => curve.before_event.is_empty()
       and not curve.limits.any(
         limit => shows_absence(limit, curve.since_event, curve.event_time, criteria)
@@ -30,8 +37,12 @@ pub spec fn History.judges_depth(self, curve: LightCurve, criteria: Criteria) ->
 
 // If its confirmed detections show that the object is late, it's called so, whatever weak ones say.
 pub spec fn History.excuses_no_lateness(self, curve: LightCurve, criteria: Criteria) -> Bool {
+  self is :present(_) | :late(_, _) or not is_late_when_confirmed(curve, criteria)
+}
+
+spec fn is_late_when_confirmed(curve: LightCurve, criteria: Criteria) -> Bool {
   opaque
-  self is :present(_) | :late(_) or not curve.limits.any(limit => {
+  curve.limits.any(limit => {
     is_after_peak(limit, curve, criteria)
       and shows_absence(limit, confirmed_since_event(curve, criteria), curve.event_time, criteria)
   })
@@ -90,38 +101,73 @@ pub fn history_of(curve: LightCurve, criteria: Criteria) -> History {
   claim result.judges_depth(curve, criteria)
   claim result.excuses_no_lateness(curve, criteria)
 
-  if curve.before_event.min_by(detection => detection.error) is some(best) {
-    return if best.error <= criteria.confirmed_error { :present(best) } else { :glimpsed(best) }
+  glimpse = curve.before_event.min_by(detection => detection.error)
+  if glimpse is some(best) and best.error <= criteria.confirmed_error { return :present(best) }
+
+  history: History = if glimpse is some(best) {
+    :glimpsed(best)
+  } else {
+    imaged_history(curve, criteria)
   }
+
+  if history is :late(_, _) { return history }
+
+  // Whether a weak detection is real or noise, it can't make a late light a counterpart.
+  :late(late_by_confirmed(curve, criteria) else return history, glimpse)
+}
+
+// What the images show of an object that has no detection before the event.
+fn imaged_history(curve: LightCurve, criteria: Criteria) -> History {
+  proved require curve.is_in_order() and curve.before_event.is_empty()
+  claim result.judges_depth(curve, criteria)
 
   // An image between the event and the discovery also shows that the object is new.
   discovery = curve.since_event.first() else return :unknown
   earliest = curve.event_time - criteria.lookback_days * 24h
   recent = curve.limits.filter(limit => {
     earliest <= limit.image.time < discovery.image.time
-      and first_in_filter(curve, limit) is not none
+      and first_in_filter(curve.since_event, limit) is not none
   })
 
-  if recent.last_where(limit => proves_absence(limit, curve, criteria)) is some(limit) {
+  if recent.last_where(limit => proves_absence(limit, curve.since_event, criteria)) is some(limit) {
     latest_peak = curve.event_time + criteria.peak_hours * 1h
-    return if limit.image.time > latest_peak { :late(limit) } else { :absent(limit) }
+    return if limit.image.time > latest_peak { :late(limit, none) } else { :absent(limit) }
   }
 
   :too_shallow(recent.max_by(limit => limit.depth) else return :unknown)
 }
 
+// The image that would show the object to be late, if it had only its confirmed detections.
+fn late_by_confirmed(curve: LightCurve, criteria: Criteria) -> Limit? {
+  proved require curve.is_in_order()
+  claim if result is some(limit) {
+    is_after_peak(limit, curve, criteria)
+      and is_latest_absence(limit, confirmed_since_event(curve, criteria), curve, criteria)
+  } else {
+    not is_late_when_confirmed(curve, criteria)
+  }
+
+  confirmed = curve.since_event.filter(detection => detection.error <= criteria.confirmed_error)
+  discovery = try confirmed.first()
+  latest_peak = curve.event_time + criteria.peak_hours * 1h
+  curve.limits.last_where(limit => {
+    latest_peak < limit.image.time < discovery.image.time
+      and proves_absence(limit, confirmed, criteria)
+  })
+}
+
 // An object's color is unknown, so only a detection in the image's own filter says what the image
 // should have shown. That one may come after the object brightened, so the discovery counts too.
-fn proves_absence(limit: Limit, curve: LightCurve, criteria: Criteria) -> Bool {
-  discovery = curve.since_event.first() else return false
-  same_filter = first_in_filter(curve, limit) else return false
+fn proves_absence(limit: Limit, detections: [Detection], criteria: Criteria) -> Bool {
+  discovery = detections.first() else return false
+  same_filter = first_in_filter(detections, limit) else return false
 
   // Some cameras take several filters at once, and then each of those is the discovery.
-  limit.would_show(same_filter, criteria.depth_margin) and curve.since_event.all(found => {
+  limit.would_show(same_filter, criteria.depth_margin) and detections.all(found => {
     found.image.time != discovery.image.time or limit.would_show(found, criteria.depth_margin)
   })
 }
 
-fn first_in_filter(curve: LightCurve, limit: Limit) -> read Detection? {
-  curve.since_event.first_where(detection => detection.image.filter == limit.image.filter)
+fn first_in_filter(detections: [Detection], limit: Limit) -> read Detection? {
+  detections.first_where(detection => detection.image.filter == limit.image.filter)
 }

@@ -65,3 +65,19 @@ test "without a detection, no depth is enough" {
   expect history([not_seen(-1h, 30.0)]) == :unknown
   expect history([]) == :unknown
 }
+
+test "a light that's late either way cites the image that's deep enough for its weak discovery" {
+  limits = [not_seen(100h, 23.0), not_seen(200h, 20.0)]
+  (weak, cited) = each((seen(230h, 21.0, error: 0.3), 100h), (seen(12h, 21.0, error: 0.3), 200h))
+  expect history(limits[..] + [weak, seen(240h, 19.0)]) is :late(limit, none)
+    and limit.image.time == event_time + cited
+}
+
+test "a confirmed detection before the event is never lateness" {
+  expect history([seen(-24h, 21.0), not_seen(216h, 22.0), seen(240h, 19.0)]) is :present(_)
+}
+
+test "a limit that's another account of a weak detection's image doesn't make a light late" {
+  reports = [seen(216h, 21.9, error: 0.35), seen(240h, 19.0)]
+  expect history(reports[..] + [not_seen(216h, 22.0)]) == history(reports)
+}

@@ -46,7 +46,7 @@ spec fn have_same_photometry(a: Assessment, b: Assessment) -> Bool {
     and one.curve.since_event == other.curve.since_event
     and one.curve.limits == other.curve.limits
     and (one.history is :present(_)) == (other.history is :present(_))
-    and (one.history is :glimpsed(_)) == (other.history is :glimpsed(_))
+    and one.history.is_glimpsed() == other.history.is_glimpsed()
 }
 
 proof fn same_evidence_same_band(a: Assessment, b: Assessment, event: Event, criteria: Criteria) {
@@ -57,7 +57,7 @@ proof fn same_evidence_same_band(a: Assessment, b: Assessment, event: Event, cri
   claim a.grade.band == b.grade.band
 
   prove (a.evidence.history is :absent(_)) == (b.evidence.history is :absent(_))
-  prove (a.evidence.history is :late(_)) == (b.evidence.history is :late(_))
+  prove (a.evidence.history is :late(_, _)) == (b.evidence.history is :late(_, _))
 
   // The fits use only the detections since the event, so both list the same fast filters.
   prove every filter: Text {
