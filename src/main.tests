@@ -664,3 +664,23 @@ test "a light with only weak detections can still be late" with scenarios {
     expect headline() == "A low: appeared_late"
   })
 }
+
+test "a copy that renames its filter isn't a second fast filter" with scenarios {
+  (more, verdict) = each<(List<Text>, Text)>(
+    ([seen(36h, 20.0, filter: "R")], called_fast_in_one),
+    ([seen(36h, 20.0, filter: "R"), seen(60h, 21.0)], called_fast_in_one),
+    ([seen(36h + 10s, 20.005, filter: "R")], called_fast_in_one),
+    ([seen(36h, 20.006, filter: "R")], called_fast_in_two),
+    ([seen(36h + 11s, 20.0, filter: "R")], called_fast_in_two),
+  )
+  with_hostless_light(fading_to(20.0, "r") + more + [seen(12h, 19.0, filter: "R")], () => {
+    expect verdicts() == [verdict]
+  })
+}
+
+test "a renamed copy is still named, if two other filters fade fast" with scenarios {
+  with_hostless_light(fading_light() + fading_to(19.6, "R"), () => {
+    expect verdicts() == [called_fast_in_two]
+    expect run_command("in").stdout.contains("    + fades fast in R, g and r\n")
+  })
+}
