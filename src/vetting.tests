@@ -600,3 +600,14 @@ test "a light that's late is late with any weak detections, and a glimpse is sti
   expect (after.detail(:glimpsed_before_event) is not none) == is_glimpsed
   if is_glimpsed { expect after.detail(:new_object) is none }
 }
+
+// The light starts out fading fast in r, so that a copy often has something to add.
+test "copying a filter's reports under a new name changes no finding" (drafts: List<Draft>) {
+  reports = kilonova("a") + drafts.map(draft => draft.report())
+  (copied, name) = (each(Filter.all), each("R", "z"))
+  copies = reports.filter(report => report.image.filter == copied.name).map(report => {
+    Report { ..report, image: Image { ..report.image, filter: name } }
+  })
+
+  expect findings(reports + copies) == findings(reports)
+}
