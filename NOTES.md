@@ -21,6 +21,7 @@
 15. Fading fast in two filters never lifts a candidate that's ruled out or low.
 16. A weak detection never gets a light called vanished, and never excuses one that its confirmed detections show to be late.
 17. A light with a pair of confirmed detections that's too fast, as README.md defines it, is never above low.
+18. Copying all of one filter's reports under a new filter name never earns `fast_in_two_filters`.
 
 ## Other rules that a user would notice
 - A confirmed detection is one measurement with an error of at most `confirmed_error`. Any other that's counted is weak. Weak ones never add up to a confirmation, since a long archive has a few by chance. Before the event, they keep a candidate out of the high band, and ask for a search of the archive, unless `fast_in_two_filters` makes it high.
@@ -39,10 +40,10 @@
   - A copy with an earlier time moves its image. That can make two sightings of one, move a limit to within `peak_hours`, or put a detection from the first seconds before the event, which rules it out.
   - A copy whose error was rounded down, as from 0.24 to 0.2, confirms a weak detection. Before the event, that rules the light out.
 - Reports that each follow the last within `same_image_seconds` are all one image, whatever their telescopes, except that a limit never joins two detections. Where they differ, a detection beats a limit, the smaller error wins and then the fainter magnitude, and the shallower limit wins. Where they agree, the earliest gives the image its time.
-- Names of candidates and filters are compared exactly, so r and R are two filters, and a copy that renames its filter counts as a second one for `fast_in_two_filters`. Magnitudes are rounded to thousandths.
+- Names of candidates and filters are compared exactly, so r and R are two filters, unless they count as one for `fast_in_two_filters`. A match for that may be just after `fade_window_days`, and errors have no say in it. Two filters that each count as one with a third may still be two. Magnitudes are rounded to thousandths.
 - Fading is fitted in each filter, from the brightest detection within `peak_hours`. If that leaves the pace open, a deep limit after the filter's last confirmed detection gives a least rate. That settles nothing if a fit to the filter's confirmed detections alone names another pace (rule 16). Nor does a limit that would be too fast, if the light has a confirmed detection after it, in another filter and within `fade_window_days`. A fast rate has to clear `fast_fade` by `fade_sigmas` errors, but its error bar may reach past `flare_fade`. Where filters or limits disagree, too fast beats fast, and fast beats slow.
 - Where only pairs of detections show a flare, the reason gives one from the filter that was seen first: of those that end earliest, the shortest.
-- `fast_in_two_filters` names every filter whose fitted rate is fast, in order of name, with capitals first: "fades fast in K, g and r". The two sightings that it needs may be in any filters. With no confirmed detection since the event, such a light still has the finding, and its `+` in the rank.
+- `fast_in_two_filters` names every filter whose fitted rate is fast, even those that count as one, in order of name, with capitals first: "fades fast in K, g and r". The two sightings that it needs may be in any filters. With no confirmed detection since the event, such a light still has the finding, and its `+` in the rank.
 - A rise that ends after `peak_hours` can be called slow, even if it could all have come before then: 21.0 at 2 hours and 19.0 at 73 hours is low. That's what clears out the supernovae, and it only lowers a band.
 - A least drop within one part in a billion of `flare_drop`, or for a pair of 1.5 times that, counts as equal to it. Rates, distances and probabilities are compared with their thresholds to nine decimal places. Angles between positions are compared as they're computed.
 - A position on a cell's border is in the cell to its north or east.

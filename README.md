@@ -33,7 +33,9 @@ The first row that fits applies. Missing evidence, marked `?`, counts neither wa
 | high | `+` | It has at least two of these: a plausible host, a deep recent image without it, and fast fading |
 | medium | | Otherwise |
 
-A light *fades fast in two filters* (`fast_in_two_filters`) if it has `fades_fast`, has been seen twice, and has a fast fitted rate in each of two or more filters. A least rate from a limit doesn't count. The finding is one more `+` in a plan's rank, whatever the band.
+A light *fades fast in two filters* (`fast_in_two_filters`) if it has `fades_fast`, has been seen twice, and has a fast fitted rate in each of two filters that don't count as one. A least rate from a limit doesn't count. The finding is one more `+` in a plan's rank, whatever the band.
+
+A broker may pass r on as R. So two filters *count as one* if each counted detection of one of them, within `fade_window_days`, has a match in the other: within `same_image_seconds`, and within 0.005 magnitudes. That has two limits: **a copy that's further off still counts, and so does a renamed copy for every other finding.**
 
 ## Input
 The folder has to hold all seven files. A CSV has a header row, and may have other columns too. Positions are in degrees. A time is RFC 3339, or an MJD in UTC from 50000 to below 100000. An older time, from before 10 October 1995, has to be written as a date, such as 1955-03-01T00:00:00Z.
@@ -188,7 +190,7 @@ fn main() {
 ## What's proved, and what's tested
 These are proved of what `vet` returns, for any input and criteria. Each says where its proof stops, and two gaps run through several of them:
 - **How fast a light fades is only tested.** That goes for a filter's fit, a pair's fit and a least rate from a limit.
-- **A filter is known by its exact name.** A copy that gives r as R counts as another image, in a second filter, and can make a light high.
+- **A filter is known by its exact name.** A copy that gives r as R counts as another image, in a second filter, for every finding but `fast_in_two_filters`.
 
 The rules:
 - **One band each.** Every candidate appears exactly once.
@@ -210,7 +212,7 @@ The rules:
   - One that puts a detection from after the event before it.
 - **Small drops.** A fit whose least drop is at most `flare_drop` never gets a candidate called too fast. The fit's rate, error and span of time are only tested, as is that the rate alone decides when `flare_drop` is 0.
 - **Flares.** A light with a pair of counted, confirmed detections that's too fast is never above low, whatever else is reported. Whether a given pair is too fast is only tested, as is that no other pair gets a light called a flare.
-- **Two filters.** A candidate has `fast_in_two_filters` just if it has `fades_fast`, has been seen twice, and has a fast fit in each of two filters. Each fit uses only its own filter's detections within `fade_window_days`, so one filter is never enough, and a limit never supplies the second. The filters' names in the reason are only tested.
+- **Two filters.** A candidate has `fast_in_two_filters` just if it has `fades_fast`, has been seen twice, and has a fast fit in each of two filters that don't count as one. Each fit uses only its own filter's detections within `fade_window_days`, so one filter is never enough, even with a copy of its detections under another name, and a limit never supplies the second. That copying all of a filter's reports under a new name changes no finding is only tested, as are the filters' names in the reason.
 - **What to do next.** Every candidate has a reason, and has a next observation unless it's ruled out. That's a spectrum for a high candidate, and never for a light that hasn't been seen twice, or has no confirmed detection since the event. The rest of the choice is only tested.
 - **Refusals.** `vet` accepts its input just if the grid covers the credible region, each name that's listed again is within the match radius of its first position, and each report is of a listed candidate. How far short a grid may fall is only tested.
 

@@ -3,6 +3,7 @@
 import ./criteria { Criteria }
 import ./evidence { Evidence }
 import ./fading { fading_by_filter, fast_filters, has_fast_fit, lists_fast_fits }
+import ./filters { is_copied_from }
 import ./flares { has_flare_pair, overall_fading }
 import ./grading { Grade, Observation }
 import ./grid { Grid }
@@ -198,6 +199,36 @@ pub proof fn one_fast_filter_is_not_enough(
   }
 
   claim not assessment.grade.reasons.any(reason => reason.finding == :fast_in_two_filters)
+}
+
+// Nor does it with a copy of that filter's detections under another name.
+pub proof fn a_renamed_copy_is_not_enough(
+  assessment: Assessment,
+  only: Text,
+  renamed: Text,
+  event: Event,
+  criteria: Criteria,
+) {
+  require assessment.is_justified(event, criteria)
+  require every filter: Text {
+    if has_fast_fit(filter, assessment.evidence.curve, criteria) {
+      filter == only or filter == renamed
+    }
+  }
+
+  require every own in assessment.evidence.curve.since_event {
+    if own.image.filter == renamed {
+      any original in assessment.evidence.curve.since_event {
+        original.image.filter == only
+          and original.image.time == own.image.time
+          and original.magnitude == own.magnitude
+      }
+    }
+  }
+
+  claim not assessment.grade.reasons.any(reason => reason.finding == :fast_in_two_filters)
+
+  prove is_copied_from(renamed, only, assessment.evidence.curve, criteria)
 }
 
 // An image that's deep enough for the light curve is deep enough for the reports behind it.

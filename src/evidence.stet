@@ -2,6 +2,7 @@
 
 import ./criteria { Criteria }
 import ./fading { Fading, days }
+import ./filters { are_at_least_two, has_separate_filters }
 import ./grading { Band, Finding, Grade, Reason, grade }
 import ./history { History }
 import ./hosts { Host, Hosting, Overlap }
@@ -41,8 +42,9 @@ pub spec fn Evidence.shows(self, finding: Finding, criteria: Criteria) -> Bool {
     :no_known_host => @hosting is :hostless
     :fades_too_fast => @fading?.pace == :too_fast
     :fades_fast => @fading?.pace == :fast
-    :fast_in_two_filters =>
-      @fading?.pace == :fast and @curve.is_seen_twice(criteria) and @fast_filters.size >= 2
+    :fast_in_two_filters => @fading?.pace == :fast
+      and @curve.is_seen_twice(criteria)
+      and has_separate_filters(@fast_filters, @curve, criteria)
     :fades_slowly => @fading?.pace == :slow
     :fading_unknown => @fading is none or @fading?.pace == :unclear
   }
@@ -127,7 +129,9 @@ fn Evidence.reasons(self, criteria: Criteria) -> List<Reason> {
   }
 
   // Noise can pass for fast fading in one filter, but hardly ever in two.
-  if @fading?.pace == :fast and @fast_filters.size >= 2 and is_repeated(@curve, criteria) {
+  if @fading?.pace == :fast
+      and is_repeated(@curve, criteria)
+      and are_at_least_two(@fast_filters, @curve, criteria) {
     reasons.push(because(:fast_in_two_filters, "fades fast in {show_list(@fast_filters)}"))
   }
 

@@ -553,7 +553,7 @@ test "two fast filters outweigh a disputed host, but not a wrong distance" with 
 }
 
 test "two fast filters don't make a light high until one detection is confirmed" with scenarios {
-  weak = [seen(12h, 20.0, 0.3, "g"), seen(36h, 22.0, 0.3, "g"), seen(36h, 22.0, 0.3)]
+  weak = [seen(12h, 20.2, 0.3, "g"), seen(36h, 22.2, 0.3, "g"), seen(36h, 22.0, 0.3)]
   doubted = "A medium: unconfirmed {only_fading} fast_in_two_filters, next repeat_image"
   (error, verdict) =
     each<(F64, Text)>((0.3, doubted), (0.218, doubted), (0.217, called_fast_in_two))

@@ -5,6 +5,7 @@ part duplicates, proofs/duplicates
 import ./assessment { Assessment, Event, Nearby, Source, assess, only_own_reports_matter }
 import ./criteria { Criteria }
 import ./fading { has_fast_fit }
+import ./filters { is_copied_from }
 import ./hosts { Galaxy, find_hosts }
 import ./light_curve { copies_change_no_curve, counted_images_are_apart, is_padded_with_copies }
 import ./matching {

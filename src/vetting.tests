@@ -253,7 +253,13 @@ test "two fast filters make a light high just if it's confirmed, and nothing is 
 ) {
   fading = [Filter.g, :r].flat_map(filter => {
     List.filled_by(2, day => {
-      Draft { name: :a, filter, half_days: 1 + 2 * day, level: 4 * day, noise }.report()
+      Draft {
+        name: :a,
+        filter,
+        half_days: 1 + 2 * day,
+        level: 4 * day + Int(filter),
+        noise,
+      }.report()
     })
   })
 
@@ -264,7 +270,14 @@ test "two fast filters make a light high just if it's confirmed, and nothing is 
       new_light(own.map(one => seen(one.image.time - event_time, one.magnitude, one.error)))
     })
 
-    is_fast_in_two = fits.all(alone => alone.detail(:fades_fast) is not none)
+    // Drawn readings are either the same or far apart.
+    readings = Filter.all.map(filter => {
+      own = curve.since_event.filter(detection => detection.image.filter == filter.name)
+      Set.of(own.map(one => (one.image.time, one.magnitude)))
+    })
+
+    is_one_filter = readings[0].has_all(readings[1]) or readings[1].has_all(readings[0])
+    is_fast_in_two = not is_one_filter and fits.all(alone => alone.detail(:fades_fast) is not none)
     expect (grade.detail(:fast_in_two_filters) is not none) == is_fast_in_two
     if is_fast_in_two {
       is_confirmed = curve.since_event.any(detection => detection.error <= 0.217)

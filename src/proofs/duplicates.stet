@@ -66,4 +66,12 @@ proof fn same_evidence_same_band(a: Assessment, b: Assessment, event: Event, cri
   }
 
   same_members_sorted(a.evidence.fast_filters, b.evidence.fast_filters, (x, y) => x < y)
+
+  // So the same ones count as one.
+  prove every filter: Text {
+    every source: Text {
+      is_copied_from(filter, source, a.evidence.curve, criteria)
+        == is_copied_from(filter, source, b.evidence.curve, criteria)
+    }
+  }
 }
