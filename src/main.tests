@@ -684,3 +684,27 @@ test "a renamed copy is still named, if two other filters fade fast" with scenar
     expect run_command("in").stdout.contains("    + fades fast in R, g and r\n")
   })
 }
+
+test "a light that's seen after the window gets a spectrum, and not a light curve" with scenarios {
+  (found, month) = ([360h, 361h], List.filled_by(29, night => (16 + night) * 24h))
+  (times, detail, next) = each<(List<Duration>, Text, Text)>(
+    (found, "too late to measure fading", "spectrum"),
+    (month + found, "too late to measure fading", "spectrum"),
+    ([335h, 337h], "too late to measure fading", "spectrum"),
+    ([335h, 336h, 337h], "too late to measure fading", "spectrum"),
+    ([335h, 336h], "too early or too uncertain to judge: ", "light_curve"),
+  )
+  with_hostless_light(times.map(after => seen(after, 19.0)) + [early_limit()], () => {
+    rest = "no_known_host inside_region new_object"
+    expect verdicts() == ["A medium: fading_unknown {rest}, next {next}"]
+    expect run_command("in").stdout.contains("    ? {detail}")
+  })
+}
+
+test "one that's only been seen once still gets a repeat image" with scenarios {
+  with_hostless_light([early_limit(), seen(360h, 19.0)], () => {
+    rest = "fading_unknown no_known_host inside_region new_object"
+    expect verdicts() == ["A medium: seen_once {rest}, next repeat_image"]
+    expect run_command("in").stdout.contains("    ? too late to measure fading\n")
+  })
+}
