@@ -79,12 +79,18 @@ pub spec fn Evidence.band(self, criteria: Criteria) -> Band {
 }
 
 // The grade has the table's band, and a reason for each finding that holds and for no other. A
-// spectrum is asked of every high candidate, and never of a light that may not be real.
+// spectrum is asked of every high candidate, and never of a light that may not be real. A light
+// curve is never asked of one whose reports are already too late to count.
 pub spec fn Evidence.justifies(self, graded: Grade, criteria: Criteria) -> Bool {
   graded.band == @band(criteria)
     and (if graded.band == :high { graded.next == :spectrum })
     and (if graded.next == :spectrum {
       @curve.is_seen_twice(criteria) and @curve.is_confirmed(criteria)
+    })
+    and (if graded.next == :light_curve {
+      every detection in @curve.since_event {
+        detection.image.time - @curve.event_time <= criteria.fade_window_days * 24h
+      }
     })
     and every finding: Finding {
       graded.reasons.any(reason => reason.finding == finding) == @shows(finding, criteria)
