@@ -72,7 +72,7 @@ Set `same_image_seconds` above the rounding of the times, and below the fastest 
 | fade_sigmas | 2 | How many errors a rate has to clear a threshold by |
 | calibration_error | 0.05 | Added in quadrature to each error when a rate is fitted |
 | peak_hours | 72 | A counterpart may brighten for this long, so nothing is called slow before then. A light that's still absent after it is late |
-| fade_window_days | 14 | Later reports aren't used for fading |
+| fade_window_days | 14 | Later reports aren't used for fading. Once a light has a later counted detection, fading that's still unknown is "too late to measure", and asks for a spectrum in place of a light curve |
 | host_offset_kpc | 50 | How far a counterpart may be from its host |
 | distance_sigmas | 2 | How many errors a host's distance may be outside the event's range |
 | overlap_arcsec | 5 | How close a candidate has to be to sit on any other galaxy |
@@ -213,7 +213,7 @@ The rules:
 - **Small drops.** A fit whose least drop is at most `flare_drop` never gets a candidate called too fast. The fit's rate, error and span of time are only tested, as is that the rate alone decides when `flare_drop` is 0.
 - **Flares.** A light with a pair of counted, confirmed detections that's too fast is never above low, whatever else is reported. Whether a given pair is too fast is only tested, as is that no other pair gets a light called a flare.
 - **Two filters.** A candidate has `fast_in_two_filters` just if it has `fades_fast`, has been seen twice, and has a fast fit in each of two filters that don't count as one. Each fit uses only its own filter's detections within `fade_window_days`, so one filter is never enough, even with a copy of its detections under another name, and a limit never supplies the second. That copying all of a filter's reports under a new name changes no finding is only tested, as are the filters' names in the reason.
-- **What to do next.** Every candidate has a reason, and has a next observation unless it's ruled out. That's a spectrum for a high candidate, and never for a light that hasn't been seen twice, or has no confirmed detection since the event. The rest of the choice is only tested.
+- **What to do next.** Every candidate has a reason, and has a next observation unless it's ruled out. That's a spectrum for a high candidate, and never for a light that hasn't been seen twice, or has no confirmed detection since the event. It's never a light curve once the light has a counted detection after `fade_window_days`. The rest of the choice is only tested.
 - **Refusals.** `vet` accepts its input just if the grid covers the credible region, each name that's listed again is within the match radius of its first position, and each report is of a listed candidate. How far short a grid may fall is only tested.
 
 These are proved of what `plan` returns, for any assessments, instruments and criteria. Which positions an instrument sees is only tested.

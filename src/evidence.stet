@@ -103,7 +103,7 @@ pub fn Evidence.grade(self, criteria: Criteria) -> Grade {
   claim not result.reasons.is_empty()
   claim (result.next is none) == (result.band == :ruled_out)
 
-  grade(@reasons(criteria))
+  grade(@reasons(criteria), is_past_window(@curve, criteria))
 }
 
 fn Evidence.reasons(self, criteria: Criteria) -> List<Reason> {
@@ -122,7 +122,7 @@ fn Evidence.reasons(self, criteria: Criteria) -> List<Reason> {
     position_reason(@credible_level, criteria),
     history_reason(@history, @curve.event_time),
     hosting_reason(@hosting),
-    fading_reason(@fading, @curve.event_time),
+    fading_reason(@fading, @curve, criteria),
   ]
 
   if @history is :late(_, some(glimpse)) {
@@ -187,11 +187,15 @@ fn hosting_reason(hosting: Hosting) -> Reason {
   }
 }
 
-fn fading_reason(estimated: Fading?, event_time: Moment) -> Reason {
+fn fading_reason(estimated: Fading?, curve: LightCurve, criteria: Criteria) -> Reason {
+  if estimated?.pace is none | some(:unclear) and is_past_window(curve, criteria) {
+    return because(:fading_unknown, "too late to measure fading")
+  }
+
   fading = estimated
     else return because(:fading_unknown, "too few reports in any one filter to measure fading")
 
-  change = show_fading(fading, event_time)
+  change = show_fading(fading, curve.event_time)
   match fading.pace {
     :too_fast => because(:fades_too_fast, "too fast for a counterpart: {change}")
     :fast => because(:fades_fast, change)
@@ -239,6 +243,12 @@ fn is_repeated(curve: LightCurve, criteria: Criteria) -> Bool {
   curve.since_event[1..].any(later => {
     later.image.time - first.image.time >= criteria.repeat_minutes * 1m
   })
+}
+
+// The light has been seen after the window, so no new report could be used for its fading.
+fn is_past_window(curve: LightCurve, criteria: Criteria) -> Bool {
+  window_end = curve.event_time + criteria.fade_window_days * 24h
+  curve.since_event.any(detection => detection.image.time > window_end)
 }
 
 // As in "g, i and r".

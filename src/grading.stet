@@ -54,7 +54,8 @@ pub data Grade { band: Band, reasons: List<Reason>, next: Observation? }
 // Of a host, a deep earlier image and fast fading. Any one of them is common by chance.
 const supports_for_high = 2
 
-pub fn grade(reasons: [Reason]) -> Grade {
+// `is_past_window` says that it's too late to measure the light's fading.
+pub fn grade(reasons: [Reason], is_past_window: Bool) -> Grade {
   require not reasons.is_empty()
 
   claim is_permutation(result.reasons, reasons)
@@ -65,15 +66,18 @@ pub fn grade(reasons: [Reason]) -> Grade {
   ordered = reasons.sorted_by(reason => Int(reason.finding))
   band = band_of(reasons)
 
-  Grade { band, next: next_observation(band, ordered), reasons: ordered }
+  Grade { band, next: next_observation(band, ordered, is_past_window), reasons: ordered }
 }
 
-fn next_observation(band: Band, ordered: [Reason]) -> Observation? {
+fn next_observation(band: Band, ordered: [Reason], is_past_window: Bool) -> Observation? {
   // What a likely counterpart needs is a spectrum before it fades, whatever else is still open.
   if band == :high { return :spectrum }
 
+  // Once a light curve can't count, a spectrum is all that could tell what the light is.
+  var wanted = try ordered[0].finding.settled_by
+  if wanted == :light_curve and is_past_window { wanted = :spectrum }
+
   // But a spectrum is costly, so it waits until the light is known to be real.
-  wanted = try ordered[0].finding.settled_by
   if wanted == :spectrum and needs_repeat(ordered) { :repeat_image } else { wanted }
 }
 

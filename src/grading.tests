@@ -1,5 +1,5 @@
-fn graded(findings: [Finding]) -> Grade {
-  grade(findings.map(finding => Reason { finding, detail: "" }))
+fn graded(findings: [Finding], is_past_window: Bool = false) -> Grade {
+  grade(findings.map(finding => Reason { finding, detail: "" }), is_past_window)
 }
 
 fn outcome(findings: [Finding]) -> (Band, Observation?) {
@@ -76,4 +76,13 @@ test "each kind of missing evidence asks for the observation that would supply i
     (:no_known_host, :deep_image),
   )
   expect outcome([:inside_region, finding]) == (:medium, next)
+}
+
+test "after the window, all that changes is that a light curve becomes a spectrum" (
+  others: List<Finding>,
+) {
+  findings = others + [:fading_unknown]
+  early = graded(findings)
+  next = if early.next == :light_curve { some(Observation.spectrum) } else { early.next }
+  expect graded(findings, is_past_window: true) == Grade { ..early, next }
 }
