@@ -203,7 +203,7 @@ The rules:
 - **Depth.** A light is called new, late or vanished only from an image that's deep enough: more than `depth_margin` past a detection's magnitude and error. That a shallow image changes no band is only tested, and it can change one by canceling a deep image within `same_image_seconds` of it.
   - *New or late:* just if a counted image from between the lookback and the discovery is deep enough for each detection at the discovery's moment, and for the first in the image's own filter. The latest such image is cited, and the light is late if that's from more than `peak_hours` after the event.
   - *Neither* by that rule, if the light has even a weak detection before the event.
-  - *Also late,* and not new, if that rule makes it late on its confirmed detections alone. So a weak detection never excuses such a light, unless it's of the deep image itself, which then isn't counted as a limit.
+  - *Also late,* and not new, if that rule makes it late on its counted, confirmed detections alone. So a weak detection never excuses such a light, unless it's of the deep image itself, which then isn't counted as a limit. Which image is cited for a light that's late both ways is only tested.
   - *Vanished:* the image has to come after the last confirmed detection in that filter, within `fade_window_days`, and be deep enough for it. That a weak detection in another filter changes nothing, and that one which spoils a fit doesn't let a limit overrule it, are only tested.
 - **Exact copies.** Repeating reports, or reordering them, changes nothing in any assessment or refusal.
 - **Near copies.** With three exceptions, a copy in its original's filter, and within `same_image_seconds` of it, changes no band, even with another telescope, magnitude or name for the light. That telescopes' names change no band is only tested. These copies can change a band, and NOTES.md has examples:
@@ -226,5 +226,7 @@ These are proved of what `plan` returns, for any assessments, instruments and cr
 Reading and printing are only tested, and so is that `vet` and `plan` don't panic. The tests use made-up data, and the defaults haven't been tuned on real events. Numbers' ranges are checked at run time, as they're read.
 
 test/large.sh grades 4,000 candidates, with 400,000 reports, a million grid cells and a million galaxies. That takes one or two seconds and 340 MB.
+
+test/large_light.sh grades one light with 100,000 detections in one filter, which takes about a fifth of a second.
 
 test/large_plan.sh plans 4,000 candidates on 30 instruments of 50 slots each. That adds about a tenth of a second to grading them.
