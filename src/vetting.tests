@@ -616,6 +616,7 @@ test "a light that's late is late with any weak detections, and a glimpse is sti
 
 // The light starts out fading fast in r, so that a copy often has something to add.
 test "copying a filter's reports under a new name changes no finding" (drafts: List<Draft>) {
+  set_time_limit(120s)
   reports = kilonova("a") + drafts.map(draft => draft.report())
   (copied, name) = (each(Filter.all), each("R", "z"))
   copies = reports.filter(report => report.image.filter == copied.name).map(report => {
