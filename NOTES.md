@@ -1,27 +1,22 @@
 # Notes
 
 ## Open questions about the spec
-- Should a weak detection excuse a light that vanished, if it's in the same filter and gives a fast fit? Only a confirmed one shows that a light came back, but fits use weak detections, and a limit never overrules a fit. So 17.0 at 12 hours, 17.1 at 12.3 hours and a limit of 22.0 at 13 hours is too fast, but with 22.0 ± 0.35 in that filter at 36 hours, it fades fast.
+There are none.
 
 ## Rules that must always hold
-1. An image too shallow to show an object never counts as proof of its absence.
-2. A confirmed detection before the event rules the candidate out.
+1. An image too shallow to show a light never counts as proof of its absence, so it never gets the light called new, late or vanished.
+2. A confirmed detection before the event or a variable star rules a candidate out, under its own name or one of its other names. Nothing else does, so missing evidence never throws away the real counterpart.
 3. Every candidate appears in exactly one band.
 4. Duplicate reports add no weight.
-5. A candidate is ruled out only by a confirmed detection before the event or a variable star, under its own name or one of its other names. Missing evidence never throws away the real counterpart.
-6. Every candidate is given its reasons, and one that's still in the running is given an observation that could settle it.
-7. A fit whose least drop is at most `flare_drop` never gets a candidate called too fast.
-8. With `flare_drop` at 0, the least drop changes no answer: a fit is too fast by its rate alone.
-9. An image too shallow to show a light never gets it called late.
-10. A high candidate has a confirmed detection since the event.
+5. Every candidate is given its reasons, and one that's still in the running is given an observation that could settle it.
+6. A high candidate has a confirmed detection since the event.
+7. A weak detection never gets a light called vanished, and never excuses one that its confirmed detections show to be late.
+8. A fit whose least drop is at most `flare_drop` never gets a candidate called too fast.
+9. A light with a pair of confirmed detections that's too fast, as README.md defines it, is never above low.
+10. A fast fit in only one filter never earns `fast_in_two_filters`, even if all of that filter's reports are copied under a new filter name. That finding never lifts a candidate that's ruled out or low.
 11. In a plan, no candidate goes without a slot for the sake of one that ranks below it.
 12. No instrument is given more than its slots, or a candidate that it doesn't reach.
 13. No candidate is planned together with one of its other names, and none that's ruled out is planned.
-14. A light whose fitted rate is fast in only one filter never has `fast_in_two_filters`.
-15. Fading fast in two filters never lifts a candidate that's ruled out or low.
-16. A weak detection never gets a light called vanished, and never excuses one that its confirmed detections show to be late.
-17. A light with a pair of confirmed detections that's too fast, as README.md defines it, is never above low.
-18. Copying all of one filter's reports under a new filter name never earns `fast_in_two_filters`.
 
 ## Other rules that a user would notice
 - A confirmed detection is one measurement with an error of at most `confirmed_error`. Any other that's counted is weak. Weak ones never add up to a confirmation, since a long archive has a few by chance. Before the event, they keep a candidate out of the high band, and ask for a search of the archive, unless `fast_in_two_filters` makes it high.
@@ -34,14 +29,15 @@
 - No image shows that an object is new if it has a weak detection before the event, and only its confirmed detections can then show that it's late.
 - An object that's late only on its confirmed detections has `appeared_late` in place of any other finding about earlier images, apart from `glimpsed_before_event`. The reason cites the latest image that's deep enough for those detections.
 - A weak detection within `same_image_seconds` of a limit in its filter is the same image, and is believed. That limit then shows neither lateness nor vanishing, or a copy would add weight (rule 4).
-- Reports have no exposure id and no mark on the original, since circulars and brokers seldom carry either. An image is known by its filter and time, and rules 1, 4 and 9 are about images in that sense. So an exact copy changes nothing, but a near one can:
+- Reports have no exposure id and no mark on the original, since circulars and brokers seldom carry either. An image is known by its filter and time, and rules 1 and 4 are about images in that sense. So an exact copy changes nothing, but a near one can:
   - A copy whose time falls between two close exposures joins them, so only one counts. If the fainter was the discovery, an image that's too shallow for that exposure can get the light called new or late.
   - A shallow image from another telescope cancels a deep one that's within `same_image_seconds` of it. That can take a new light from high to medium, or one that vanished or was late from low to high.
   - A copy with an earlier time moves its image. That can make two sightings of one, move a limit to within `peak_hours`, or put a detection from the first seconds before the event, which rules it out.
   - A copy whose error was rounded down, as from 0.24 to 0.2, confirms a weak detection. Before the event, that rules the light out.
 - Reports that each follow the last within `same_image_seconds` are all one image, whatever their telescopes, except that a limit never joins two detections. Where they differ, a detection beats a limit, the smaller error wins and then the fainter magnitude, and the shallower limit wins. Where they agree, the earliest gives the image its time.
 - Names of candidates and filters are compared exactly, so r and R are two filters, unless they count as one for `fast_in_two_filters`. A match for that may be just after `fade_window_days`, and errors have no say in it. Two filters that each count as one with a third may still be two. Magnitudes are rounded to thousandths.
-- Fading is fitted in each filter, from the brightest detection within `peak_hours`. If that leaves the pace open, a deep limit after the filter's last confirmed detection gives a least rate. That settles nothing if a fit to the filter's confirmed detections alone names another pace (rule 16). Nor does a limit that would be too fast, if the light has a confirmed detection after it, in another filter and within `fade_window_days`. A fast rate has to clear `fast_fade` by `fade_sigmas` errors, but its error bar may reach past `flare_fade`. Where filters or limits disagree, too fast beats fast, and fast beats slow.
+- Fading is fitted in each filter, from the brightest detection within `peak_hours`. If that leaves the pace open, a deep limit after the filter's last confirmed detection gives a least rate. That settles nothing if a fit to the filter's confirmed detections alone names another pace (rule 7). Nor does a limit that would be too fast, if the light has a confirmed detection after it, in another filter and within `fade_window_days`. A fast rate has to clear `fast_fade` by `fade_sigmas` errors, but its error bar may reach past `flare_fade`. Where filters or limits disagree, too fast beats fast, and fast beats slow.
+- Fits use weak detections, and a limit never overrules a fit. So a weak detection in a vanished light's own filter can excuse it: 17.0 at 12 hours, 17.1 at 12.3 hours and a limit of 22.0 at 13 hours is too fast, but with 22.0 ± 0.35 at 36 hours, it fades fast.
 - Where only pairs of detections show a flare, the reason gives one from the filter that was seen first: of those that end earliest, the shortest.
 - `fast_in_two_filters` names every filter whose fitted rate is fast, even those that count as one, in order of name, with capitals first: "fades fast in K, g and r". The two sightings that it needs may be in any filters. With no confirmed detection since the event, such a light still has the finding, and its `+` in the rank.
 - A rise that ends after `peak_hours` can be called slow, even if it could all have come before then: 21.0 at 2 hours and 19.0 at 73 hours is low. That's what clears out the supernovae, and it only lowers a band.

@@ -85,7 +85,7 @@ fn band_of(reasons: [Reason]) -> Band {
   if has_effect(reasons, :rules_out) { return :ruled_out }
   if has_effect(reasons, :against) { return :low }
 
-  // Such fading outweighs any doubt, except whether the light is real (rule 10 in NOTES.md).
+  // Such fading outweighs any doubt, except whether the light is real (rule 6 in NOTES.md).
   is_fast_in_two = reasons.any(reason => reason.finding == :fast_in_two_filters)
   if is_fast_in_two and not needs_repeat(reasons) { return :high }
   if has_effect(reasons, :doubt) { return :medium }
