@@ -99,20 +99,6 @@ fn write_event(written_time: Str) {
 
 fn source(name: Str, arcsec_north: F64) -> Text { "{name},30.5,{0.5 + arcsec_north / 3600.0}" }
 
-// Replaces the example with one light, A, that's inside the region and beside a plausible host.
-fn with_light(reports: [Text], scene: fn()) {
-  with_example(() => {
-    write_event("\"{event_time}\"")
-    write_file("in/criteria.json", `{}`)
-    write_file("in/grid.csv", "ra,dec,probability\n30.5,0.5,1\n")
-    write_file("in/candidates.csv", "name,ra,dec\n{source("A", 0.0)}\n")
-    write_file("in/reports.csv", "candidate,telescope,time,filter,magnitude,error,limit\n")
-    add_row("galaxies.csv", "{source("G", 10.0)},40,3")
-    add_row("reports.csv", reports.join("\n"))
-    scene()
-  })
-}
-
 fn report(after: Duration, filter: Str, reading: Str) -> Text {
   event = time.parse(event_time) else panic("that's a time")
   "A,T,{time.format(event + after)},{filter},{reading}"
@@ -128,8 +114,6 @@ fn not_seen(after: Duration, depth: F64, filter: Str = "r") -> Text {
 
 fn early_limit() -> Text { not_seen(-24h, 22.0) }
 
-fn high_light() -> List<Text> { [early_limit(), seen(12h, 19.0), seen(13h, 19.02)] }
-
 // Each candidate's name, band, findings and next observation.
 fn verdicts() -> List<Text> {
   document = json.parse(run_command("in --json").stdout)
@@ -144,7 +128,7 @@ const called_new = "A high: fading_unknown inside_region plausible_host new_obje
 
 test "a time that isn't a real MJD is refused, in a report or as the event's" with scenarios {
   mjd = each("0", "2027.01", "46392", "49999.9")
-  with_light(high_light(), () => {
+  with_light(:hosted, high_reports(), () => {
     expect verdicts() == [called_new]
 
     rule = "must be a time such as 2027-01-08T06:15:00Z, or an MJD from 50000 to below 100000 "
@@ -161,7 +145,7 @@ test "a time that isn't a real MJD is refused, in a report or as the event's" wi
 
 test "the oldest MJD, or a date of any age, still rules a light out" with scenarios {
   written = each("50000", "1955-03-01T00:00:00Z", "1572-11-06T00:00:00Z")
-  with_light(high_light() + ["A,T,{written},r,19.1,0.05,"], () => {
+  with_light(:hosted, high_reports() + ["A,T,{written},r,19.1,0.05,"], () => {
     expect verdicts()[0].starts_with("A ruled_out: seen_before_event ")
   })
 }
@@ -171,7 +155,7 @@ const called_late =
 
 test "a light that turns up long after the event is low, whatever came before" with scenarios {
   earlier = each<List<Text>>([], [early_limit()], [not_seen(100h, 23.0)])
-  with_light(earlier + [not_seen(216h, 22.0), seen(240h, 19.0), seen(241h, 19.0)], () => {
+  with_light(:hosted, earlier + [not_seen(216h, 22.0), seen(240h, 19.0), seen(241h, 19.0)], () => {
     expect verdicts() == [called_late]
     expect run_command("in").stdout.contains(
       "    - appeared too late: absent down to 22.00 in r (T, 9.0 days after the event)\n"
@@ -181,20 +165,22 @@ test "a light that turns up long after the event is low, whatever came before" w
 
 test "an image has to be more than peak_hours after the event to make a light late" with scenarios {
   (taken, verdict) = each((72h, called_new), (72h + 1s, called_late))
-  with_light([not_seen(taken, 22.0), seen(80h, 19.0), seen(81h, 19.0)], () => {
+  with_light(:hosted, [not_seen(taken, 22.0), seen(80h, 19.0), seen(81h, 19.0)], () => {
     expect verdicts() == [verdict]
   })
 }
 
 test "an image that's too shallow doesn't make a light late" with scenarios {
   (depth, verdict) = each((19.55, called_new), (19.551, called_late))
-  with_light([early_limit(), not_seen(216h, depth), seen(240h, 19.0), seen(241h, 19.0)], () => {
-    expect verdicts() == [verdict]
-  })
+  with_light(
+    :hosted,
+    [early_limit(), not_seen(216h, depth), seen(240h, 19.0), seen(241h, 19.0)],
+    () => { expect verdicts() == [verdict] },
+  )
 }
 
 test "a variable star rules out a light's other names, but not theirs" with scenarios {
-  with_light(high_light(), () => {
+  with_light(:hosted, high_reports(), () => {
     add_row("candidates.csv", source("B", 1.5))
     add_row("candidates.csv", source("C", -1.5))
     add_row("variable_stars.csv", source("V", 3.0))
@@ -213,13 +199,13 @@ test "two weak detections earn a repeat image, and not a spectrum" with scenario
   rest = "fading_unknown inside_region plausible_host new_object"
   doubted = "A medium: unconfirmed {rest}, next repeat_image"
   (error, verdict) = each<(F64, Text)>((0.35, doubted), (0.218, doubted), (0.217, called_new))
-  with_light([early_limit(), seen(12h, 21.0, 0.35), seen(13h, 21.0, error)], () => {
+  with_light(:hosted, [early_limit(), seen(12h, 21.0, 0.35), seen(13h, 21.0, error)], () => {
     expect verdicts() == [verdict]
   })
 }
 
 test "an unconfirmed light outside the region gets a repeat image too" with scenarios {
-  with_light([early_limit(), seen(12h, 21.0, 0.35), seen(13h, 21.0, 0.35)], () => {
+  with_light(:hosted, [early_limit(), seen(12h, 21.0, 0.35), seen(13h, 21.0, 0.35)], () => {
     write_file("in/grid.csv", "ra,dec,probability\n31.5,0.5,1\n")
     rest = "fading_unknown plausible_host new_object"
     expect verdicts() == ["A low: outside_region unconfirmed {rest}, next repeat_image"]
@@ -230,7 +216,7 @@ test "an unconfirmed light outside the region gets a repeat image too" with scen
 test "a fast camera's run is one image, unless same_image_seconds is below its cadence"
     with scenarios {
   flare = List.filled_by(361, at => seen(12h + at * 5s, 17.0 + F64(at) / 120.0))
-  with_light(flare + [early_limit()], () => {
+  with_light(:hosted, flare + [early_limit()], () => {
     rest = "inside_region plausible_host new_object"
     expect verdicts() == ["A medium: seen_once fading_unknown {rest}, next repeat_image"]
 
@@ -312,7 +298,8 @@ test "a repeated instrument, and a list that's missing" with scenarios {
   })
 }
 
-// Replaces the example with an empty night, whose grid has these rows.
+// Replaces the example with an event at 30 to 50 Mpc, whose grid has these rows. It has the default
+// criteria, and no candidates yet.
 fn with_night(cells: Str, scene: fn()) {
   with_example(() => {
     write_event("\"{event_time}\"")
@@ -324,13 +311,24 @@ fn with_night(cells: Str, scene: fn()) {
   })
 }
 
+// Whether a light is 10 arcseconds from a plausible host, or has no galaxy near it.
+type Setting = hosted | hostless
+
+// A night with one light, A, that's inside the region.
+fn with_light(setting: Setting, reports: [Text], scene: fn()) {
+  with_night("30.5,0.5,1", () => {
+    add_light("A", 30.5, 0.5, setting, reports)
+    scene()
+  })
+}
+
 fn add_reports(name: Str, reports: [Text]) {
   for row in reports { add_row("reports.csv", name + row.trim_prefix("A")) }
 }
 
-fn add_light(name: Str, ra: F64, dec: F64, reports: [Text], has_host: Bool = true) {
+fn add_light(name: Str, ra: F64, dec: F64, setting: Setting, reports: [Text]) {
   add_row("candidates.csv", "{name},{ra},{dec}")
-  if has_host {
+  if setting == :hosted {
     add_row("galaxies.csv", "G{name},{ra},{dec + 10.0 / 3600.0},40,3")
   }
 
@@ -364,13 +362,13 @@ fn planned_on(instruments: [Text]) -> Text {
 
 test "the best candidates get the slots of their kind" with scenarios {
   with_night("30.5,0.5,0.6\n31.5,0.5,0.3\n32.5,0.5,0.1", () => {
-    add_light("A", 30.2, 0.5, medium_reports(), has_host: false)
-    add_light("B", 31.5, 0.5, medium_reports())
-    add_light("C", 30.4, 0.5, medium_reports())
-    add_light("D", 30.6, 0.5, medium_reports())
-    add_light("E", 32.5, 0.5, high_reports())
-    add_light("F", 40.5, 0.5, high_reports())
-    add_light("G", 30.8, 0.5, [seen(-24h, 19.0)])
+    add_light("A", 30.2, 0.5, :hostless, medium_reports())
+    add_light("B", 31.5, 0.5, :hosted, medium_reports())
+    add_light("C", 30.4, 0.5, :hosted, medium_reports())
+    add_light("D", 30.6, 0.5, :hosted, medium_reports())
+    add_light("E", 32.5, 0.5, :hosted, high_reports())
+    add_light("F", 40.5, 0.5, :hosted, high_reports())
+    add_light("G", 30.8, 0.5, :hosted, [seen(-24h, 19.0)])
 
     rest = "E Spec, C Cam, D Cam, B no_slot, A no_slot"
     expect planned_on([spectrograph(1), camera(2)]) == "{rest}, F no_slot"
@@ -383,16 +381,16 @@ test "a candidate takes the first instrument that leaves room for the rest" with
     "South,spectrograph,1,22,-90,10,0,360", "North,spectrograph,1,22,-10,90,0,360",
   ]
   with_night("30.5,0.5,0.7\n30.5,-40.5,0.3", () => {
-    add_light("A", 30.5, 0.5, high_reports())
+    add_light("A", 30.5, 0.5, :hosted, high_reports())
     expect planned_on(pair) == "A South"
 
-    add_light("B", 30.5, -40.5, high_reports())
+    add_light("B", 30.5, -40.5, :hosted, high_reports())
     expect planned_on(pair) == "A North, B South"
   })
 }
 
 test "an instrument has to be more than depth_margin past the latest detection" with scenarios {
-  with_light(high_reports(), () => {
+  with_light(:hosted, high_reports(), () => {
     expect planned_on([spectrograph(1, 19.55)]) == "A too_faint"
     expect planned_on([spectrograph(1, 19.551)]) == "A Spec"
 
@@ -408,15 +406,15 @@ test "an instrument has to be more than depth_margin past the latest detection" 
 test "a light that has vanished needs a deeper instrument than the image" with scenarios {
   (filter, depth, outcome) =
     each(("r", 21.0, "A too_faint"), ("r", 21.001, "A Spec"), ("g", 21.0, "A Spec"))
-  with_light(high_reports() + [not_seen(60h, 21.0, filter)], () => {
+  with_light(:hosted, high_reports() + [not_seen(60h, 21.0, filter)], () => {
     expect planned_on([spectrograph(1, depth)]) == outcome
   })
 }
 
 test "one light takes one slot, whatever it's called" with scenarios {
-  with_light(high_reports(), () => {
+  with_light(:hosted, high_reports(), () => {
     add_row("candidates.csv", source("B", 1.0))
-    add_light("C", 30.8, 0.8, high_reports())
+    add_light("C", 30.8, 0.8, :hosted, high_reports())
 
     expect planned_on([spectrograph(3)]) == "A Spec, B same_light, C Spec"
     expect run_command(plan_command).stdout.starts_with("S1: 2 of 3 slots filled\n")
@@ -426,10 +424,10 @@ test "one light takes one slot, whatever it's called" with scenarios {
 
 test "an archive needs no slot, and a redshift or an unseen light no depth" with scenarios {
   with_night("30.5,0.5,1", () => {
-    add_light("A", 30.5, 0.5, medium_reports(), has_host: false)
+    add_light("A", 30.5, 0.5, :hostless, medium_reports())
     add_row("galaxies.csv", "{source("GA", 2.0)},,")
-    add_light("B", 30.2, 0.5, medium_reports() + [seen(-24h, 21.0, 0.3)])
-    add_light("C", 30.8, 0.5, [])
+    add_light("B", 30.2, 0.5, :hosted, medium_reports() + [seen(-24h, 21.0, 0.3)])
+    add_light("C", 30.8, 0.5, :hosted, [])
 
     expect planned_on([spectrograph(1, 15.0), camera(1, 15.0)]) == "B archive, C Cam, A Spec"
     expect planned_on([]) == "B archive, C no_instrument, A no_instrument"
@@ -442,7 +440,7 @@ test "an archive needs no slot, and a redshift or an unseen light no depth" with
 test "an instrument's sky can run through right ascension 0" with scenarios {
   with_night("350.5,0.5,0.3\n0.5,0.5,0.3\n10.5,0.5,0.3\n20.5,0.5,0.1", () => {
     for (name, ra) in [("A", 350.0), ("B", 0.5), ("C", 10.0), ("D", 10.5)] {
-      add_light(name, ra, 0.5, high_reports())
+      add_light(name, ra, 0.5, :hosted, high_reports())
     }
 
     expect planned_on(["Spec,spectrograph,4,22,-90,90,350,10"])
@@ -456,14 +454,6 @@ fn fading_to(magnitude: F64, filter: Str) -> List<Text> {
 
 fn fading_light() -> List<Text> { fading_to(20.0, "g") + fading_to(19.6, "r") }
 
-// Replaces the example with one light, A, that's inside the region and has no galaxy near it.
-fn with_hostless_light(reports: [Text], scene: fn()) {
-  with_night("30.5,0.5,1", () => {
-    add_light("A", 30.5, 0.5, reports, has_host: false)
-    scene()
-  })
-}
-
 const only_fading = "no_earlier_image no_known_host inside_region fades_fast"
 const called_fast_in_two = "A high: {only_fading} fast_in_two_filters, next spectrum"
 const called_fast_in_one = "A medium: {only_fading}, next archive_search"
@@ -475,7 +465,7 @@ test "a light that fades fast in two filters is high, and the reason names them"
     ([seen(12h, 19.0, filter: "K"), seen(96h, 19.0, filter: "K")], "g and r"),
     ([seen(12h, 19.0, filter: "z"), not_seen(36h, 21.0, "z")], "g and r"),
   )
-  with_hostless_light(fading_light() + more, () => {
+  with_light(:hostless, fading_light() + more, () => {
     expect verdicts() == [called_fast_in_two]
     expect run_command("in").stdout.contains(
       "    + fades 1.00 ± 0.10 mag/day in g\n    + fades fast in {filters}\n    next: take a spectrum\n"
@@ -496,12 +486,12 @@ test "the second filter needs a fast fit of its own" with scenarios {
     ([seen(12h, 19.0), not_seen(36h, 21.0)], called_fast_in_one),
     (second_telescope.map(row => row.replace(",T,", ",U,")), called_fast_in_one),
   )
-  with_hostless_light(fading_to(20.0, "g") + more, () => { expect verdicts() == [verdict] })
+  with_light(:hostless, fading_to(20.0, "g") + more, () => { expect verdicts() == [verdict] })
 }
 
 test "two fast filters count for nothing if a third is too fast" with scenarios {
   flare = each(seen(13h, 21.0, filter: "u"), not_seen(37h, 30.0, "u"))
-  with_hostless_light(fading_light() + [seen(12h, 19.0, filter: "u"), flare], () => {
+  with_light(:hostless, fading_light() + [seen(12h, 19.0, filter: "u"), flare], () => {
     expect verdicts()
       == ["A low: fades_too_fast no_earlier_image no_known_host inside_region, next deep_image"]
   })
@@ -511,7 +501,7 @@ test "two fast filters count only once the light has been seen twice" with scena
   seen_once = "A medium: seen_once {only_fading}, next repeat_image"
   (minutes, verdict) =
     each<(Int, Text)>((2000, seen_once), (1441, seen_once), (1440, called_fast_in_two))
-  with_hostless_light(fading_light(), () => {
+  with_light(:hostless, fading_light(), () => {
     write_file("in/criteria.json", "\{\"repeat_minutes\": {minutes}}")
     expect verdicts() == [verdict]
   })
@@ -519,9 +509,9 @@ test "two fast filters count only once the light has been seen twice" with scena
 
 test "fading fast in two filters is one more + in the rank" with scenarios {
   with_night("30.5,0.5,1", () => {
-    add_light("A", 30.2, 0.5, high_reports())
-    add_light("B", 30.5, 0.5, fading_light(), has_host: false)
-    add_light("C", 30.8, 0.5, fading_light())
+    add_light("A", 30.2, 0.5, :hosted, high_reports())
+    add_light("B", 30.5, 0.5, :hostless, fading_light())
+    add_light("C", 30.8, 0.5, :hosted, fading_light())
 
     expect run_command("in").stdout.contains("HIGH (3)\n")
     expect planned_on([spectrograph(3)]) == "C Spec, A Spec, B Spec"
@@ -537,13 +527,13 @@ test "two fast filters outweigh a glimpse before the event, but not a confirmed 
     (0.3, "A high: glimpsed_before_event no_known_host {fast_in_two}, next spectrum"),
     (0.1, "A ruled_out: seen_before_event no_known_host {fast_in_two}, next nothing"),
   )
-  with_hostless_light(fading_light() + [seen(-24h, 21.0, error)], () => {
+  with_light(:hostless, fading_light() + [seen(-24h, 21.0, error)], () => {
     expect verdicts() == [verdict]
   })
 }
 
 test "two fast filters outweigh a disputed host, but not a wrong distance" with scenarios {
-  with_hostless_light(fading_light(), () => {
+  with_light(:hostless, fading_light(), () => {
     add_row("galaxies.csv", "{source("Far", 2.0)},400,3")
     expect verdicts() == ["A low: wrong_distance no_earlier_image {fast_in_two}, next spectrum"]
 
@@ -557,7 +547,9 @@ test "two fast filters don't make a light high until one detection is confirmed"
   doubted = "A medium: unconfirmed {only_fading} fast_in_two_filters, next repeat_image"
   (error, verdict) =
     each<(F64, Text)>((0.3, doubted), (0.218, doubted), (0.217, called_fast_in_two))
-  with_hostless_light(weak[..] + [seen(12h, 20.0, error)], () => { expect verdicts() == [verdict] })
+  with_light(:hostless, weak[..] + [seen(12h, 20.0, error)], () => {
+    expect verdicts() == [verdict]
+  })
 }
 
 // The first candidate's band and first finding, as in "A low: fades_slowly".
@@ -570,25 +562,27 @@ test "a weak detection that's then missed doesn't sink a counterpart" with scena
     (0.2, "A low: fades_too_fast {rest}, next deep_image"),
   )
   blip = [early_limit(), seen(36h, 21.0, error, "u"), not_seen(37h, 22.0, "u")]
-  with_light(fading_light() + blip, () => { expect verdicts() == [verdict] })
+  with_light(:hosted, fading_light() + blip, () => { expect verdicts() == [verdict] })
 }
 
 test "a weak detection that's then missed doesn't lift a supernova" with scenarios {
   steady = List.filled_by(13, night => seen(12h + night * 24h, 19.0))
   blip = [early_limit(), seen(12h, 21.0, 0.35, "u"), not_seen(36h, 22.0, "u")]
-  with_light(steady + blip, () => { expect headline() == "A low: fades_slowly" })
+  with_light(:hosted, steady + blip, () => { expect headline() == "A low: fades_slowly" })
 }
 
 test "only a confirmed detection shows that a vanished light came back" with scenarios {
   flare = [early_limit(), seen(12h, 17.0), seen(12h + 18m, 17.1), not_seen(13h, 22.0)]
   (error, verdict) = each((0.35, "A low: fades_too_fast"), (0.2, "A high: fading_unknown"))
-  with_light(flare[..] + [seen(36h, 22.0, error, "i")], () => { expect headline() == verdict })
+  with_light(:hosted, flare[..] + [seen(36h, 22.0, error, "i")], () => {
+    expect headline() == verdict
+  })
 }
 
 test "a weak detection that spoils a fit doesn't let a limit overrule it" with scenarios {
   reports = fading_to(20.0, "r") + [early_limit(), not_seen(37h, 22.0)]
   stray = each(seen(30h, 22.5, 0.35), seen(60h, 19.0, 0.35))
-  with_light(reports + [stray], () => { expect verdicts() == [called_new] })
+  with_light(:hosted, reports + [stray], () => { expect verdicts() == [called_new] })
 }
 
 fn flare_to(magnitude: F64, error: F64 = 0.05) -> List<Text> {
@@ -599,7 +593,7 @@ const called_flare =
   "A low: fades_too_fast inside_region plausible_host new_object, next deep_image"
 
 test "a flare stays low when it's measured the next night" with scenarios {
-  with_light(flare_to(18.0) + [seen(36h, 21.0)], () => {
+  with_light(:hosted, flare_to(18.0) + [seen(36h, 21.0)], () => {
     expect verdicts() == [called_flare]
     expect run_command("in").stdout
       .contains("    - too fast for a counterpart: fades 48.00 ± 4.80 mag/day in r\n")
@@ -620,7 +614,7 @@ test "a pair has to be confirmed, and drop more than 1.5 times flare_drop" with 
     (flare_to(17.95), called_flare),
     (flare_to(19.0, 0.3) + next_night, "A high: "),
   )
-  with_light(reports, () => { expect verdicts()[0].starts_with(start) })
+  with_light(:hosted, reports, () => { expect verdicts()[0].starts_with(start) })
 }
 
 test "a flare stays low when it's measured better on the same night" with scenarios {
@@ -628,7 +622,7 @@ test "a flare stays low when it's measured better on the same night" with scenar
     [seen(12h, 17.0), seen(12h + 15m, 19.0), seen(13h, 20.0)],
     [seen(100h, 21.0), seen(101h, 17.0), seen(101h + 30m, 19.0), seen(102h, 20.8)],
   )
-  with_light(reports + [early_limit()], () => { expect verdicts() == [called_flare] })
+  with_light(:hosted, reports + [early_limit()], () => { expect verdicts() == [called_flare] })
 }
 
 // It fades fast in two filters from day 10, and an image from day 9 has this depth.
@@ -641,7 +635,7 @@ test "a weak detection before the event doesn't excuse a late light" with scenar
   rest = "glimpsed_before_event no_known_host {fast_in_two}, next spectrum"
   (depth, verdict) =
     each<(F64, Text)>((22.0, "A low: appeared_late {rest}"), (19.5, "A high: {rest}"))
-  with_hostless_light(late_light(depth) + [seen(-24h, 21.0, 0.3)], () => {
+  with_light(:hostless, late_light(depth) + [seen(-24h, 21.0, 0.3)], () => {
     expect verdicts() == [verdict]
     expect run_command("in").stdout
       .contains("    ! perhaps seen at 21.00 ± 0.30 in r (T, 24.0 hours before the event)\n")
@@ -654,15 +648,17 @@ test "nor does one after the event, though a confirmed one does" with scenarios 
     (0.35, "A low: appeared_late {rest}"),
     (0.2, "A high: no_earlier_image {rest}"),
   )
-  with_hostless_light(late_light() + [seen(12h, 21.0, error, "i")], () => {
+  with_light(:hostless, late_light() + [seen(12h, 21.0, error, "i")], () => {
     expect verdicts() == [verdict]
   })
 }
 
 test "a light with only weak detections can still be late" with scenarios {
-  with_hostless_light([not_seen(216h, 22.0), seen(240h, 21.0, 0.3), seen(264h, 21.0, 0.3)], () => {
-    expect headline() == "A low: appeared_late"
-  })
+  with_light(
+    :hostless,
+    [not_seen(216h, 22.0), seen(240h, 21.0, 0.3), seen(264h, 21.0, 0.3)],
+    () => { expect headline() == "A low: appeared_late" },
+  )
 }
 
 test "a copy that renames its filter isn't a second fast filter" with scenarios {
@@ -673,13 +669,13 @@ test "a copy that renames its filter isn't a second fast filter" with scenarios 
     ([seen(36h, 20.006, filter: "R")], called_fast_in_two),
     ([seen(36h + 11s, 20.0, filter: "R")], called_fast_in_two),
   )
-  with_hostless_light(fading_to(20.0, "r") + more + [seen(12h, 19.0, filter: "R")], () => {
+  with_light(:hostless, fading_to(20.0, "r") + more + [seen(12h, 19.0, filter: "R")], () => {
     expect verdicts() == [verdict]
   })
 }
 
 test "a renamed copy is still named, if two other filters fade fast" with scenarios {
-  with_hostless_light(fading_light() + fading_to(19.6, "R"), () => {
+  with_light(:hostless, fading_light() + fading_to(19.6, "R"), () => {
     expect verdicts() == [called_fast_in_two]
     expect run_command("in").stdout.contains("    + fades fast in R, g and r\n")
   })
@@ -694,7 +690,7 @@ test "a light that's seen after the window gets a spectrum, and not a light curv
     ([335h, 336h, 337h], "too late to measure fading", "spectrum"),
     ([335h, 336h], "too early or too uncertain to judge: ", "light_curve"),
   )
-  with_hostless_light(times.map(after => seen(after, 19.0)) + [early_limit()], () => {
+  with_light(:hostless, times.map(after => seen(after, 19.0)) + [early_limit()], () => {
     rest = "no_known_host inside_region new_object"
     expect verdicts() == ["A medium: fading_unknown {rest}, next {next}"]
     expect run_command("in").stdout.contains("    ? {detail}")
@@ -702,7 +698,7 @@ test "a light that's seen after the window gets a spectrum, and not a light curv
 }
 
 test "one that's only been seen once still gets a repeat image" with scenarios {
-  with_hostless_light([early_limit(), seen(360h, 19.0)], () => {
+  with_light(:hostless, [early_limit(), seen(360h, 19.0)], () => {
     rest = "fading_unknown no_known_host inside_region new_object"
     expect verdicts() == ["A medium: seen_once {rest}, next repeat_image"]
     expect run_command("in").stdout.contains("    ? too late to measure fading\n")
