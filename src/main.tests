@@ -3,6 +3,8 @@ import json
 import time
 import server/scenarios { CommandResult, read_file, run_command, write_file }
 
+// ## Helpers: the files
+
 const example = embed "../example/"
 const expected: [u8] = embed "../test/example.out"
 const expected_plan: [u8] = embed "../test/example_plan.out"
@@ -21,13 +23,152 @@ fn add_row(file: Str, row: Str) {
   )
 }
 
-test "the example" with scenarios {
+const event_time = "2027-01-05T12:00:00Z"
+
+fn write_event(written_time: Str) {
+  fields = `"name": "S1", "near_mpc": 30, "far_mpc": 50, "grid_step_deg": 1`
+  write_file("in/event.json", "\{{fields}, \"time\": {written_time}}")
+}
+
+// Replaces the example with an event at 30 to 50 Mpc, whose grid has these rows. It has the default
+// criteria, and no candidates yet.
+fn with_night(cells: Str, scene: fn()) {
+  with_example(() => {
+    write_event("\"{event_time}\"")
+    write_file("in/criteria.json", `{}`)
+    write_file("in/grid.csv", "ra,dec,probability\n{cells}\n")
+    write_file("in/candidates.csv", "name,ra,dec\n")
+    write_file("in/reports.csv", "candidate,telescope,time,filter,magnitude,error,limit\n")
+    scene()
+  })
+}
+
+// Whether a light is 10 arcseconds from a plausible host, or has no galaxy near it.
+type Setting = hosted | hostless
+
+// A night with one light, A, that's inside the region.
+fn with_light(setting: Setting, reports: [Text], scene: fn()) {
+  with_night("30.5,0.5,1", () => {
+    add_light("A", 30.5, 0.5, setting, reports)
+    scene()
+  })
+}
+
+fn add_light(name: Str, ra: F64, dec: F64, setting: Setting, reports: [Text]) {
+  add_row("candidates.csv", "{name},{ra},{dec}")
+  if setting == :hosted {
+    add_row("galaxies.csv", "G{name},{ra},{dec + 10.0 / 3600.0},40,3")
+  }
+
+  add_reports(name, reports)
+}
+
+fn add_reports(name: Str, reports: [Text]) {
+  for row in reports { add_row("reports.csv", name + row.trim_prefix("A")) }
+}
+
+fn source(name: Str, arcsec_north: F64) -> Text { "{name},30.5,{0.5 + arcsec_north / 3600.0}" }
+
+// ## Helpers: reports, whose times are counted from the event
+
+fn report(after: Duration, filter: Str, reading: Str) -> Text {
+  event = time.parse(event_time) else panic("that's a time")
+  "A,T,{time.format(event + after)},{filter},{reading}"
+}
+
+fn seen(after: Duration, magnitude: F64, error: F64 = 0.05, filter: Str = "r") -> Text {
+  report(after, filter, "{magnitude},{error},")
+}
+
+fn not_seen(after: Duration, depth: F64, filter: Str = "r") -> Text {
+  report(after, filter, ",,{depth}")
+}
+
+fn early_limit() -> Text { not_seen(-24h, 22.0) }
+
+fn medium_reports() -> List<Text> { [seen(12h, 19.0), seen(13h, 19.0)] }
+
+fn high_reports() -> List<Text> { medium_reports() + [early_limit()] }
+
+fn fading_to(magnitude: F64, filter: Str) -> List<Text> {
+  [seen(12h, 19.0, filter: filter), seen(36h, magnitude, filter: filter)]
+}
+
+fn fading_light() -> List<Text> { fading_to(20.0, "g") + fading_to(19.6, "r") }
+
+fn flare_to(magnitude: F64, error: F64 = 0.05) -> List<Text> {
+  [early_limit(), seen(12h, 17.0), seen(12h + 30m, magnitude, error)]
+}
+
+// It fades fast in two filters from day 10, and an image from day 9 has this depth.
+fn late_light(depth: F64 = 22.0) -> List<Text> {
+  red = [seen(240h, 19.0), seen(264h, 20.0)]
+  red[..] + [seen(240h, 19.2, filter: "g"), seen(264h, 20.4, filter: "g"), not_seen(216h, depth)]
+}
+
+// ## Helpers: grades
+
+// Each candidate's name, band, findings and next observation.
+fn verdicts() -> List<Text> {
+  document = json.parse(run_command("in --json").stdout)
+  document.at("candidates").items().map(entry => {
+    findings = entry.at("reasons").items().map(reason => Text(reason.at("finding").text()))
+    next = entry.at("next").opt_text() else "nothing"
+    "{entry.at("name").text()} {entry.at("band").text()}: {findings.join(" ")}, next {next}"
+  })
+}
+
+// The first candidate's band and first finding, as in "A low: fades_slowly".
+fn headline() -> Text { verdicts()[0].words().list()[..3].join(" ") }
+
+const called_new = "A high: fading_unknown inside_region plausible_host new_object, next spectrum"
+
+const called_late =
+  "A low: appeared_late fading_unknown inside_region plausible_host, next spectrum"
+
+const called_flare =
+  "A low: fades_too_fast inside_region plausible_host new_object, next deep_image"
+
+const only_fading = "no_earlier_image no_known_host inside_region fades_fast"
+const called_fast_in_two = "A high: {only_fading} fast_in_two_filters, next spectrum"
+const called_fast_in_one = "A medium: {only_fading}, next archive_search"
+
+const fast_in_two = "inside_region fades_fast fast_in_two_filters"
+
+// ## Helpers: plans
+
+const plan_command = "in --plan in/instruments.csv"
+
+fn spectrograph(slots: Int, depth: F64 = 22.0) -> Text {
+  "Spec,spectrograph,{slots},{depth},-90,90,0,360"
+}
+
+fn camera(slots: Int, depth: F64 = 22.0) -> Text { "Cam,camera,{slots},{depth},-90,90,0,360" }
+
+// Each ranked candidate's name, and its instrument or why.
+fn planned_on(instruments: [Text]) -> Text {
+  write_file("in/instruments.csv", "name,kind,slots,depth,min_dec,max_dec,from_ra,to_ra\n")
+  for row in instruments { add_row("instruments.csv", row) }
+
+  var outcomes = List<Text>()
+  for at, entry in json.parse(run_command("{plan_command} --json").stdout).at("plan").items() {
+    (instrument, why) = (entry.at("instrument").opt_text(), entry.at("why").opt_text())
+    expect entry.at("rank").int() == at + 1 and (instrument is none) != (why is none)
+    outcomes.push("{entry.at("name").text()} {instrument else ""}{why else ""}")
+  }
+
+  outcomes.join(", ")
+}
+
+// ## Printing the grades
+
+test "the example's grades are printed as in test/example.out" with scenarios {
   with_example(() => {
     expect run_command("in") == CommandResult { stdout: expected.utf8_lossy() }
   })
 }
 
-test "the example as JSON" with scenarios {
+test "the example's grades are printed as JSON" with scenarios {
   with_example(() => {
     document = json.parse(run_command("in --json").stdout)
     best = document.at("candidates").item(0)
@@ -53,12 +194,14 @@ test "the network's criteria are used" with scenarios {
   })
 }
 
-test "a name can't forge a line of the output" with scenarios {
+test "a name can't forge a line of the grades" with scenarios {
   with_example(() => {
     add_row("candidates.csv", "\"X\nHIGH (9)\",1,1")
     expect run_command("in").stdout.contains("  X\u{fffd}HIGH (9)\n")
   })
 }
+
+// ## Refusing input
 
 test "a mistake in the input is named, and nothing is graded" with scenarios {
   (file, row, message) = each(
@@ -82,49 +225,13 @@ test "a criterion that's out of range is named" with scenarios {
   })
 }
 
-test "a missing file, and a wrong command line" with scenarios {
+test "a missing file exits with 1, and a wrong command line with 2" with scenarios {
   with_example(() => {
     expect run_command("x")
       == CommandResult { exit_code: 1, stderr: "vet: x/event.json: no such file or folder\n" }
     expect run_command("").exit_code == 2
   })
 }
-
-const event_time = "2027-01-05T12:00:00Z"
-
-fn write_event(written_time: Str) {
-  fields = `"name": "S1", "near_mpc": 30, "far_mpc": 50, "grid_step_deg": 1`
-  write_file("in/event.json", "\{{fields}, \"time\": {written_time}}")
-}
-
-fn source(name: Str, arcsec_north: F64) -> Text { "{name},30.5,{0.5 + arcsec_north / 3600.0}" }
-
-fn report(after: Duration, filter: Str, reading: Str) -> Text {
-  event = time.parse(event_time) else panic("that's a time")
-  "A,T,{time.format(event + after)},{filter},{reading}"
-}
-
-fn seen(after: Duration, magnitude: F64, error: F64 = 0.05, filter: Str = "r") -> Text {
-  report(after, filter, "{magnitude},{error},")
-}
-
-fn not_seen(after: Duration, depth: F64, filter: Str = "r") -> Text {
-  report(after, filter, ",,{depth}")
-}
-
-fn early_limit() -> Text { not_seen(-24h, 22.0) }
-
-// Each candidate's name, band, findings and next observation.
-fn verdicts() -> List<Text> {
-  document = json.parse(run_command("in --json").stdout)
-  document.at("candidates").items().map(entry => {
-    findings = entry.at("reasons").items().map(reason => Text(reason.at("finding").text()))
-    next = entry.at("next").opt_text() else "nothing"
-    "{entry.at("name").text()} {entry.at("band").text()}: {findings.join(" ")}, next {next}"
-  })
-}
-
-const called_new = "A high: fading_unknown inside_region plausible_host new_object, next spectrum"
 
 test "a time that isn't a real MJD is refused, in a report or as the event's" with scenarios {
   mjd = each("0", "2027.01", "46392", "49999.9")
@@ -143,6 +250,8 @@ test "a time that isn't a real MJD is refused, in a report or as the event's" wi
   })
 }
 
+// ## Ruling out
+
 test "the oldest MJD, or a date of any age, still rules a light out" with scenarios {
   written = each("50000", "1955-03-01T00:00:00Z", "1572-11-06T00:00:00Z")
   with_light(:hosted, high_reports() + ["A,T,{written},r,19.1,0.05,"], () => {
@@ -150,8 +259,43 @@ test "the oldest MJD, or a date of any age, still rules a light out" with scenar
   })
 }
 
-const called_late =
-  "A low: appeared_late fading_unknown inside_region plausible_host, next spectrum"
+test "a variable star rules out a light's other names, but not theirs" with scenarios {
+  with_light(:hosted, high_reports(), () => {
+    add_row("candidates.csv", source("B", 1.5))
+    add_row("candidates.csv", source("C", -1.5))
+    add_row("variable_stars.csv", source("V", 3.0))
+
+    rest = "fading_unknown inside_region plausible_host new_object"
+    expect verdicts() == [
+      "C high: {rest}, next spectrum",
+      "A ruled_out: variable_star {rest}, next nothing",
+      "B ruled_out: variable_star {rest}, next nothing",
+    ]
+    expect run_command("in").stdout.count("    x matches the variable star V\n") == 2
+  })
+}
+
+// ## Seen twice, and confirmed
+
+test "two weak detections earn a repeat image, and not a spectrum" with scenarios {
+  rest = "fading_unknown inside_region plausible_host new_object"
+  doubted = "A medium: unconfirmed {rest}, next repeat_image"
+  (error, verdict) = each<(F64, Text)>((0.35, doubted), (0.218, doubted), (0.217, called_new))
+  with_light(:hosted, [early_limit(), seen(12h, 21.0, 0.35), seen(13h, 21.0, error)], () => {
+    expect verdicts() == [verdict]
+  })
+}
+
+test "an unconfirmed light outside the region gets a repeat image" with scenarios {
+  with_light(:hosted, [early_limit(), seen(12h, 21.0, 0.35), seen(13h, 21.0, 0.35)], () => {
+    write_file("in/grid.csv", "ra,dec,probability\n31.5,0.5,1\n")
+    rest = "fading_unknown plausible_host new_object"
+    expect verdicts() == ["A low: outside_region unconfirmed {rest}, next repeat_image"]
+    expect run_command("in").stdout.contains("    ! no detection since the event is confirmed\n")
+  })
+}
+
+// ## Appearing late
 
 test "a light that turns up long after the event is low, whatever came before" with scenarios {
   earlier = each<List<Text>>([], [early_limit()], [not_seen(100h, 23.0)])
@@ -179,38 +323,102 @@ test "an image that's too shallow doesn't make a light late" with scenarios {
   )
 }
 
-test "a variable star rules out a light's other names, but not theirs" with scenarios {
-  with_light(:hosted, high_reports(), () => {
-    add_row("candidates.csv", source("B", 1.5))
-    add_row("candidates.csv", source("C", -1.5))
-    add_row("variable_stars.csv", source("V", 3.0))
-
-    rest = "fading_unknown inside_region plausible_host new_object"
-    expect verdicts() == [
-      "C high: {rest}, next spectrum",
-      "A ruled_out: variable_star {rest}, next nothing",
-      "B ruled_out: variable_star {rest}, next nothing",
-    ]
-    expect run_command("in").stdout.count("    x matches the variable star V\n") == 2
+test "a weak detection before the event doesn't excuse a late light" with scenarios {
+  rest = "glimpsed_before_event no_known_host {fast_in_two}, next spectrum"
+  (depth, verdict) =
+    each<(F64, Text)>((22.0, "A low: appeared_late {rest}"), (19.5, "A high: {rest}"))
+  with_light(:hostless, late_light(depth) + [seen(-24h, 21.0, 0.3)], () => {
+    expect verdicts() == [verdict]
+    expect run_command("in").stdout
+      .contains("    ! perhaps seen at 21.00 ± 0.30 in r (T, 24.0 hours before the event)\n")
   })
 }
 
-test "two weak detections earn a repeat image, and not a spectrum" with scenarios {
-  rest = "fading_unknown inside_region plausible_host new_object"
-  doubted = "A medium: unconfirmed {rest}, next repeat_image"
-  (error, verdict) = each<(F64, Text)>((0.35, doubted), (0.218, doubted), (0.217, called_new))
-  with_light(:hosted, [early_limit(), seen(12h, 21.0, 0.35), seen(13h, 21.0, error)], () => {
+test "a weak detection after the event doesn't excuse a late light, but a confirmed one does"
+    with scenarios {
+  rest = "no_known_host {fast_in_two}, next spectrum"
+  (error, verdict) = each<(F64, Text)>(
+    (0.35, "A low: appeared_late {rest}"),
+    (0.2, "A high: no_earlier_image {rest}"),
+  )
+  with_light(:hostless, late_light() + [seen(12h, 21.0, error, "i")], () => {
     expect verdicts() == [verdict]
   })
 }
 
-test "an unconfirmed light outside the region gets a repeat image too" with scenarios {
-  with_light(:hosted, [early_limit(), seen(12h, 21.0, 0.35), seen(13h, 21.0, 0.35)], () => {
-    write_file("in/grid.csv", "ra,dec,probability\n31.5,0.5,1\n")
-    rest = "fading_unknown plausible_host new_object"
-    expect verdicts() == ["A low: outside_region unconfirmed {rest}, next repeat_image"]
-    expect run_command("in").stdout.contains("    ! no detection since the event is confirmed\n")
+test "a light with only weak detections can still be late" with scenarios {
+  with_light(
+    :hostless,
+    [not_seen(216h, 22.0), seen(240h, 21.0, 0.3), seen(264h, 21.0, 0.3)],
+    () => { expect headline() == "A low: appeared_late" },
+  )
+}
+
+// ## Vanishing
+
+test "a weak detection that's then missed doesn't sink a counterpart" with scenarios {
+  rest = "inside_region plausible_host new_object"
+  (error, verdict) = each<(F64, Text)>(
+    (0.35, "A high: {rest} fades_fast fast_in_two_filters, next spectrum"),
+    (0.2, "A low: fades_too_fast {rest}, next deep_image"),
+  )
+  blip = [early_limit(), seen(36h, 21.0, error, "u"), not_seen(37h, 22.0, "u")]
+  with_light(:hosted, fading_light() + blip, () => { expect verdicts() == [verdict] })
+}
+
+test "a weak detection that's then missed doesn't lift a supernova" with scenarios {
+  steady = List.filled_by(13, night => seen(12h + night * 24h, 19.0))
+  blip = [early_limit(), seen(12h, 21.0, 0.35, "u"), not_seen(36h, 22.0, "u")]
+  with_light(:hosted, steady + blip, () => { expect headline() == "A low: fades_slowly" })
+}
+
+test "only a confirmed detection shows that a vanished light came back" with scenarios {
+  flare = [early_limit(), seen(12h, 17.0), seen(12h + 18m, 17.1), not_seen(13h, 22.0)]
+  (error, verdict) = each((0.35, "A low: fades_too_fast"), (0.2, "A high: fading_unknown"))
+  with_light(:hosted, flare[..] + [seen(36h, 22.0, error, "i")], () => {
+    expect headline() == verdict
   })
+}
+
+test "a weak detection that spoils a fit doesn't let a limit overrule it" with scenarios {
+  reports = fading_to(20.0, "r") + [early_limit(), not_seen(37h, 22.0)]
+  stray = each(seen(30h, 22.5, 0.35), seen(60h, 19.0, 0.35))
+  with_light(:hosted, reports + [stray], () => { expect verdicts() == [called_new] })
+}
+
+// ## Flares
+
+test "a flare stays low when it's measured the next night" with scenarios {
+  with_light(:hosted, flare_to(18.0) + [seen(36h, 21.0)], () => {
+    expect verdicts() == [called_flare]
+    expect run_command("in").stdout
+      .contains("    - too fast for a counterpart: fades 48.00 ± 4.80 mag/day in r\n")
+
+    fading = json.parse(run_command("in --json").stdout).at("candidates").item(0).at("fading")
+    expect fading.at("pace").text() == "too_fast" and fading.at("mag_per_day").float() == 48.0
+
+    write_file("in/criteria.json", `{"flare_drop": 0.6}`)
+    expect headline().starts_with("A high: ")
+  })
+}
+
+test "a flare stays low when it's measured better on the same night" with scenarios {
+  reports = each<List<Text>>(
+    [seen(12h, 17.0), seen(12h + 15m, 19.0), seen(13h, 20.0)],
+    [seen(100h, 21.0), seen(101h, 17.0), seen(101h + 30m, 19.0), seen(102h, 20.8)],
+  )
+  with_light(:hosted, reports + [early_limit()], () => { expect verdicts() == [called_flare] })
+}
+
+test "a flare's pair has to be confirmed, and drop more than 1.5 times flare_drop" with scenarios {
+  next_night = [seen(36h, 21.0)]
+  (reports, start) = each<(List<Text>, Text)>(
+    (flare_to(17.951) + next_night, called_flare),
+    (flare_to(17.95) + next_night, "A high: "),
+    (flare_to(17.95), called_flare),
+    (flare_to(19.0, 0.3) + next_night, "A high: "),
+  )
+  with_light(:hosted, reports, () => { expect verdicts()[0].starts_with(start) })
 }
 
 test "a fast camera's run is one image, unless same_image_seconds is below its cadence"
@@ -225,15 +433,143 @@ test "a fast camera's run is one image, unless same_image_seconds is below its c
   })
 }
 
-const plan_command = "in --plan in/instruments.csv"
+// ## Fading fast in two filters
 
-test "the example's plan" with scenarios {
+test "a light that fades fast in two filters is high, and the reason names them" with scenarios {
+  (more, filters) = each<(List<Text>, Text)>(
+    ([], "g and r"),
+    (fading_to(19.6, "i"), "g, i and r"),
+    ([seen(12h, 19.0, filter: "K"), seen(96h, 19.0, filter: "K")], "g and r"),
+    ([seen(12h, 19.0, filter: "z"), not_seen(36h, 21.0, "z")], "g and r"),
+  )
+  with_light(:hostless, fading_light() + more, () => {
+    expect verdicts() == [called_fast_in_two]
+    expect run_command("in").stdout.contains(
+      "    + fades 1.00 ± 0.10 mag/day in g\n    + fades fast in {filters}\n    next: take a spectrum\n"
+    )
+
+    entry = json.parse(run_command("in --json").stdout).at("candidates").item(0)
+    expect entry.at("reasons").item(4).at("effect").text() == "supports"
+    expect entry.at("reasons").item(4).at("detail").text() == "fades fast in {filters}"
+    expect entry.at("fading").at("filter").text() == "g"
+  })
+}
+
+test "fast_in_two_filters needs a fast fit in the second filter too" with scenarios {
+  second_telescope = [seen(13h, 19.04, filter: "g"), seen(37h, 20.04, filter: "g")]
+  (more, verdict) = each<(List<Text>, Text)>(
+    (fading_to(19.5, "r"), called_fast_in_two),
+    (fading_to(19.49, "r"), called_fast_in_one),
+    ([seen(12h, 19.0), not_seen(36h, 21.0)], called_fast_in_one),
+    (second_telescope.map(row => row.replace(",T,", ",U,")), called_fast_in_one),
+  )
+  with_light(:hostless, fading_to(20.0, "g") + more, () => { expect verdicts() == [verdict] })
+}
+
+test "a copy that renames its filter isn't a second fast filter" with scenarios {
+  (more, verdict) = each<(List<Text>, Text)>(
+    ([seen(36h, 20.0, filter: "R")], called_fast_in_one),
+    ([seen(36h, 20.0, filter: "R"), seen(60h, 21.0)], called_fast_in_one),
+    ([seen(36h + 10s, 20.005, filter: "R")], called_fast_in_one),
+    ([seen(36h, 20.006, filter: "R")], called_fast_in_two),
+    ([seen(36h + 11s, 20.0, filter: "R")], called_fast_in_two),
+  )
+  with_light(:hostless, fading_to(20.0, "r") + more + [seen(12h, 19.0, filter: "R")], () => {
+    expect verdicts() == [verdict]
+  })
+}
+
+test "a renamed copy is still named, if two other filters fade fast" with scenarios {
+  with_light(:hostless, fading_light() + fading_to(19.6, "R"), () => {
+    expect verdicts() == [called_fast_in_two]
+    expect run_command("in").stdout.contains("    + fades fast in R, g and r\n")
+  })
+}
+
+test "two fast filters count for nothing if a third is too fast" with scenarios {
+  flare = each(seen(13h, 21.0, filter: "u"), not_seen(37h, 30.0, "u"))
+  with_light(:hostless, fading_light() + [seen(12h, 19.0, filter: "u"), flare], () => {
+    expect verdicts()
+      == ["A low: fades_too_fast no_earlier_image no_known_host inside_region, next deep_image"]
+  })
+}
+
+test "two fast filters count only once the light has been seen twice" with scenarios {
+  seen_once = "A medium: seen_once {only_fading}, next repeat_image"
+  (minutes, verdict) =
+    each<(Int, Text)>((2000, seen_once), (1441, seen_once), (1440, called_fast_in_two))
+  with_light(:hostless, fading_light(), () => {
+    write_file("in/criteria.json", "\{\"repeat_minutes\": {minutes}}")
+    expect verdicts() == [verdict]
+  })
+}
+
+test "two fast filters don't make a light high until one detection is confirmed" with scenarios {
+  weak = [seen(12h, 20.2, 0.3, "g"), seen(36h, 22.2, 0.3, "g"), seen(36h, 22.0, 0.3)]
+  doubted = "A medium: unconfirmed {only_fading} fast_in_two_filters, next repeat_image"
+  (error, verdict) =
+    each<(F64, Text)>((0.3, doubted), (0.218, doubted), (0.217, called_fast_in_two))
+  with_light(:hostless, weak[..] + [seen(12h, 20.0, error)], () => {
+    expect verdicts() == [verdict]
+  })
+}
+
+test "two fast filters outweigh a glimpse before the event, but not a confirmed detection"
+    with scenarios {
+  (error, verdict) = each<(F64, Text)>(
+    (0.3, "A high: glimpsed_before_event no_known_host {fast_in_two}, next spectrum"),
+    (0.1, "A ruled_out: seen_before_event no_known_host {fast_in_two}, next nothing"),
+  )
+  with_light(:hostless, fading_light() + [seen(-24h, 21.0, error)], () => {
+    expect verdicts() == [verdict]
+  })
+}
+
+test "two fast filters outweigh a disputed host, but not a wrong distance" with scenarios {
+  with_light(:hostless, fading_light(), () => {
+    add_row("galaxies.csv", "{source("Far", 2.0)},400,3")
+    expect verdicts() == ["A low: wrong_distance no_earlier_image {fast_in_two}, next spectrum"]
+
+    add_row("galaxies.csv", "{source("Near", 10.0)},40,3")
+    expect verdicts() == ["A high: host_disputed no_earlier_image {fast_in_two}, next spectrum"]
+  })
+}
+
+// ## Too late to measure fading
+
+test "a light that's seen after the window gets a spectrum, and not a light curve" with scenarios {
+  (found, month) = ([360h, 361h], List.filled_by(29, night => (16 + night) * 24h))
+  (times, detail, next) = each<(List<Duration>, Text, Text)>(
+    (found, "too late to measure fading", "spectrum"),
+    (month + found, "too late to measure fading", "spectrum"),
+    ([335h, 337h], "too late to measure fading", "spectrum"),
+    ([335h, 336h, 337h], "too late to measure fading", "spectrum"),
+    ([335h, 336h], "too early or too uncertain to judge: ", "light_curve"),
+  )
+  with_light(:hostless, times.map(after => seen(after, 19.0)) + [early_limit()], () => {
+    rest = "no_known_host inside_region new_object"
+    expect verdicts() == ["A medium: fading_unknown {rest}, next {next}"]
+    expect run_command("in").stdout.contains("    ? {detail}")
+  })
+}
+
+test "a light that's seen only once, after the window, gets a repeat image" with scenarios {
+  with_light(:hostless, [early_limit(), seen(360h, 19.0)], () => {
+    rest = "fading_unknown no_known_host inside_region new_object"
+    expect verdicts() == ["A medium: seen_once {rest}, next repeat_image"]
+    expect run_command("in").stdout.contains("    ? too late to measure fading\n")
+  })
+}
+
+// ## Printing a plan
+
+test "the example's plan is printed as in test/example_plan.out" with scenarios {
   with_example(() => {
     expect run_command(plan_command) == CommandResult { stdout: expected_plan.utf8_lossy() }
   })
 }
 
-test "the example's plan as JSON" with scenarios {
+test "the example's plan is printed as JSON" with scenarios {
   with_example(() => {
     output = run_command("{plan_command} --json").stdout.replace(" ", "").replace("\n", "")
     expect output.starts_with(
@@ -267,6 +603,8 @@ test "any number of slots can be added up" with scenarios {
   })
 }
 
+// ## Refusing a list of instruments
+
 test "a bad list of instruments is named, and nothing is planned" with scenarios {
   (row, message) = each(
     ("B,radio,1,22,-90,90,0,360", "kind: must be one of the allowed values (spectrograph, camera)"),
@@ -284,7 +622,7 @@ test "a bad list of instruments is named, and nothing is planned" with scenarios
   })
 }
 
-test "a repeated instrument, and a list that's missing" with scenarios {
+test "a repeated instrument is refused, and so is a list that's missing" with scenarios {
   with_example(() => {
     for _ in 0..2 { add_row("instruments.csv", "Cam,camera,1,22,-90,90,0,360") }
     expect run_command(plan_command) == CommandResult {
@@ -298,67 +636,7 @@ test "a repeated instrument, and a list that's missing" with scenarios {
   })
 }
 
-// Replaces the example with an event at 30 to 50 Mpc, whose grid has these rows. It has the default
-// criteria, and no candidates yet.
-fn with_night(cells: Str, scene: fn()) {
-  with_example(() => {
-    write_event("\"{event_time}\"")
-    write_file("in/criteria.json", `{}`)
-    write_file("in/grid.csv", "ra,dec,probability\n{cells}\n")
-    write_file("in/candidates.csv", "name,ra,dec\n")
-    write_file("in/reports.csv", "candidate,telescope,time,filter,magnitude,error,limit\n")
-    scene()
-  })
-}
-
-// Whether a light is 10 arcseconds from a plausible host, or has no galaxy near it.
-type Setting = hosted | hostless
-
-// A night with one light, A, that's inside the region.
-fn with_light(setting: Setting, reports: [Text], scene: fn()) {
-  with_night("30.5,0.5,1", () => {
-    add_light("A", 30.5, 0.5, setting, reports)
-    scene()
-  })
-}
-
-fn add_reports(name: Str, reports: [Text]) {
-  for row in reports { add_row("reports.csv", name + row.trim_prefix("A")) }
-}
-
-fn add_light(name: Str, ra: F64, dec: F64, setting: Setting, reports: [Text]) {
-  add_row("candidates.csv", "{name},{ra},{dec}")
-  if setting == :hosted {
-    add_row("galaxies.csv", "G{name},{ra},{dec + 10.0 / 3600.0},40,3")
-  }
-
-  add_reports(name, reports)
-}
-
-fn medium_reports() -> List<Text> { [seen(12h, 19.0), seen(13h, 19.0)] }
-
-fn high_reports() -> List<Text> { medium_reports() + [early_limit()] }
-
-fn spectrograph(slots: Int, depth: F64 = 22.0) -> Text {
-  "Spec,spectrograph,{slots},{depth},-90,90,0,360"
-}
-
-fn camera(slots: Int, depth: F64 = 22.0) -> Text { "Cam,camera,{slots},{depth},-90,90,0,360" }
-
-// Each ranked candidate's name, and its instrument or why.
-fn planned_on(instruments: [Text]) -> Text {
-  write_file("in/instruments.csv", "name,kind,slots,depth,min_dec,max_dec,from_ra,to_ra\n")
-  for row in instruments { add_row("instruments.csv", row) }
-
-  var outcomes = List<Text>()
-  for at, entry in json.parse(run_command("{plan_command} --json").stdout).at("plan").items() {
-    (instrument, why) = (entry.at("instrument").opt_text(), entry.at("why").opt_text())
-    expect entry.at("rank").int() == at + 1 and (instrument is none) != (why is none)
-    outcomes.push("{entry.at("name").text()} {instrument else ""}{why else ""}")
-  }
-
-  outcomes.join(", ")
-}
+// ## Rank, and sharing out
 
 test "the best candidates get the slots of their kind" with scenarios {
   with_night("30.5,0.5,0.6\n31.5,0.5,0.3\n32.5,0.5,0.1", () => {
@@ -376,6 +654,18 @@ test "the best candidates get the slots of their kind" with scenarios {
   })
 }
 
+test "fading fast in two filters is one more + in the rank" with scenarios {
+  with_night("30.5,0.5,1", () => {
+    add_light("A", 30.2, 0.5, :hosted, high_reports())
+    add_light("B", 30.5, 0.5, :hostless, fading_light())
+    add_light("C", 30.8, 0.5, :hosted, fading_light())
+
+    expect run_command("in").stdout.contains("HIGH (3)\n")
+    expect planned_on([spectrograph(3)]) == "C Spec, A Spec, B Spec"
+    expect planned_on([spectrograph(2)]) == "C Spec, A Spec, B no_slot"
+  })
+}
+
 test "a candidate takes the first instrument that leaves room for the rest" with scenarios {
   pair: List<Text> = [
     "South,spectrograph,1,22,-90,10,0,360", "North,spectrograph,1,22,-10,90,0,360",
@@ -388,6 +678,19 @@ test "a candidate takes the first instrument that leaves room for the rest" with
     expect planned_on(pair) == "A North, B South"
   })
 }
+
+test "one light takes one slot, whatever it's called" with scenarios {
+  with_light(:hosted, high_reports(), () => {
+    add_row("candidates.csv", source("B", 1.0))
+    add_light("C", 30.8, 0.8, :hosted, high_reports())
+
+    expect planned_on([spectrograph(3)]) == "A Spec, B same_light, C Spec"
+    expect run_command(plan_command).stdout.starts_with("S1: 2 of 3 slots filled\n")
+    expect planned_on([spectrograph(0)]) == "A no_slot, B no_slot, C no_slot"
+  })
+}
+
+// ## What an instrument reaches
 
 test "an instrument has to be more than depth_margin past the latest detection" with scenarios {
   with_light(:hosted, high_reports(), () => {
@@ -408,17 +711,6 @@ test "a light that has vanished needs a deeper instrument than the image" with s
     each(("r", 21.0, "A too_faint"), ("r", 21.001, "A Spec"), ("g", 21.0, "A Spec"))
   with_light(:hosted, high_reports() + [not_seen(60h, 21.0, filter)], () => {
     expect planned_on([spectrograph(1, depth)]) == outcome
-  })
-}
-
-test "one light takes one slot, whatever it's called" with scenarios {
-  with_light(:hosted, high_reports(), () => {
-    add_row("candidates.csv", source("B", 1.0))
-    add_light("C", 30.8, 0.8, :hosted, high_reports())
-
-    expect planned_on([spectrograph(3)]) == "A Spec, B same_light, C Spec"
-    expect run_command(plan_command).stdout.starts_with("S1: 2 of 3 slots filled\n")
-    expect planned_on([spectrograph(0)]) == "A no_slot, B no_slot, C no_slot"
   })
 }
 
@@ -445,262 +737,5 @@ test "an instrument's sky can run through right ascension 0" with scenarios {
 
     expect planned_on(["Spec,spectrograph,4,22,-90,90,350,10"])
       == "A Spec, B Spec, C Spec, D no_instrument"
-  })
-}
-
-fn fading_to(magnitude: F64, filter: Str) -> List<Text> {
-  [seen(12h, 19.0, filter: filter), seen(36h, magnitude, filter: filter)]
-}
-
-fn fading_light() -> List<Text> { fading_to(20.0, "g") + fading_to(19.6, "r") }
-
-const only_fading = "no_earlier_image no_known_host inside_region fades_fast"
-const called_fast_in_two = "A high: {only_fading} fast_in_two_filters, next spectrum"
-const called_fast_in_one = "A medium: {only_fading}, next archive_search"
-
-test "a light that fades fast in two filters is high, and the reason names them" with scenarios {
-  (more, filters) = each<(List<Text>, Text)>(
-    ([], "g and r"),
-    (fading_to(19.6, "i"), "g, i and r"),
-    ([seen(12h, 19.0, filter: "K"), seen(96h, 19.0, filter: "K")], "g and r"),
-    ([seen(12h, 19.0, filter: "z"), not_seen(36h, 21.0, "z")], "g and r"),
-  )
-  with_light(:hostless, fading_light() + more, () => {
-    expect verdicts() == [called_fast_in_two]
-    expect run_command("in").stdout.contains(
-      "    + fades 1.00 ± 0.10 mag/day in g\n    + fades fast in {filters}\n    next: take a spectrum\n"
-    )
-
-    entry = json.parse(run_command("in --json").stdout).at("candidates").item(0)
-    expect entry.at("reasons").item(4).at("effect").text() == "supports"
-    expect entry.at("reasons").item(4).at("detail").text() == "fades fast in {filters}"
-    expect entry.at("fading").at("filter").text() == "g"
-  })
-}
-
-test "the second filter needs a fast fit of its own" with scenarios {
-  second_telescope = [seen(13h, 19.04, filter: "g"), seen(37h, 20.04, filter: "g")]
-  (more, verdict) = each<(List<Text>, Text)>(
-    (fading_to(19.5, "r"), called_fast_in_two),
-    (fading_to(19.49, "r"), called_fast_in_one),
-    ([seen(12h, 19.0), not_seen(36h, 21.0)], called_fast_in_one),
-    (second_telescope.map(row => row.replace(",T,", ",U,")), called_fast_in_one),
-  )
-  with_light(:hostless, fading_to(20.0, "g") + more, () => { expect verdicts() == [verdict] })
-}
-
-test "two fast filters count for nothing if a third is too fast" with scenarios {
-  flare = each(seen(13h, 21.0, filter: "u"), not_seen(37h, 30.0, "u"))
-  with_light(:hostless, fading_light() + [seen(12h, 19.0, filter: "u"), flare], () => {
-    expect verdicts()
-      == ["A low: fades_too_fast no_earlier_image no_known_host inside_region, next deep_image"]
-  })
-}
-
-test "two fast filters count only once the light has been seen twice" with scenarios {
-  seen_once = "A medium: seen_once {only_fading}, next repeat_image"
-  (minutes, verdict) =
-    each<(Int, Text)>((2000, seen_once), (1441, seen_once), (1440, called_fast_in_two))
-  with_light(:hostless, fading_light(), () => {
-    write_file("in/criteria.json", "\{\"repeat_minutes\": {minutes}}")
-    expect verdicts() == [verdict]
-  })
-}
-
-test "fading fast in two filters is one more + in the rank" with scenarios {
-  with_night("30.5,0.5,1", () => {
-    add_light("A", 30.2, 0.5, :hosted, high_reports())
-    add_light("B", 30.5, 0.5, :hostless, fading_light())
-    add_light("C", 30.8, 0.5, :hosted, fading_light())
-
-    expect run_command("in").stdout.contains("HIGH (3)\n")
-    expect planned_on([spectrograph(3)]) == "C Spec, A Spec, B Spec"
-    expect planned_on([spectrograph(2)]) == "C Spec, A Spec, B no_slot"
-  })
-}
-
-const fast_in_two = "inside_region fades_fast fast_in_two_filters"
-
-test "two fast filters outweigh a glimpse before the event, but not a confirmed detection"
-    with scenarios {
-  (error, verdict) = each<(F64, Text)>(
-    (0.3, "A high: glimpsed_before_event no_known_host {fast_in_two}, next spectrum"),
-    (0.1, "A ruled_out: seen_before_event no_known_host {fast_in_two}, next nothing"),
-  )
-  with_light(:hostless, fading_light() + [seen(-24h, 21.0, error)], () => {
-    expect verdicts() == [verdict]
-  })
-}
-
-test "two fast filters outweigh a disputed host, but not a wrong distance" with scenarios {
-  with_light(:hostless, fading_light(), () => {
-    add_row("galaxies.csv", "{source("Far", 2.0)},400,3")
-    expect verdicts() == ["A low: wrong_distance no_earlier_image {fast_in_two}, next spectrum"]
-
-    add_row("galaxies.csv", "{source("Near", 10.0)},40,3")
-    expect verdicts() == ["A high: host_disputed no_earlier_image {fast_in_two}, next spectrum"]
-  })
-}
-
-test "two fast filters don't make a light high until one detection is confirmed" with scenarios {
-  weak = [seen(12h, 20.2, 0.3, "g"), seen(36h, 22.2, 0.3, "g"), seen(36h, 22.0, 0.3)]
-  doubted = "A medium: unconfirmed {only_fading} fast_in_two_filters, next repeat_image"
-  (error, verdict) =
-    each<(F64, Text)>((0.3, doubted), (0.218, doubted), (0.217, called_fast_in_two))
-  with_light(:hostless, weak[..] + [seen(12h, 20.0, error)], () => {
-    expect verdicts() == [verdict]
-  })
-}
-
-// The first candidate's band and first finding, as in "A low: fades_slowly".
-fn headline() -> Text { verdicts()[0].words().list()[..3].join(" ") }
-
-test "a weak detection that's then missed doesn't sink a counterpart" with scenarios {
-  rest = "inside_region plausible_host new_object"
-  (error, verdict) = each<(F64, Text)>(
-    (0.35, "A high: {rest} fades_fast fast_in_two_filters, next spectrum"),
-    (0.2, "A low: fades_too_fast {rest}, next deep_image"),
-  )
-  blip = [early_limit(), seen(36h, 21.0, error, "u"), not_seen(37h, 22.0, "u")]
-  with_light(:hosted, fading_light() + blip, () => { expect verdicts() == [verdict] })
-}
-
-test "a weak detection that's then missed doesn't lift a supernova" with scenarios {
-  steady = List.filled_by(13, night => seen(12h + night * 24h, 19.0))
-  blip = [early_limit(), seen(12h, 21.0, 0.35, "u"), not_seen(36h, 22.0, "u")]
-  with_light(:hosted, steady + blip, () => { expect headline() == "A low: fades_slowly" })
-}
-
-test "only a confirmed detection shows that a vanished light came back" with scenarios {
-  flare = [early_limit(), seen(12h, 17.0), seen(12h + 18m, 17.1), not_seen(13h, 22.0)]
-  (error, verdict) = each((0.35, "A low: fades_too_fast"), (0.2, "A high: fading_unknown"))
-  with_light(:hosted, flare[..] + [seen(36h, 22.0, error, "i")], () => {
-    expect headline() == verdict
-  })
-}
-
-test "a weak detection that spoils a fit doesn't let a limit overrule it" with scenarios {
-  reports = fading_to(20.0, "r") + [early_limit(), not_seen(37h, 22.0)]
-  stray = each(seen(30h, 22.5, 0.35), seen(60h, 19.0, 0.35))
-  with_light(:hosted, reports + [stray], () => { expect verdicts() == [called_new] })
-}
-
-fn flare_to(magnitude: F64, error: F64 = 0.05) -> List<Text> {
-  [early_limit(), seen(12h, 17.0), seen(12h + 30m, magnitude, error)]
-}
-
-const called_flare =
-  "A low: fades_too_fast inside_region plausible_host new_object, next deep_image"
-
-test "a flare stays low when it's measured the next night" with scenarios {
-  with_light(:hosted, flare_to(18.0) + [seen(36h, 21.0)], () => {
-    expect verdicts() == [called_flare]
-    expect run_command("in").stdout
-      .contains("    - too fast for a counterpart: fades 48.00 ± 4.80 mag/day in r\n")
-
-    fading = json.parse(run_command("in --json").stdout).at("candidates").item(0).at("fading")
-    expect fading.at("pace").text() == "too_fast" and fading.at("mag_per_day").float() == 48.0
-
-    write_file("in/criteria.json", `{"flare_drop": 0.6}`)
-    expect headline().starts_with("A high: ")
-  })
-}
-
-test "a pair has to be confirmed, and drop more than 1.5 times flare_drop" with scenarios {
-  next_night = [seen(36h, 21.0)]
-  (reports, start) = each<(List<Text>, Text)>(
-    (flare_to(17.951) + next_night, called_flare),
-    (flare_to(17.95) + next_night, "A high: "),
-    (flare_to(17.95), called_flare),
-    (flare_to(19.0, 0.3) + next_night, "A high: "),
-  )
-  with_light(:hosted, reports, () => { expect verdicts()[0].starts_with(start) })
-}
-
-test "a flare stays low when it's measured better on the same night" with scenarios {
-  reports = each<List<Text>>(
-    [seen(12h, 17.0), seen(12h + 15m, 19.0), seen(13h, 20.0)],
-    [seen(100h, 21.0), seen(101h, 17.0), seen(101h + 30m, 19.0), seen(102h, 20.8)],
-  )
-  with_light(:hosted, reports + [early_limit()], () => { expect verdicts() == [called_flare] })
-}
-
-// It fades fast in two filters from day 10, and an image from day 9 has this depth.
-fn late_light(depth: F64 = 22.0) -> List<Text> {
-  red = [seen(240h, 19.0), seen(264h, 20.0)]
-  red[..] + [seen(240h, 19.2, filter: "g"), seen(264h, 20.4, filter: "g"), not_seen(216h, depth)]
-}
-
-test "a weak detection before the event doesn't excuse a late light" with scenarios {
-  rest = "glimpsed_before_event no_known_host {fast_in_two}, next spectrum"
-  (depth, verdict) =
-    each<(F64, Text)>((22.0, "A low: appeared_late {rest}"), (19.5, "A high: {rest}"))
-  with_light(:hostless, late_light(depth) + [seen(-24h, 21.0, 0.3)], () => {
-    expect verdicts() == [verdict]
-    expect run_command("in").stdout
-      .contains("    ! perhaps seen at 21.00 ± 0.30 in r (T, 24.0 hours before the event)\n")
-  })
-}
-
-test "nor does one after the event, though a confirmed one does" with scenarios {
-  rest = "no_known_host {fast_in_two}, next spectrum"
-  (error, verdict) = each<(F64, Text)>(
-    (0.35, "A low: appeared_late {rest}"),
-    (0.2, "A high: no_earlier_image {rest}"),
-  )
-  with_light(:hostless, late_light() + [seen(12h, 21.0, error, "i")], () => {
-    expect verdicts() == [verdict]
-  })
-}
-
-test "a light with only weak detections can still be late" with scenarios {
-  with_light(
-    :hostless,
-    [not_seen(216h, 22.0), seen(240h, 21.0, 0.3), seen(264h, 21.0, 0.3)],
-    () => { expect headline() == "A low: appeared_late" },
-  )
-}
-
-test "a copy that renames its filter isn't a second fast filter" with scenarios {
-  (more, verdict) = each<(List<Text>, Text)>(
-    ([seen(36h, 20.0, filter: "R")], called_fast_in_one),
-    ([seen(36h, 20.0, filter: "R"), seen(60h, 21.0)], called_fast_in_one),
-    ([seen(36h + 10s, 20.005, filter: "R")], called_fast_in_one),
-    ([seen(36h, 20.006, filter: "R")], called_fast_in_two),
-    ([seen(36h + 11s, 20.0, filter: "R")], called_fast_in_two),
-  )
-  with_light(:hostless, fading_to(20.0, "r") + more + [seen(12h, 19.0, filter: "R")], () => {
-    expect verdicts() == [verdict]
-  })
-}
-
-test "a renamed copy is still named, if two other filters fade fast" with scenarios {
-  with_light(:hostless, fading_light() + fading_to(19.6, "R"), () => {
-    expect verdicts() == [called_fast_in_two]
-    expect run_command("in").stdout.contains("    + fades fast in R, g and r\n")
-  })
-}
-
-test "a light that's seen after the window gets a spectrum, and not a light curve" with scenarios {
-  (found, month) = ([360h, 361h], List.filled_by(29, night => (16 + night) * 24h))
-  (times, detail, next) = each<(List<Duration>, Text, Text)>(
-    (found, "too late to measure fading", "spectrum"),
-    (month + found, "too late to measure fading", "spectrum"),
-    ([335h, 337h], "too late to measure fading", "spectrum"),
-    ([335h, 336h, 337h], "too late to measure fading", "spectrum"),
-    ([335h, 336h], "too early or too uncertain to judge: ", "light_curve"),
-  )
-  with_light(:hostless, times.map(after => seen(after, 19.0)) + [early_limit()], () => {
-    rest = "no_known_host inside_region new_object"
-    expect verdicts() == ["A medium: fading_unknown {rest}, next {next}"]
-    expect run_command("in").stdout.contains("    ? {detail}")
-  })
-}
-
-test "one that's only been seen once still gets a repeat image" with scenarios {
-  with_light(:hostless, [early_limit(), seen(360h, 19.0)], () => {
-    rest = "fading_unknown no_known_host inside_region new_object"
-    expect verdicts() == ["A medium: seen_once {rest}, next repeat_image"]
-    expect run_command("in").stdout.contains("    ? too late to measure fading\n")
   })
 }
