@@ -1,7 +1,7 @@
 import random
 import ./flares { overall_fading }
 import ./photometry { Magnitudes, Report }
-import ./samples { event_time, not_seen, relayed, seen }
+import ./samples { Brightness, Threshold, event_time, not_seen, relayed, seen, thousandths }
 
 fn fading(reports: [Report], criteria: Criteria = Criteria {}) -> Fading? {
   most_telling(fading_by_filter(LightCurve(reports, event_time, criteria), criteria))
@@ -159,8 +159,6 @@ test "of 1,000 noisy kilonovae on their first night, none is too fast" {
   expect too_fast == 0
 }
 
-fn thousandths(count: Int) -> Magnitudes { Magnitudes(0.001) * count }
-
 // Exposures this far apart are separate images, on one night.
 type GapSeconds = Int where 11 <= it <= 3600
 
@@ -186,9 +184,6 @@ test "with flare_drop at 0, the rate alone decides" (scatter: Scatter, gap: GapS
   some(:fitted(slope)) = estimated?.estimate else panic("two detections give a fit")
   expect (estimated?.pace == :too_fast) == ((slope.value - 2.0 * slope.error).round_to(9) > 5.0)
 }
-
-type Threshold = Int where 1 <= it <= 5000
-type Brightness = Int where 12_000 <= it <= 24_000
 
 test "a flare's least drop has to be more than flare_drop, to the thousandth" (
   threshold: Threshold,

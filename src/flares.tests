@@ -1,7 +1,4 @@
-import ./photometry { Magnitudes }
-import ./samples { event_time, seen }
-
-fn thousandths(count: Int) -> Magnitudes { Magnitudes(0.001) * count }
+import ./samples { Brightness, Threshold, event_time, seen, thousandths }
 
 // Whether a drop between two detections shows a flare. Each has an error of 0.05.
 fn is_flare(start: Duration, peak: Int, gap: Duration, drop: Int, criteria: Criteria) -> Bool {
@@ -9,8 +6,6 @@ fn is_flare(start: Duration, peak: Int, gap: Duration, drop: Int, criteria: Crit
   flare_in("r", LightCurve(pair, event_time, criteria), criteria) is not none
 }
 
-type Threshold = Int where 1 <= it <= 5000
-type Brightness = Int where 12_000 <= it <= 24_000
 type Hour = Int where 0 <= it <= 300
 
 test "a pair's least drop and rate are judged to the thousandth" (

@@ -5,10 +5,16 @@ import ./criteria { Criteria }
 import ./evidence { Evidence }
 import ./grading { Band, Grade }
 import ./light_curve { LightCurve }
-import ./photometry { Image, Magnitude, MagnitudeGap, Report }
+import ./photometry { Image, Magnitude, MagnitudeGap, Magnitudes, Report }
 import ./sky { Position }
 
 pub const event_time = Moment.from_seconds(1_800_000_000)
+
+// Generated tests draw these in thousandths of a magnitude, or of a magnitude a day.
+pub type Threshold = Int where 1 <= it <= 5000
+pub type Brightness = Int where 12_000 <= it <= 24_000
+
+pub fn thousandths(count: Int) -> Magnitudes { Magnitudes(0.001) * count }
 
 fn image(after: Duration, filter: Str) -> Image {
   Image { filter, time: event_time + after, telescope: "T" }
