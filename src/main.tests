@@ -25,8 +25,8 @@ fn add_row(file: Str, row: Str) {
 
 const event_time = "2027-01-05T12:00:00Z"
 
-fn write_event(written_time: Str) {
-  fields = `"name": "S1", "near_mpc": 30, "far_mpc": 50, "grid_step_deg": 1`
+fn write_event(written_time: Str, grid_step: F64 = 1.0) {
+  fields = `"name": "S1", "near_mpc": 30, "far_mpc": 50, "grid_step_deg": ` + "{grid_step}"
   write_file("in/event.json", "\{{fields}, \"time\": {written_time}}")
 }
 
@@ -100,6 +100,10 @@ fn flare_to(magnitude: F64, error: F64 = 0.05) -> List<Text> {
   [early_limit(), seen(12h, 17.0), seen(12h + 30m, magnitude, error)]
 }
 
+fn vanished_flare() -> List<Text> {
+  [early_limit(), seen(12h, 17.0), seen(12h + 18m, 17.1), not_seen(13h, 22.0)]
+}
+
 // It fades fast in two filters from day 10, and an image from day 9 has this depth.
 fn late_light(depth: F64 = 22.0) -> List<Text> {
   red = [seen(240h, 19.0), seen(264h, 20.0)]
@@ -120,6 +124,12 @@ fn verdicts() -> List<Text> {
 
 // The first candidate's band and first finding, as in "A low: fades_slowly".
 fn headline() -> Text { verdicts()[0].words().list()[..3].join(" ") }
+
+// The wording of the first candidate's reasons, most decisive first.
+fn details() -> List<Text> {
+  entry = json.parse(run_command("in --json").stdout).at("candidates").item(0)
+  entry.at("reasons").items().map(reason => Text(reason.at("detail").text()))
+}
 
 const called_new = "A high: fading_unknown inside_region plausible_host new_object, next spectrum"
 
@@ -250,6 +260,29 @@ test "a time that isn't a real MJD is refused, in a report or as the event's" wi
   })
 }
 
+test "an MJD with an exponent is refused, though a magnitude may have one" with scenarios {
+  with_light(:hostless, ["A,T,6.14111e4,r,19.0,0.05,"], () => {
+    message = "reports.csv: time: must be a number with all of its digits, on line 2"
+    expect run_command("in") == CommandResult { exit_code: 1, stderr: "vet: {message}\n" }
+  })
+
+  with_light(:hostless, ["A,T,61411.1,r,1.9e1,0.05,"], () => {
+    expect details()[0]
+      == "seen on one occasion only, at 19.00 ± 0.05 in r (T, 14.4 hours after the event)"
+  })
+}
+
+test "a grid_step_deg that's too fine is accepted, and leaves a light off the grid" with scenarios {
+  with_night("30.5,0.5,1", () => {
+    add_light("A", 30.2, 0.5, :hostless, fading_to(20.0, "r") + [early_limit()])
+    expect headline().starts_with("A high: ")
+
+    write_event("\"{event_time}\"", grid_step: 0.2)
+    expect headline() == "A low: outside_region"
+    expect details()[0] == "the grid gives its position no probability"
+  })
+}
+
 // ## Ruling out
 
 test "the oldest MJD, or a date of any age, still rules a light out" with scenarios {
@@ -292,6 +325,16 @@ test "an unconfirmed light outside the region gets a repeat image" with scenario
     rest = "fading_unknown plausible_host new_object"
     expect verdicts() == ["A low: outside_region unconfirmed {rest}, next repeat_image"]
     expect run_command("in").stdout.contains("    ! no detection since the event is confirmed\n")
+  })
+}
+
+test "a detection with a mistyped year counts as a second sighting" with scenarios {
+  with_light(:hosted, [early_limit(), seen(12h, 19.0)], () => {
+    rest = "fading_unknown inside_region plausible_host new_object"
+    expect verdicts() == ["A medium: seen_once {rest}, next repeat_image"]
+
+    add_row("reports.csv", "A,T,2072-01-06T00:00:00Z,r,19.0,0.05,")
+    expect verdicts() == [called_new] and details()[0] == "too late to measure fading"
   })
 }
 
@@ -354,6 +397,18 @@ test "a light with only weak detections can still be late" with scenarios {
   )
 }
 
+test "a late light that was glimpsed twice cites the more precise glimpse" with scenarios {
+  glimpses = [seen(-48h, 21.5, 0.25), seen(-24h, 21.0, 0.3)]
+  late = [not_seen(216h, 22.0), seen(240h, 19.0), seen(241h, 19.0)]
+  with_light(:hostless, glimpses[..] + late, () => {
+    expect headline() == "A low: appeared_late"
+    expect details()[..2] == [
+      "appeared too late: absent down to 22.00 in r (T, 9.0 days after the event)",
+      "perhaps seen at 21.50 ± 0.25 in r (T, 2.0 days before the event)",
+    ]
+  })
+}
+
 // ## Vanishing
 
 test "a weak detection that's then missed doesn't sink a counterpart" with scenarios {
@@ -373,9 +428,8 @@ test "a weak detection that's then missed doesn't lift a supernova" with scenari
 }
 
 test "only a confirmed detection shows that a vanished light came back" with scenarios {
-  flare = [early_limit(), seen(12h, 17.0), seen(12h + 18m, 17.1), not_seen(13h, 22.0)]
   (error, verdict) = each((0.35, "A low: fades_too_fast"), (0.2, "A high: fading_unknown"))
-  with_light(:hosted, flare[..] + [seen(36h, 22.0, error, "i")], () => {
+  with_light(:hosted, vanished_flare() + [seen(36h, 22.0, error, "i")], () => {
     expect headline() == verdict
   })
 }
@@ -384,6 +438,17 @@ test "a weak detection that spoils a fit doesn't let a limit overrule it" with s
   reports = fading_to(20.0, "r") + [early_limit(), not_seen(37h, 22.0)]
   stray = each(seen(30h, 22.5, 0.35), seen(60h, 19.0, 0.35))
   with_light(:hosted, reports + [stray], () => { expect verdicts() == [called_new] })
+}
+
+test "a weak detection can give a vanished light a fast fit, which no limit overrules"
+    with scenarios {
+  with_light(:hosted, vanished_flare(), () => {
+    expect verdicts() == [called_flare]
+
+    add_reports("A", [seen(36h, 22.0, 0.35)])
+    expect headline().starts_with("A high: ")
+    expect details().has("fades 4.99 ± 0.36 mag/day in r")
+  })
 }
 
 // ## Flares
@@ -419,6 +484,28 @@ test "a flare's pair has to be confirmed, and drop more than 1.5 times flare_dro
     (flare_to(19.0, 0.3) + next_night, "A high: "),
   )
   with_light(:hosted, reports, () => { expect verdicts()[0].starts_with(start) })
+}
+
+test "of flares in two filters, the reason gives the filter that was seen first" with scenarios {
+  flares = [(12h, "r"), (14h, "g")].flat_map(((start, filter)) => {
+    [(0h, 17.0), (30m, 18.0), (24h, 21.0)].map(
+      ((delay, magnitude)) => seen(start + delay, magnitude, filter: filter)
+    )
+  })
+
+  (earlier, cited) = each<(List<Text>, Text)>(([], "r"), ([seen(6h, 21.0, filter: "g")], "g"))
+  with_light(:hostless, flares + earlier, () => {
+    expect headline() == "A low: fades_too_fast"
+    expect details()[0] == "too fast for a counterpart: fades 48.00 ± 4.80 mag/day in {cited}"
+  })
+}
+
+test "of a flare's pairs, the reason gives the shortest that ends earliest" with scenarios {
+  flare = [seen(12h, 17.0), seen(12h + 15m, 17.0), seen(12h + 30m, 18.0), seen(12h + 45m, 19.5)]
+  with_light(:hostless, flare[..] + [seen(36h, 21.0)], () => {
+    expect headline() == "A low: fades_too_fast"
+    expect details()[0] == "too fast for a counterpart: fades 96.00 ± 9.60 mag/day in r"
+  })
 }
 
 test "a fast camera's run is one image, unless same_image_seconds is below its cadence"
@@ -558,6 +645,27 @@ test "a light that's seen only once, after the window, gets a repeat image" with
     rest = "fading_unknown no_known_host inside_region new_object"
     expect verdicts() == ["A medium: seen_once {rest}, next repeat_image"]
     expect run_command("in").stdout.contains("    ? too late to measure fading\n")
+  })
+}
+
+test "only a counted detection after the window makes it too late to measure fading"
+    with scenarios {
+  too_early = "too early or too uncertain to judge: fades 0.00 ± 2.40 mag/day in r"
+  (last, detail, next, outcome) = each(
+    (seen(337h, 21.0, 0.362), "too late to measure fading", "spectrum", "A Spec"),
+    (seen(337h, 21.0, 0.363), too_early, "light_curve", "A Cam"),
+    // The camera is no deeper than the image that the light vanished from.
+    (not_seen(337h, 22.0), too_early, "light_curve", "A too_faint"),
+  )
+  with_light(:hostless, [early_limit(), seen(335h, 19.0), seen(336h, 19.0), last], () => {
+    rest = "no_known_host inside_region new_object"
+    expect verdicts() == ["A medium: fading_unknown {rest}, next {next}"]
+    expect details()[0] == detail
+    expect planned_on([spectrograph(1), camera(1)]) == outcome
+
+    fit = json.parse(run_command("in --json").stdout).at("candidates").item(0).at("fading")
+    expect fit.at("pace").text() == "unclear"
+    expect fit.at("mag_per_day").float() == 0.0 and fit.at("error").float() == 2.4
   })
 }
 
