@@ -6,7 +6,7 @@ import ./filters { are_at_least_two, has_separate_filters }
 import ./grading { Band, Finding, Grade, Reason, grade }
 import ./history { History }
 import ./hosts { Host, Hosting, Overlap }
-import ./light_curve { LightCurve }
+import ./light_curve { LightCurve, is_confirmed }
 import ./photometry { Detection, Image, Limit }
 
 pub data Evidence {
@@ -103,7 +103,7 @@ pub fn Evidence.grade(self, criteria: Criteria) -> Grade {
   claim not result.reasons.is_empty()
   claim (result.next is none) == (result.band == :ruled_out)
 
-  grade(@reasons(criteria), is_past_window(@curve, criteria))
+  grade(@reasons(criteria), @curve.is_past_window(criteria))
 }
 
 fn Evidence.reasons(self, criteria: Criteria) -> List<Reason> {
@@ -188,7 +188,7 @@ fn hosting_reason(hosting: Hosting) -> Reason {
 }
 
 fn fading_reason(estimated: Fading?, curve: LightCurve, criteria: Criteria) -> Reason {
-  if estimated?.pace is none | some(:unclear) and is_past_window(curve, criteria) {
+  if estimated?.pace is none | some(:unclear) and curve.is_past_window(criteria) {
     return because(:fading_unknown, "too late to measure fading")
   }
 
@@ -230,7 +230,7 @@ fn sightings_reason(curve: LightCurve, criteria: Criteria) -> Reason? {
     )
   }
 
-  if curve.since_event.any(detection => detection.error <= criteria.confirmed_error) { return none }
+  if curve.since_event.any(detection => is_confirmed(detection, criteria)) { return none }
 
   because(:unconfirmed, "no detection since the event is confirmed")
 }
@@ -243,12 +243,6 @@ fn is_repeated(curve: LightCurve, criteria: Criteria) -> Bool {
   curve.since_event[1..].any(later => {
     later.image.time - first.image.time >= criteria.repeat_minutes * 1m
   })
-}
-
-// The light has been seen after the window, so no new report could be used for its fading.
-fn is_past_window(curve: LightCurve, criteria: Criteria) -> Bool {
-  window_end = curve.event_time + criteria.fade_window_days * 24h
-  curve.since_event.any(detection => detection.image.time > window_end)
 }
 
 // As in "g, i and r".

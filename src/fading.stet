@@ -2,7 +2,7 @@
 // for an object that's brightening.
 
 import ./criteria { Criteria }
-import ./light_curve { LightCurve }
+import ./light_curve { LightCurve, is_confirmed, only_confirmed }
 import ./line_fit { Point, Slope, fit_slope }
 import ./photometry { Detection, Limit, is_within_reach }
 import ./rounding { without_float_error }
@@ -80,7 +80,7 @@ pub fn fading_by_filter(curve: LightCurve, criteria: Criteria) -> List<Fading> {
     shows_fast_fit(result, filter) == has_fast_fit(filter, curve, criteria)
   }
 
-  filters = Set.of(curve.since_event.map(detection => detection.image.filter)).keys()
+  filters = curve.filters()
   var fadings = List<Fading>()
   for at, filter in filters {
     invariant fadings.all_distinct(fading => fading.filter)
@@ -125,18 +125,14 @@ fn fading_in(filter: Str, curve: LightCurve, criteria: Criteria) -> Fading? {
   claim has_fast_fit(filter, curve, criteria)
     == (result is some(fading) and fading.pace == :fast and fading.estimate is :fitted(_))
 
-  window_end = curve.event_time + criteria.fade_window_days * 24h
-  detections = curve.since_event.filter(detection => {
-    detection.image.filter == filter and detection.image.time <= window_end
-  })
-
+  detections = curve.in_window(filter, criteria)
   measured = measured_fading(detections, curve.event_time, criteria)
   if measured is some(fading) and fading.pace != :unclear { return measured }
 
   // A weak detection may be noise, so it can't show that a light was there to vanish.
-  confirmed = detections.filter(detection => detection.error <= criteria.confirmed_error)
+  confirmed = only_confirmed(detections, criteria)
   last = confirmed.last() else return measured
-  vanished = vanishing(last, window_end, curve, criteria) else return measured
+  vanished = vanishing(last, curve, criteria) else return measured
   if vanished.pace == :unclear { return measured else vanished }
 
   // Nor can it let a limit overrule the confirmed detections, by spoiling their fit.
@@ -196,12 +192,8 @@ pub fn exceeds_drop(slope: Slope, threshold: F64, criteria: Criteria) -> Bool {
 
 // The least that an object must have faded, if a deep image missed it after `last`, which is its
 // last confirmed detection in that filter.
-fn vanishing(
-  last: Detection,
-  window_end: Moment,
-  curve: LightCurve,
-  criteria: Criteria,
-) -> Fading? {
+fn vanishing(last: Detection, curve: LightCurve, criteria: Criteria) -> Fading? {
+  window_end = curve.window_end(criteria)
   later = curve.limits.filter(limit => {
     limit.image.filter == last.image.filter
       and last.image.time < limit.image.time <= window_end
@@ -209,7 +201,7 @@ fn vanishing(
   })
 
   latest = curve.since_event.last_where(detection => {
-    detection.image.time <= window_end and detection.error <= criteria.confirmed_error
+    detection.image.time <= window_end and is_confirmed(detection, criteria)
   }) else panic("`last` is confirmed, and in the window")
 
   // The highest rate may be from an image that's doubted, so the most telling pace comes first.

@@ -48,7 +48,7 @@ pub fn are_at_least_two(names: [Text], curve: LightCurve, criteria: Criteria) ->
 
   by_filter =
     names.map(name => curve.since_event.filter(detection => detection.image.filter == name))
-  window_end = curve.event_time + criteria.fade_window_days * 24h
+  window_end = curve.window_end(criteria)
   prove every i in 0..names.size {
     every j in 0..names.size {
       is_copied_from(names[i], names[j], curve, criteria)

@@ -3,7 +3,7 @@
 
 import ./criteria { Criteria }
 import ./fading { Fading, days, exceeds_drop, measured_fading, most_telling }
-import ./light_curve { LightCurve }
+import ./light_curve { LightCurve, only_confirmed }
 import ./photometry { Detection }
 
 // A light has many pairs, so each needs this many times `flare_drop`.
@@ -44,7 +44,7 @@ pub fn overall_fading(fadings: [Fading], curve: LightCurve, criteria: Criteria) 
   best = most_telling(fadings)
   if best?.pace == :too_fast { return best }
 
-  for filter in Set.of(curve.since_event.map(detection => detection.image.filter)).keys() {
+  for filter in curve.filters() {
     if flare_in(filter, curve, criteria) is some(flare) { return flare }
   }
 
@@ -56,13 +56,7 @@ fn flare_in(filter: Str, curve: LightCurve, criteria: Criteria) -> Fading? {
   claim if result is some(flare) { is_fitted_flare(flare, criteria) }
   claim if has_flare_pair_in(filter, curve, criteria) { result is not none }
 
-  window_end = curve.event_time + criteria.fade_window_days * 24h
-  confirmed = curve.since_event.filter(detection => {
-    detection.image.filter == filter
-      and detection.image.time <= window_end
-      and detection.error <= criteria.confirmed_error
-  })
-
+  confirmed = only_confirmed(curve.in_window(filter, criteria), criteria)
   first_flare(confirmed, curve.event_time, criteria)
 }
 

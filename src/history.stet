@@ -1,7 +1,7 @@
 // Whether an object was there before the event, or turned up too long after it.
 
 import ./criteria { Criteria }
-import ./light_curve { LightCurve }
+import ./light_curve { LightCurve, is_confirmed, only_confirmed }
 import ./photometry { Detection, Limit, is_within_reach }
 
 pub type History =
@@ -102,7 +102,7 @@ pub fn history_of(curve: LightCurve, criteria: Criteria) -> History {
   claim result.excuses_no_lateness(curve, criteria)
 
   glimpse = curve.before_event.min_by(detection => detection.error)
-  if glimpse is some(best) and best.error <= criteria.confirmed_error { return :present(best) }
+  if glimpse is some(best) and is_confirmed(best, criteria) { return :present(best) }
 
   history: History = if glimpse is some(best) {
     :glimpsed(best)
@@ -147,7 +147,7 @@ fn late_by_confirmed(curve: LightCurve, criteria: Criteria) -> Limit? {
     not is_late_when_confirmed(curve, criteria)
   }
 
-  confirmed = curve.since_event.filter(detection => detection.error <= criteria.confirmed_error)
+  confirmed = only_confirmed(curve.since_event, criteria)
   discovery = try confirmed.first()
   latest_peak = curve.event_time + criteria.peak_hours * 1h
   curve.limits.last_where(limit => {

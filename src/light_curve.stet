@@ -1,4 +1,5 @@
-// One object's reports, sorted out around the time of the event.
+// One object's reports, sorted out around the time of the event. The code asks here whether a
+// detection is confirmed, and when the window ends. Claims spell both out, so that they check it.
 
 part proofs/light_curve
 
@@ -156,6 +157,38 @@ pub fn LightCurve.new(reports: [Report], event_time: Moment, criteria: Criteria)
     since_event,
     limits,
   }
+}
+
+// Any other detection that's counted is weak, and may be noise.
+pub fn is_confirmed(detection: Detection, criteria: Criteria) -> Bool {
+  detection.error <= criteria.confirmed_error
+}
+
+pub fn only_confirmed(take detections: List<Detection>, criteria: Criteria) -> List<Detection> {
+  detections.retain(detection => is_confirmed(detection, criteria))
+  detections
+}
+
+// Fading is measured within the window, which runs from the event to this moment, ends included.
+pub fn LightCurve.window_end(self, criteria: Criteria) -> Moment {
+  @event_time + criteria.fade_window_days * 24h
+}
+
+// One filter's detections within the window, in order of time.
+pub fn LightCurve.in_window(self, filter: Str, criteria: Criteria) -> List<Detection> {
+  end = @window_end(criteria)
+  @since_event.filter(detection => detection.image.filter == filter and detection.image.time <= end)
+}
+
+// The light has been seen after the window, so no new report could be used for its fading.
+pub fn LightCurve.is_past_window(self, criteria: Criteria) -> Bool {
+  end = @window_end(criteria)
+  @since_event.any(detection => detection.image.time > end)
+}
+
+// The filters that have a detection since the event, with the one that was seen first at the front.
+pub fn LightCurve.filters(self) -> List<Text> {
+  Set.of(@since_event.map(detection => detection.image.filter)).keys()
 }
 
 fn detections_before(time: Moment, reports: [Report]) -> List<Detection> {
