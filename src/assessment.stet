@@ -47,9 +47,9 @@ pub fn assess(
 
   curve = LightCurve(reports, event.time, criteria)
   history = history_of(curve, criteria)
-  prove (history is :present(_))
+  prove (history.sighting is some(:present(_)))
     == reports.any(report => report.is_detection_before(event.time, criteria.confirmed_error))
-  prove (history is :present(_) or history.is_glimpsed())
+  prove (history.sighting is not none)
     == reports.any(report => report.is_detection_before(event.time, criteria.max_error))
 
   fadings = fading_by_filter(curve, criteria)
@@ -136,10 +136,10 @@ pub spec fn Assessment.follows_rules(
 
   (@grade.band == :ruled_out) == (was_seen_before or @evidence.variable_star is not none)
     and (if @grade.band == :high { is_confirmed })
-    and (@evidence.history is :present(_)) == was_seen_before
-    and @evidence.history.is_glimpsed() == was_glimpsed
-    and is_called_new == (@evidence.history is :absent(_))
-    and is_called_late == (@evidence.history is :late(_, _))
+    and (@evidence.history.sighting is some(:present(_))) == was_seen_before
+    and (@evidence.history.sighting is some(:glimpsed(_))) == was_glimpsed
+    and is_called_new == (@evidence.history.imaging is some(:absent(_)))
+    and is_called_late == (@evidence.history.imaging is some(:late(_)))
     and @cites_deep_images(reports, criteria)
     and is_called_too_fast == (@evidence.fading?.pace == :too_fast)
     and (if @evidence.fading is some(fading) { not fading.mistakes_noise_for_flare(criteria) })
@@ -151,7 +151,7 @@ pub spec fn Assessment.follows_rules(
 
 spec fn Assessment.cites_deep_images(self, reports: [Report], criteria: Criteria) -> Bool {
   opaque
-  (if @evidence.history is :absent(limit) | :late(limit, _) {
+  (if @evidence.history.imaging is some(:absent(limit) | :late(limit)) {
     @is_deep_enough(limit, reports, criteria)
   })
     and (if @evidence.fading is some(fading) and fading.estimate is :at_least(_, limit) {

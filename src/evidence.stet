@@ -4,7 +4,7 @@ import ./criteria { Criteria }
 import ./fading { Fading, days }
 import ./filters { are_at_least_two, has_separate_filters }
 import ./grading { Band, Finding, Grade, Reason, grade }
-import ./history { History }
+import ./history { History, Imaging, Sighting }
 import ./hosts { Host, Hosting, Overlap }
 import ./light_curve { LightCurve, is_confirmed }
 import ./photometry { Detection, Image, Limit }
@@ -26,12 +26,12 @@ pub spec fn Evidence.shows(self, finding: Finding, criteria: Criteria) -> Bool {
     :inside_region => is_inside
     :outside_region => not is_inside
     :variable_star => @variable_star is not none
-    :seen_before_event => @history is :present(_)
-    :glimpsed_before_event => @history.is_glimpsed()
-    :new_object => @history is :absent(_)
-    :appeared_late => @history is :late(_, _)
-    :earlier_images_shallow => @history is :too_shallow(_)
-    :no_earlier_image => @history is :unknown
+    :seen_before_event => @history.sighting is some(:present(_))
+    :glimpsed_before_event => @history.sighting is some(:glimpsed(_))
+    :new_object => @history.imaging is some(:absent(_))
+    :appeared_late => @history.imaging is some(:late(_))
+    :earlier_images_shallow => @history.imaging is some(:too_shallow(_))
+    :no_earlier_image => @history.imaging is some(:unknown)
     :not_seen_since_event => @curve.since_event.is_empty()
     :seen_once => not @curve.since_event.is_empty() and not @curve.is_seen_twice(criteria)
     :unconfirmed => @curve.is_seen_twice(criteria) and not @curve.is_confirmed(criteria)
@@ -120,14 +120,15 @@ fn Evidence.reasons(self, criteria: Criteria) -> List<Reason> {
 
   var reasons: List<Reason> = [
     position_reason(@credible_level, criteria),
-    history_reason(@history, @curve.event_time),
     hosting_reason(@hosting),
     fading_reason(@fading, @curve, criteria),
   ]
 
-  if @history is :late(_, some(glimpse)) {
-    reasons.push(history_reason(:glimpsed(glimpse), @curve.event_time))
+  if @history.sighting is some(sighting) {
+    reasons.push(earlier_sighting_reason(sighting, @curve.event_time))
   }
+
+  if @history.imaging is some(imaging) { reasons.push(imaging_reason(imaging, @curve.event_time)) }
 
   if sightings_reason(@curve, criteria) is some(reason) { reasons.push(reason) }
   if @variable_star is some(star) {
@@ -158,14 +159,19 @@ fn position_reason(credible_level: F64?, criteria: Criteria) -> Reason {
   }
 }
 
-fn history_reason(history: History, event_time: Moment) -> Reason {
-  match history {
+fn earlier_sighting_reason(sighting: Sighting, event_time: Moment) -> Reason {
+  match sighting {
     :present(detection) =>
       because(:seen_before_event, "seen at {show_detection(detection, event_time)}")
     :glimpsed(detection) =>
       because(:glimpsed_before_event, "perhaps seen at {show_detection(detection, event_time)}")
+  }
+}
+
+fn imaging_reason(imaging: Imaging, event_time: Moment) -> Reason {
+  match imaging {
     :absent(limit) => because(:new_object, "absent down to {show_limit(limit, event_time)}")
-    :late(limit, _) =>
+    :late(limit) =>
       because(:appeared_late, "appeared too late: absent down to {show_limit(limit, event_time)}")
     :too_shallow(limit) => because(
       :earlier_images_shallow,

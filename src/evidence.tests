@@ -20,8 +20,10 @@ test "a reason names the image behind it" {
       "perhaps seen at 21.00 ± 0.30 in r (T, 2.5 days before the event)",
     ),
   )
-  history = history_of(curve_of([report, seen(5h, 20.0)]), Criteria {})
-  expect history_reason(history, event_time).detail == detail
+  History { sighting, imaging } = history_of(curve_of([report, seen(5h, 20.0)]), Criteria {})
+  reason = sighting.map(found => earlier_sighting_reason(found, event_time))
+    else imaging.map(shown => imaging_reason(shown, event_time))
+  expect reason?.detail == detail
 }
 
 fn sightings(reports: [Report]) -> Finding? {

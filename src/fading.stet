@@ -2,7 +2,7 @@
 // for an object that's brightening.
 
 import ./criteria { Criteria }
-import ./light_curve { LightCurve, is_confirmed, only_confirmed }
+import ./light_curve { LightCurve, is_confirmed, latest_peak, only_confirmed }
 import ./line_fit { Point, Slope, fit_slope }
 import ./photometry { Detection, Limit, is_within_reach }
 import ./rounding { without_float_error }
@@ -147,8 +147,8 @@ pub fn measured_fading(detections: [Detection], event_time: Moment, criteria: Cr
   last = try detections.last()
 
   // A counterpart may brighten at first, so its rise is left out, unless that's all there is.
-  latest_peak = event_time + criteria.peak_hours * 1h
-  early = detections[..detections.count(detection => detection.image.time <= latest_peak)]
+  rise_end = latest_peak(event_time, criteria)
+  early = detections[..detections.count(detection => detection.image.time <= rise_end)]
   peak = early.find_min_by(detection => detection.magnitude) else 0
   points = detections.map(detection => Point {
     x: days(detection.image.time - event_time),
@@ -158,7 +158,7 @@ pub fn measured_fading(detections: [Detection], event_time: Moment, criteria: Cr
 
   slope = try (fit_slope(points[peak..]) else fit_slope(points))
 
-  pace = measured_pace(slope, is_past_peak: last.image.time > latest_peak, criteria: criteria)
+  pace = measured_pace(slope, is_past_peak: last.image.time > rise_end, criteria: criteria)
   Fading { filter: last.image.filter, pace, estimate: :fitted(slope) }
 }
 

@@ -1,34 +1,41 @@
 // Whether an object was there before the event, or turned up too long after it.
 
 import ./criteria { Criteria }
-import ./light_curve { LightCurve, is_confirmed, only_confirmed }
+import ./light_curve { LightCurve, is_confirmed, latest_peak }
 import ./photometry { Detection, Limit, is_within_reach }
 
-pub type History =
-  | present(Detection)  // It has a confirmed detection before the event.
-  | glimpsed(Detection)  // It has a detection before the event, but none that's confirmed.
-  | absent(Limit)  // A recent image would have shown it, and didn't.
-  | late(limit: Limit, glimpse: Detection?)  // So would this, from after a counterpart's peak.
+// Each part that's there gives the object one reason.
+pub data History {
+  sighting: Sighting?,
+  imaging: Imaging?,  // With a sighting it's none, unless an object that was only glimpsed is late.
+}
+
+// The most precise detection before the event.
+pub type Sighting =
+  | present(Detection)   // It's confirmed.
+  | glimpsed(Detection)  // It's weak.
+
+// What the images from before the discovery show.
+pub type Imaging =
+  | absent(Limit)       // A recent image would have shown the object, and didn't.
+  | late(Limit)         // So would this, from after a counterpart's peak.
   | too_shallow(Limit)  // There are recent images, and even this, the deepest, proves nothing.
   | unknown
-
-// It has a detection before the event, but none that's confirmed.
-pub spec fn History.is_glimpsed(self) -> Bool { self is :glimpsed(_) | :late(_, some(_)) }
 
 // The object is called absent or late if an image shows that it was absent, and only then. The
 // latest such image is cited, and decides which. For lateness, the confirmed detections are enough.
 pub spec fn History.judges_depth(self, curve: LightCurve, criteria: Criteria) -> Bool {
   opaque
-  match self {
-    :present(_) | :glimpsed(_) => not curve.before_event.is_empty()
-    :absent(limit) => curve.before_event.is_empty()
+  (@sighting is none) == curve.before_event.is_empty() and match @imaging {
+    none => @sighting is not none
+    some(:absent(limit)) => @sighting is none
       and is_latest_absence(limit, curve.since_event, curve, criteria)
       and not is_after_peak(limit, curve, criteria)
-    :late(limit, glimpse) => (glimpse is none) == curve.before_event.is_empty()
+    some(:late(limit)) => @sighting is not some(:present(_))
       and is_after_peak(limit, curve, criteria)
-      and ((glimpse is none and is_latest_absence(limit, curve.since_event, curve, criteria))
+      and ((@sighting is none and is_latest_absence(limit, curve.since_event, curve, criteria))
         or is_latest_absence(limit, confirmed_since_event(curve, criteria), curve, criteria))
-    :too_shallow(_) | :unknown => curve.before_event.is_empty()
+    some(:too_shallow(_) | :unknown) => @sighting is none
       and not curve.limits.any(
         limit => shows_absence(limit, curve.since_event, curve.event_time, criteria)
       )
@@ -37,7 +44,9 @@ pub spec fn History.judges_depth(self, curve: LightCurve, criteria: Criteria) ->
 
 // If its confirmed detections show that the object is late, it's called so, whatever weak ones say.
 pub spec fn History.excuses_no_lateness(self, curve: LightCurve, criteria: Criteria) -> Bool {
-  self is :present(_) | :late(_, _) or not is_late_when_confirmed(curve, criteria)
+  @sighting is some(:present(_))
+    or @imaging is some(:late(_))
+    or not is_late_when_confirmed(curve, criteria)
 }
 
 spec fn is_late_when_confirmed(curve: LightCurve, criteria: Criteria) -> Bool {
@@ -96,30 +105,33 @@ spec fn shows_absence(
 
 pub fn history_of(curve: LightCurve, criteria: Criteria) -> History {
   proved require curve.is_in_order()
-  claim (result is :present(_))
+  claim (result.sighting is some(:present(_)))
     == curve.before_event.any(detection => detection.error <= criteria.confirmed_error)
   claim result.judges_depth(curve, criteria)
   claim result.excuses_no_lateness(curve, criteria)
 
-  glimpse = curve.before_event.min_by(detection => detection.error)
-  if glimpse is some(best) and is_confirmed(best, criteria) { return :present(best) }
-
-  history: History = if glimpse is some(best) {
-    :glimpsed(best)
-  } else {
-    imaged_history(curve, criteria)
+  sighting = sighting_of(curve, criteria)
+  imaging: Imaging? = match sighting {
+    some(:present(_)) => none
+    some(:glimpsed(_)) => late_by_confirmed(curve, criteria)
+    none => match imaging_of(curve, criteria) {
+      :late(limit) => :late(limit)
+      other => late_by_confirmed(curve, criteria) else other
+    }
   }
 
-  if history is :late(_, _) { return history }
+  History { sighting, imaging }
+}
 
-  // Whether a weak detection is real or noise, it can't make a late light a counterpart.
-  :late(late_by_confirmed(curve, criteria) else return history, glimpse)
+fn sighting_of(curve: LightCurve, criteria: Criteria) -> Sighting? {
+  best = try curve.before_event.min_by(detection => detection.error)
+  if is_confirmed(best, criteria) { :present(best) } else { :glimpsed(best) }
 }
 
 // What the images show of an object that has no detection before the event.
-fn imaged_history(curve: LightCurve, criteria: Criteria) -> History {
+fn imaging_of(curve: LightCurve, criteria: Criteria) -> Imaging {
   proved require curve.is_in_order() and curve.before_event.is_empty()
-  claim result.judges_depth(curve, criteria)
+  claim History { sighting: none, imaging: result }.judges_depth(curve, criteria)
 
   // An image between the event and the discovery also shows that the object is new.
   discovery = curve.since_event.first() else return :unknown
@@ -129,37 +141,43 @@ fn imaged_history(curve: LightCurve, criteria: Criteria) -> History {
       and first_in_filter(curve.since_event, limit) is not none
   })
 
-  if recent.last_where(limit => proves_absence(limit, curve.since_event, criteria)) is some(limit) {
-    latest_peak = curve.event_time + criteria.peak_hours * 1h
-    return if limit.image.time > latest_peak { :late(limit, none) } else { :absent(limit) }
+  if latest_absence(recent, curve.since_event, criteria) is some(limit) {
+    is_late = limit.image.time > latest_peak(curve.event_time, criteria)
+    return if is_late { :late(limit) } else { :absent(limit) }
   }
 
-  :too_shallow(recent.max_by(limit => limit.depth) else return :unknown)
+  deepest = recent.max_by(limit => limit.depth) else return :unknown
+  :too_shallow(deepest)
 }
 
-// The image that would show the object to be late, if it had only its confirmed detections.
-fn late_by_confirmed(curve: LightCurve, criteria: Criteria) -> Limit? {
+// Whether a weak detection is real or noise, it can't make a late light a counterpart. So lateness
+// is also judged as if the object had only its confirmed detections.
+fn late_by_confirmed(curve: LightCurve, criteria: Criteria) -> Imaging? {
   proved require curve.is_in_order()
-  claim if result is some(limit) {
-    is_after_peak(limit, curve, criteria)
+  claim if result is some(imaging) {
+    imaging is :late(limit)
+      and is_after_peak(limit, curve, criteria)
       and is_latest_absence(limit, confirmed_since_event(curve, criteria), curve, criteria)
   } else {
     not is_late_when_confirmed(curve, criteria)
   }
 
-  confirmed = only_confirmed(curve.since_event, criteria)
-  discovery = try confirmed.first()
-  latest_peak = curve.event_time + criteria.peak_hours * 1h
-  curve.limits.last_where(limit => {
-    latest_peak < limit.image.time < discovery.image.time
-      and proves_absence(limit, confirmed, criteria)
-  })
+  peak = latest_peak(curve.event_time, criteria)
+  after_peak = curve.limits[curve.limits.partition_point(limit => limit.image.time <= peak)..]
+  confirmed = curve.since_event.filter(detection => is_confirmed(detection, criteria))
+  :late(try latest_absence(after_peak, confirmed, criteria))
+}
+
+// The last of `limits` to show that the object was absent before the first of `detections`.
+fn latest_absence(limits: [Limit], detections: [Detection], criteria: Criteria) -> Limit? {
+  limits.last_where(limit => proves_absence(limit, detections, criteria))
 }
 
 // An object's color is unknown, so only a detection in the image's own filter says what the image
 // should have shown. That one may come after the object brightened, so the discovery counts too.
 fn proves_absence(limit: Limit, detections: [Detection], criteria: Criteria) -> Bool {
   discovery = detections.first() else return false
+  if limit.image.time >= discovery.image.time { return false }
   same_filter = first_in_filter(detections, limit) else return false
 
   // Some cameras take several filters at once, and then each of those is the discovery.

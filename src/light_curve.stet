@@ -169,6 +169,11 @@ pub fn only_confirmed(take detections: List<Detection>, criteria: Criteria) -> L
   detections
 }
 
+// A counterpart may brighten until this moment.
+pub fn latest_peak(event_time: Moment, criteria: Criteria) -> Moment {
+  event_time + criteria.peak_hours * 1h
+}
+
 // Fading is measured within the window, which runs from the event to this moment, ends included.
 pub fn LightCurve.window_end(self, criteria: Criteria) -> Moment {
   @event_time + criteria.fade_window_days * 24h

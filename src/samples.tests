@@ -4,6 +4,7 @@ import ./assessment { Assessment, Source }
 import ./criteria { Criteria }
 import ./evidence { Evidence }
 import ./grading { Band, Grade }
+import ./history { History }
 import ./light_curve { LightCurve }
 import ./photometry { Image, Magnitude, MagnitudeGap, Magnitudes, Report }
 import ./sky { Position }
@@ -51,7 +52,7 @@ pub fn in_band(band: Band, name: Str) -> Assessment {
       credible_level: none,
       variable_star: none,
       curve: LightCurve([], event_time, Criteria {}),
-      history: :unknown,
+      history: History { sighting: none, imaging: :unknown },
       hosting: :hostless,
       fading: none,
       fast_filters: [],

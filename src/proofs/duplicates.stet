@@ -45,8 +45,8 @@ spec fn have_same_photometry(a: Assessment, b: Assessment) -> Bool {
   one.curve.event_time == other.curve.event_time
     and one.curve.since_event == other.curve.since_event
     and one.curve.limits == other.curve.limits
-    and (one.history is :present(_)) == (other.history is :present(_))
-    and one.history.is_glimpsed() == other.history.is_glimpsed()
+    and (one.history.sighting is some(:present(_))) == (other.history.sighting is some(:present(_)))
+    and (one.history.sighting is none) == (other.history.sighting is none)
 }
 
 proof fn same_evidence_same_band(a: Assessment, b: Assessment, event: Event, criteria: Criteria) {
@@ -56,8 +56,10 @@ proof fn same_evidence_same_band(a: Assessment, b: Assessment, event: Event, cri
   require have_same_photometry(a, b)
   claim a.grade.band == b.grade.band
 
-  prove (a.evidence.history is :absent(_)) == (b.evidence.history is :absent(_))
-  prove (a.evidence.history is :late(_, _)) == (b.evidence.history is :late(_, _))
+  prove (a.evidence.history.imaging is some(:absent(_)))
+    == (b.evidence.history.imaging is some(:absent(_)))
+  prove (a.evidence.history.imaging is some(:late(_)))
+    == (b.evidence.history.imaging is some(:late(_)))
 
   // The fits use only the detections since the event, so both list the same fast filters.
   prove every filter: Text {
