@@ -103,7 +103,7 @@ pub fn Evidence.grade(self, criteria: Criteria) -> Grade {
   claim not result.reasons.is_empty()
   claim (result.next is none) == (result.band == :ruled_out)
 
-  grade(@reasons(criteria), @curve.is_past_window(criteria))
+  grade(@reasons(criteria))
 }
 
 fn Evidence.reasons(self, criteria: Criteria) -> List<Reason> {
@@ -132,81 +132,88 @@ fn Evidence.reasons(self, criteria: Criteria) -> List<Reason> {
 
   if sightings_reason(@curve, criteria) is some(reason) { reasons.push(reason) }
   if @variable_star is some(star) {
-    reasons.push(because(:variable_star, "matches the variable star {star}"))
+    reasons.push(Reason(:variable_star, "matches the variable star {star}"))
   }
 
   // Noise can pass for fast fading in one filter, but hardly ever in two.
   if @fading?.pace == :fast
       and is_repeated(@curve, criteria)
       and are_at_least_two(@fast_filters, @curve, criteria) {
-    reasons.push(because(:fast_in_two_filters, "fades fast in {show_list(@fast_filters)}"))
+    reasons.push(Reason(:fast_in_two_filters, "fades fast in {show_list(@fast_filters)}"))
   }
 
   reasons
 }
 
-fn because(finding: Finding, take detail: Text) -> Reason { Reason { finding, detail } }
-
 fn position_reason(credible_level: F64?, criteria: Criteria) -> Reason {
-  level = credible_level
-    else return because(:outside_region, "the grid gives its position no probability")
+  level =
+    credible_level else return Reason(:outside_region, "the grid gives its position no probability")
 
   region = "the {percent(criteria.credible_region)} region, at the {percent(level)} level"
   if level < criteria.credible_region {
-    because(:inside_region, "inside {region}")
+    Reason(:inside_region, "inside {region}")
   } else {
-    because(:outside_region, "outside {region}")
+    Reason(:outside_region, "outside {region}")
   }
 }
 
 fn earlier_sighting_reason(sighting: Sighting, event_time: Moment) -> Reason {
   match sighting {
     :present(detection) =>
-      because(:seen_before_event, "seen at {show_detection(detection, event_time)}")
+      Reason(:seen_before_event, "seen at {show_detection(detection, event_time)}")
     :glimpsed(detection) =>
-      because(:glimpsed_before_event, "perhaps seen at {show_detection(detection, event_time)}")
+      Reason(:glimpsed_before_event, "perhaps seen at {show_detection(detection, event_time)}")
   }
 }
 
 fn imaging_reason(imaging: Imaging, event_time: Moment) -> Reason {
   match imaging {
-    :absent(limit) => because(:new_object, "absent down to {show_limit(limit, event_time)}")
+    :absent(limit) => Reason(:new_object, "absent down to {show_limit(limit, event_time)}")
     :late(limit) =>
-      because(:appeared_late, "appeared too late: absent down to {show_limit(limit, event_time)}")
-    :too_shallow(limit) => because(
+      Reason(:appeared_late, "appeared too late: absent down to {show_limit(limit, event_time)}")
+    :too_shallow(limit) => Reason(
       :earlier_images_shallow,
       "earlier images are too shallow: the deepest reached {show_limit(limit, event_time)}",
     )
-    :unknown => because(:no_earlier_image, "no recent image can be compared with its discovery")
+    :unknown => Reason(:no_earlier_image, "no recent image can be compared with its discovery")
   }
 }
 
 fn hosting_reason(hosting: Hosting) -> Reason {
   match hosting {
-    :plausible(host) => because(:plausible_host, show_host(host))
+    :plausible(host) => Reason(:plausible_host, show_host(host))
     :disputed(host, rival) =>
-      because(:host_disputed, "{show_host(host)}, but only {show_overlap(rival)}")
+      Reason(:host_disputed, "{show_host(host)}, but only {show_overlap(rival)}")
     :wrong_distance(overlap) =>
-      because(:wrong_distance, "{show_overlap(overlap)}, which is outside the event's range")
-    :unmeasured(overlap) => because(:host_distance_unknown, show_overlap(overlap))
-    :hostless => because(:no_known_host, "no listed galaxy is a plausible host")
+      Reason(:wrong_distance, "{show_overlap(overlap)}, which is outside the event's range")
+    :unmeasured(overlap) => Reason(:host_distance_unknown, show_overlap(overlap))
+    :hostless => Reason(:no_known_host, "no listed galaxy is a plausible host")
   }
 }
 
 fn fading_reason(estimated: Fading?, curve: LightCurve, criteria: Criteria) -> Reason {
-  if estimated?.pace is none | some(:unclear) and curve.is_past_window(criteria) {
-    return because(:fading_unknown, "too late to measure fading")
-  }
-
-  fading = estimated
-    else return because(:fading_unknown, "too few reports in any one filter to measure fading")
+  fading = estimated else return unknown_fading_reason(
+    "too few reports in any one filter to measure fading",
+    curve,
+    criteria,
+  )
 
   change = show_fading(fading, curve.event_time)
   match fading.pace {
-    :too_fast => because(:fades_too_fast, "too fast for a counterpart: {change}")
-    :fast => because(:fades_fast, change)
-    :slow => because(:fades_slowly, "too slow for a counterpart: {change}")
-    :unclear => because(:fading_unknown, "too early or too uncertain to judge: {change}")
+    :too_fast => Reason(:fades_too_fast, "too fast for a counterpart: {change}")
+    :fast => Reason(:fades_fast, change)
+    :slow => Reason(:fades_slowly, "too slow for a counterpart: {change}")
+    :unclear =>
+      unknown_fading_reason("too early or too uncertain to judge: {change}", curve, criteria)
+  }
+}
+
+// Once a light curve can't count, a spectrum is all that could tell what the light is.
+fn unknown_fading_reason(take detail: Text, curve: LightCurve, criteria: Criteria) -> Reason {
+  if curve.is_past_window(criteria) {
+    Reason { finding: :fading_unknown, detail: "too late to measure fading", settled_by: :spectrum }
+  } else {
+    Reason(:fading_unknown, detail)
   }
 }
 
@@ -227,10 +234,10 @@ fn sightings_reason(curve: LightCurve, criteria: Criteria) -> Reason? {
   }
 
   first = curve.since_event.first()
-    else return because(:not_seen_since_event, "no detection since the event is reported")
+    else return Reason(:not_seen_since_event, "no detection since the event is reported")
 
   if not is_repeated(curve, criteria) {
-    return because(
+    return Reason(
       :seen_once,
       "seen on one occasion only, at {show_detection(first, curve.event_time)}",
     )
@@ -238,7 +245,7 @@ fn sightings_reason(curve: LightCurve, criteria: Criteria) -> Reason? {
 
   if curve.since_event.any(detection => is_confirmed(detection, criteria)) { return none }
 
-  because(:unconfirmed, "no detection since the event is confirmed")
+  Reason(:unconfirmed, "no detection since the event is confirmed")
 }
 
 fn is_repeated(curve: LightCurve, criteria: Criteria) -> Bool {

@@ -6,7 +6,7 @@ fn curve_of(reports: [Report]) -> LightCurve { LightCurve(reports, event_time, C
 
 test "a cell is inside the region if the likelier cells don't already fill it" {
   expect position_reason(0.949, Criteria {})
-    == because(:inside_region, "inside the 95% region, at the 94.9% level")
+    == Reason(:inside_region, "inside the 95% region, at the 94.9% level")
   expect position_reason(0.95, Criteria {}).finding == :outside_region
   expect position_reason(none, Criteria {}).finding == :outside_region
 }

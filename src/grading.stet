@@ -46,16 +46,21 @@ pub table Finding        | effect: Effect | settled_by: Observation? {
   fast_in_two_filters    | :supports      | :spectrum
 }
 
-pub data Reason { finding: Finding, detail: Text }
+// `settled_by` is the finding's own, unless that observation can't help this light.
+pub data Reason { finding: Finding, detail: Text, settled_by: Observation? }
+
+pub fn Reason.new(finding: Finding, take detail: Text) -> Reason {
+  Reason { finding, detail, settled_by: finding.settled_by }
+}
 
 // `reasons` has the most decisive first.
 pub data Grade { band: Band, reasons: List<Reason>, next: Observation? }
 
-// Of a host, a deep earlier image and fast fading. Any one of them is common by chance.
+// Of a host, a deep earlier image and fast fading, any one of which is common by chance. The fourth
+// support, `fast_in_two_filters`, is never counted: with it, `band_of` decides before it counts.
 const supports_for_high = 2
 
-// `is_past_window` says that it's too late to measure the light's fading.
-pub fn grade(reasons: [Reason], is_past_window: Bool) -> Grade {
+pub fn grade(reasons: [Reason]) -> Grade {
   require not reasons.is_empty()
 
   claim is_permutation(result.reasons, reasons)
@@ -66,18 +71,15 @@ pub fn grade(reasons: [Reason], is_past_window: Bool) -> Grade {
   ordered = reasons.sorted_by(reason => Int(reason.finding))
   band = band_of(reasons)
 
-  Grade { band, next: next_observation(band, ordered, is_past_window), reasons: ordered }
+  Grade { band, next: next_observation(band, ordered), reasons: ordered }
 }
 
-fn next_observation(band: Band, ordered: [Reason], is_past_window: Bool) -> Observation? {
+fn next_observation(band: Band, ordered: [Reason]) -> Observation? {
   // What a likely counterpart needs is a spectrum before it fades, whatever else is still open.
   if band == :high { return :spectrum }
 
-  // Once a light curve can't count, a spectrum is all that could tell what the light is.
-  var wanted = try ordered[0].finding.settled_by
-  if wanted == :light_curve and is_past_window { wanted = :spectrum }
-
-  // But a spectrum is costly, so it waits until the light is known to be real.
+  // A spectrum is costly, so for any other candidate it waits until the light is known to be real.
+  wanted = try ordered[0].settled_by
   if wanted == :spectrum and needs_repeat(ordered) { :repeat_image } else { wanted }
 }
 

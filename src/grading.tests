@@ -1,10 +1,21 @@
-fn graded(findings: [Finding], is_past_window: Bool = false) -> Grade {
-  grade(findings.map(finding => Reason { finding, detail: "" }), is_past_window)
-}
+fn reasons_for(findings: [Finding]) -> List<Reason> { findings.map(finding => Reason(finding, "")) }
+
+fn graded(findings: [Finding]) -> Grade { grade(reasons_for(findings)) }
 
 fn outcome(findings: [Finding]) -> (Band, Observation?) {
   result = graded(findings)
   (result.band, result.next)
+}
+
+// The same reasons, for a light that has been seen after the window.
+fn too_late(reasons: [Reason]) -> List<Reason> {
+  reasons.map(reason => {
+    if reason.finding == :fading_unknown {
+      Reason { ..reason, settled_by: :spectrum }
+    } else {
+      reason
+    }
+  })
 }
 
 test "two supports make a candidate high, and one doesn't" {
@@ -78,11 +89,12 @@ test "each kind of missing evidence asks for the observation that would supply i
   expect outcome([:inside_region, finding]) == (:medium, next)
 }
 
-test "after the window, all that changes is that a light curve becomes a spectrum" (
+test "if it's too late to measure fading, all that changes is that a light curve becomes a spectrum" (
   others: List<Finding>,
 ) {
   findings = others + [:fading_unknown]
   early = graded(findings)
   next = if early.next == :light_curve { some(Observation.spectrum) } else { early.next }
-  expect graded(findings, is_past_window: true) == Grade { ..early, next }
+  expect grade(too_late(reasons_for(findings)))
+    == Grade { ..early, reasons: too_late(early.reasons), next }
 }

@@ -3,7 +3,7 @@ import ./samples { in_band }
 
 fn graded(name: Str, band: Band, findings: [Finding], level: F64?) -> Assessment {
   var assessment = in_band(band, name)
-  assessment.grade.reasons = findings.map(finding => Reason { finding, detail: "" })
+  assessment.grade.reasons = findings.map(finding => Reason(finding, ""))
   assessment.evidence.credible_level = level
   assessment
 }
