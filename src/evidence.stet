@@ -1,13 +1,13 @@
-// All that's known about one candidate, and the reasons that it gives, in an observer's words.
+// All that's known about one candidate, and the reasons that it gives.
 
 import ./criteria { Criteria }
-import ./fading { Fading, days }
+import ./fading { Fading }
 import ./filters { are_at_least_two, has_separate_filters }
 import ./grading { Band, Finding, Grade, Reason, grade }
 import ./history { History, Imaging, Sighting }
-import ./hosts { Host, Hosting, Overlap }
+import ./hosts { Hosting }
 import ./light_curve { LightCurve, is_confirmed }
-import ./photometry { Detection, Image, Limit }
+import ./wording
 
 pub data Evidence {
   credible_level: F64?,
@@ -125,101 +125,87 @@ fn Evidence.reasons(self, criteria: Criteria) -> List<Reason> {
   ]
 
   if @history.sighting is some(sighting) {
-    reasons.push(earlier_sighting_reason(sighting, @curve.event_time))
+    reasons.push(sighting_reason(sighting, @curve.event_time))
   }
 
   if @history.imaging is some(imaging) { reasons.push(imaging_reason(imaging, @curve.event_time)) }
 
-  if sightings_reason(@curve, criteria) is some(reason) { reasons.push(reason) }
+  if reason_to_repeat(@curve, criteria) is some(reason) { reasons.push(reason) }
   if @variable_star is some(star) {
-    reasons.push(Reason(:variable_star, "matches the variable star {star}"))
+    reasons.push(Reason(:variable_star, wording.of_variable_star(star)))
   }
 
   // Noise can pass for fast fading in one filter, but hardly ever in two.
   if @fading?.pace == :fast
       and is_repeated(@curve, criteria)
       and are_at_least_two(@fast_filters, @curve, criteria) {
-    reasons.push(Reason(:fast_in_two_filters, "fades fast in {show_list(@fast_filters)}"))
+    reasons.push(Reason(:fast_in_two_filters, wording.of_fast_filters(@fast_filters)))
   }
 
   reasons
 }
 
 fn position_reason(credible_level: F64?, criteria: Criteria) -> Reason {
-  level =
-    credible_level else return Reason(:outside_region, "the grid gives its position no probability")
-
-  region = "the {percent(criteria.credible_region)} region, at the {percent(level)} level"
-  if level < criteria.credible_region {
-    Reason(:inside_region, "inside {region}")
-  } else {
-    Reason(:outside_region, "outside {region}")
-  }
+  level = credible_level else return Reason(:outside_region, wording.off_the_grid)
+  is_inside = level < criteria.credible_region
+  Reason(
+    if is_inside { :inside_region } else { :outside_region },
+    wording.of_position(is_inside, level, criteria.credible_region),
+  )
 }
 
-fn earlier_sighting_reason(sighting: Sighting, event_time: Moment) -> Reason {
-  match sighting {
-    :present(detection) =>
-      Reason(:seen_before_event, "seen at {show_detection(detection, event_time)}")
-    :glimpsed(detection) =>
-      Reason(:glimpsed_before_event, "perhaps seen at {show_detection(detection, event_time)}")
+fn sighting_reason(sighting: Sighting, event_time: Moment) -> Reason {
+  finding: Finding = match sighting {
+    :present(_) => :seen_before_event
+    :glimpsed(_) => :glimpsed_before_event
   }
+
+  Reason(finding, wording.of_sighting(sighting, event_time))
 }
 
 fn imaging_reason(imaging: Imaging, event_time: Moment) -> Reason {
-  match imaging {
-    :absent(limit) => Reason(:new_object, "absent down to {show_limit(limit, event_time)}")
-    :late(limit) =>
-      Reason(:appeared_late, "appeared too late: absent down to {show_limit(limit, event_time)}")
-    :too_shallow(limit) => Reason(
-      :earlier_images_shallow,
-      "earlier images are too shallow: the deepest reached {show_limit(limit, event_time)}",
-    )
-    :unknown => Reason(:no_earlier_image, "no recent image can be compared with its discovery")
+  finding: Finding = match imaging {
+    :absent(_) => :new_object
+    :late(_) => :appeared_late
+    :too_shallow(_) => :earlier_images_shallow
+    :unknown => :no_earlier_image
   }
+
+  Reason(finding, wording.of_imaging(imaging, event_time))
 }
 
 fn hosting_reason(hosting: Hosting) -> Reason {
-  match hosting {
-    :plausible(host) => Reason(:plausible_host, show_host(host))
-    :disputed(host, rival) =>
-      Reason(:host_disputed, "{show_host(host)}, but only {show_overlap(rival)}")
-    :wrong_distance(overlap) =>
-      Reason(:wrong_distance, "{show_overlap(overlap)}, which is outside the event's range")
-    :unmeasured(overlap) => Reason(:host_distance_unknown, show_overlap(overlap))
-    :hostless => Reason(:no_known_host, "no listed galaxy is a plausible host")
+  finding: Finding = match hosting {
+    :plausible(_) => :plausible_host
+    :disputed(_, _) => :host_disputed
+    :wrong_distance(_) => :wrong_distance
+    :unmeasured(_) => :host_distance_unknown
+    :hostless => :no_known_host
   }
+
+  Reason(finding, wording.of_hosting(hosting))
 }
 
 fn fading_reason(estimated: Fading?, curve: LightCurve, criteria: Criteria) -> Reason {
-  fading = estimated else return unknown_fading_reason(
-    "too few reports in any one filter to measure fading",
-    curve,
-    criteria,
-  )
-
-  change = show_fading(fading, curve.event_time)
-  match fading.pace {
-    :too_fast => Reason(:fades_too_fast, "too fast for a counterpart: {change}")
-    :fast => Reason(:fades_fast, change)
-    :slow => Reason(:fades_slowly, "too slow for a counterpart: {change}")
-    :unclear =>
-      unknown_fading_reason("too early or too uncertain to judge: {change}", curve, criteria)
+  finding: Finding = match estimated?.pace else :unclear {
+    :too_fast => :fades_too_fast
+    :fast => :fades_fast
+    :slow => :fades_slowly
+    :unclear => :fading_unknown
   }
-}
 
-// Once a light curve can't count, a spectrum is all that could tell what the light is.
-fn unknown_fading_reason(take detail: Text, curve: LightCurve, criteria: Criteria) -> Reason {
-  if curve.is_past_window(criteria) {
-    Reason { finding: :fading_unknown, detail: "too late to measure fading", settled_by: :spectrum }
-  } else {
-    Reason(:fading_unknown, detail)
+  // Once a light curve can't count, a spectrum is all that could tell what the light is.
+  if finding == :fading_unknown and curve.is_past_window(criteria) {
+    return Reason { finding, detail: wording.too_late_to_measure, settled_by: :spectrum }
   }
+
+  fading = estimated else return Reason(finding, wording.too_few_to_measure)
+  Reason(finding, wording.of_fading(fading, curve.event_time))
 }
 
 // Until a light has been seen twice in one place, it may be an asteroid or a flaw in the image.
 // Until a detection is confirmed, it may be only a poor subtraction of the galaxy under it.
-fn sightings_reason(curve: LightCurve, criteria: Criteria) -> Reason? {
+fn reason_to_repeat(curve: LightCurve, criteria: Criteria) -> Reason? {
   proved require curve.is_in_order()
   claim (result is none) == (curve.is_seen_twice(criteria) and curve.is_confirmed(criteria))
   claim if result is some(reason) {
@@ -234,18 +220,15 @@ fn sightings_reason(curve: LightCurve, criteria: Criteria) -> Reason? {
   }
 
   first = curve.since_event.first()
-    else return Reason(:not_seen_since_event, "no detection since the event is reported")
+    else return Reason(:not_seen_since_event, wording.not_seen_since_event)
 
   if not is_repeated(curve, criteria) {
-    return Reason(
-      :seen_once,
-      "seen on one occasion only, at {show_detection(first, curve.event_time)}",
-    )
+    return Reason(:seen_once, wording.of_only_occasion(first, curve.event_time))
   }
 
   if curve.since_event.any(detection => is_confirmed(detection, criteria)) { return none }
 
-  Reason(:unconfirmed, "no detection since the event is confirmed")
+  Reason(:unconfirmed, wording.unconfirmed)
 }
 
 fn is_repeated(curve: LightCurve, criteria: Criteria) -> Bool {
@@ -257,70 +240,3 @@ fn is_repeated(curve: LightCurve, criteria: Criteria) -> Bool {
     later.image.time - first.image.time >= criteria.repeat_minutes * 1m
   })
 }
-
-// As in "g, i and r".
-fn show_list(names: [Text]) -> Text {
-  require names.size >= 2
-
-  last = names.size - 1
-  "{names[..last].join(", ")} and {names[last]}"
-}
-
-fn show_fading(fading: Fading, event_time: Moment) -> Text {
-  match fading.estimate {
-    :fitted(slope) => {
-      verb = if slope.value < 0.0 { "brightens" } else { "fades" }
-      rate = "{slope.value.abs().to_fixed(2)} ± {slope.error.to_fixed(2)}"
-      "{verb} {rate} mag/day in {fading.filter}"
-    }
-    :at_least(rate, limit) =>
-      "fades at least {rate.to_fixed(2)} mag/day, to below {show_limit(limit, event_time)}"
-  }
-}
-
-fn show_detection(detection: Detection, event_time: Moment) -> Text {
-  brightness = "{F64(detection.magnitude).to_fixed(2)} ± {F64(detection.error).to_fixed(2)}"
-  "{brightness} {show_image(detection.image, event_time)}"
-}
-
-fn show_limit(limit: Limit, event_time: Moment) -> Text {
-  "{F64(limit.depth).to_fixed(2)} {show_image(limit.image, event_time)}"
-}
-
-fn show_image(image: Image, event_time: Moment) -> Text {
-  gap = if image.time < event_time {
-    "{show_duration(event_time - image.time)} before"
-  } else {
-    "{show_duration(image.time - event_time)} after"
-  }
-
-  "in {image.filter} ({image.telescope}, {gap} the event)"
-}
-
-fn show_duration(duration: Duration) -> Text {
-  if duration < 2h {
-    return "{(duration.float_seconds() / 60.0).to_fixed(1)} minutes"
-  }
-
-  if duration < 48h {
-    return "{(duration.float_seconds() / 3600.0).to_fixed(1)} hours"
-  }
-
-  "{days(duration).to_fixed(1)} days"
-}
-
-fn show_host(host: Host) -> Text {
-  "{host.offset_kpc.to_fixed(1)} kpc from {host.galaxy} at {host.distance_mpc.to_fixed(1)} Mpc"
-}
-
-fn show_overlap(overlap: Overlap) -> Text {
-  distance = if overlap.distance_mpc is some(mpc) {
-    "{mpc.to_fixed(1)} Mpc"
-  } else {
-    "an unknown distance"
-  }
-
-  "{overlap.offset_arcsec.to_fixed(1)} arcsec from {overlap.galaxy} at {distance}"
-}
-
-fn percent(fraction: F64) -> Text { "{(fraction * 100.0).round_to(1)}%" }

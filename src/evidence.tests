@@ -21,28 +21,28 @@ test "a reason names the image behind it" {
     ),
   )
   History { sighting, imaging } = history_of(curve_of([report, seen(5h, 20.0)]), Criteria {})
-  reason = sighting.map(found => earlier_sighting_reason(found, event_time))
+  reason = sighting.map(found => sighting_reason(found, event_time))
     else imaging.map(shown => imaging_reason(shown, event_time))
   expect reason?.detail == detail
 }
 
-fn sightings(reports: [Report]) -> Finding? {
-  sightings_reason(curve_of(reports), Criteria {})?.finding
+fn doubt(reports: [Report]) -> Finding? {
+  reason_to_repeat(curve_of(reports), Criteria {})?.finding
 }
 
 test "a second sighting has to be a quarter of an hour later, in any filter" {
   first = seen(5h, 20.0)
-  expect sightings([not_seen(5h, 20.0)]) == :not_seen_since_event
-  expect sightings([first, first, relayed(first, 1s)]) == :seen_once
-  expect sightings([first, seen(5h + 14m, 20.0)]) == :seen_once
-  expect sightings([first, seen(5h + 15m, 20.0, filter: "g")]) is none
+  expect doubt([not_seen(5h, 20.0)]) == :not_seen_since_event
+  expect doubt([first, first, relayed(first, 1s)]) == :seen_once
+  expect doubt([first, seen(5h + 14m, 20.0)]) == :seen_once
+  expect doubt([first, seen(5h + 15m, 20.0, filter: "g")]) is none
 }
 
 test "only a light that was seen twice is unconfirmed, and any one detection confirms it" {
   weak = [seen(5h, 21.0, error: 0.3), seen(6h, 21.0, error: 0.3)]
-  expect sightings(weak[..1]) == :seen_once
-  expect sightings(weak) == :unconfirmed
-  expect sightings(weak + [seen(-1h, 21.0)]) == :unconfirmed
-  expect sightings(weak + [seen(each(0s, 5h, 720h), 21.0, filter: each("g", "r"))]) is none
-  expect sightings_reason(curve_of(weak), Criteria { confirmed_error: 0.3 }) is none
+  expect doubt(weak[..1]) == :seen_once
+  expect doubt(weak) == :unconfirmed
+  expect doubt(weak + [seen(-1h, 21.0)]) == :unconfirmed
+  expect doubt(weak + [seen(each(0s, 5h, 720h), 21.0, filter: each("g", "r"))]) is none
+  expect reason_to_repeat(curve_of(weak), Criteria { confirmed_error: 0.3 }) is none
 }
