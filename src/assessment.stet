@@ -11,6 +11,7 @@ import ./history { history_of }
 import ./hosts { DistanceRange, Host, Surroundings }
 import ./light_curve { LightCurve, same_reports_same_count }
 import ./photometry { Limit, Report }
+import ./reasons { grade_for }
 import ./sky { Position }
 
 pub data Event { name: Text, time: Moment, grid: Grid, distance: DistanceRange }
@@ -67,7 +68,7 @@ pub fn assess(
     candidate,
     aliases: nearby.aliases,
     hosts: nearby.surroundings.hosts,
-    grade: evidence.grade(criteria),
+    grade: grade_for(evidence, criteria),
     evidence,
   }
 

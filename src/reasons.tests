@@ -1,4 +1,4 @@
-import ./history { history_of }
+import ./history { History, history_of }
 import ./photometry { Report }
 import ./samples { event_time, not_seen, relayed, seen }
 
