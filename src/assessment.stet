@@ -2,14 +2,14 @@
 
 import ./criteria { Criteria }
 import ./evidence { Evidence }
-import ./fading { fading_by_filter, fast_filters, has_fast_fit, lists_fast_fits }
 import ./filters { is_copied_from }
-import ./flares { has_flare_pair, overall_fading }
+import ./flares { has_flare_pair }
 import ./grading { Grade, Observation }
 import ./grid { Grid }
 import ./history { history_of }
 import ./hosts { DistanceRange, Host, Surroundings }
 import ./light_curve { LightCurve, same_reports_same_count }
+import ./pace { fading_by_filter, fast_filters, has_fast_fit, lists_fast_fits, overall_fading }
 import ./photometry { Limit, Report }
 import ./reasons { grade_for }
 import ./sky { Position }

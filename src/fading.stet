@@ -1,8 +1,9 @@
-// How fast an object has faded since the event. Rates are in magnitudes a day, and are negative
-// for an object that's brightening.
+// Two ways to estimate how fast an object has faded in one filter: a fit to its detections, and a
+// least rate from an image that it had vanished from. pace.stet chooses among the estimates. Rates
+// are in magnitudes a day, and are negative for an object that's brightening.
 
 import ./criteria { Criteria }
-import ./light_curve { LightCurve, is_confirmed, latest_peak, only_confirmed }
+import ./light_curve { LightCurve, is_confirmed, latest_peak }
 import ./line_fit { Point, Slope, fit_slope }
 import ./photometry { Detection, Limit, is_within_reach }
 import ./rounding { without_float_error }
@@ -46,100 +47,7 @@ pub spec fn Fading.judges_depth(self, curve: LightCurve, criteria: Criteria) -> 
   }
 }
 
-// The fit to this filter's own detections, within the window, is fast. No limit has a say.
-pub spec fn has_fast_fit(filter: Str, curve: LightCurve, criteria: Criteria) -> Bool {
-  opaque
-  window_end = curve.event_time + criteria.fade_window_days * 24h
-  own = curve.since_event.filter(detection => {
-    detection.image.filter == filter and detection.image.time <= window_end
-  })
-
-  measured_fading(own, curve.event_time, criteria)?.pace == :fast
-}
-
-// `names` has each filter with a fast fit, once and in order, and no other.
-pub spec fn lists_fast_fits(names: [Text], curve: LightCurve, criteria: Criteria) -> Bool {
-  names.strictly_sorted((a, b) => a < b)
-    and every filter: Text { names.has(filter) == has_fast_fit(filter, curve, criteria) }
-}
-
-pub spec fn shows_fast_fit(fadings: [Fading], filter: Str) -> Bool {
-  any fading in fadings {
-    fading.filter == filter and fading.pace == :fast and fading.estimate is :fitted(_)
-  }
-}
-
-// An estimate for each filter that gives one. Filters are never mixed, or a color would look like
-// fading.
-pub fn fading_by_filter(curve: LightCurve, criteria: Criteria) -> List<Fading> {
-  proved require curve.is_in_order()
-  claim every fading in result { fading.judges_depth(curve, criteria) }
-  claim every fading in result { not fading.mistakes_noise_for_flare(criteria) }
-  claim result.all_distinct(fading => fading.filter)
-  claim every filter: Text {
-    shows_fast_fit(result, filter) == has_fast_fit(filter, curve, criteria)
-  }
-
-  filters = curve.filters()
-  var fadings = List<Fading>()
-  for at, filter in filters {
-    invariant fadings.all_distinct(fading => fading.filter)
-    invariant every fading in fadings { filters[..at].has(fading.filter) }
-    invariant every name: Text {
-      shows_fast_fit(fadings, name)
-        == (filters[..at].has(name) and has_fast_fit(name, curve, criteria))
-    }
-
-    if fading_in(filter, curve, criteria) is some(fading) { fadings.push(fading) }
-  }
-
-  fadings
-}
-
-pub fn most_telling(fadings: [Fading]) -> Fading? {
-  claim if result is some(best) {
-    any fading in fadings { identical(fading, best) }
-  }
-
-  fadings.min_by(fading => Int(fading.pace))
-}
-
-// The filters whose fitted rate is fast, in order of name. A least rate from a limit doesn't count.
-pub fn fast_filters(fadings: [Fading]) -> List<Text> {
-  proved require fadings.all_distinct(fading => fading.filter)
-  claim result.strictly_sorted((a, b) => a < b)
-  claim every filter: Text { result.has(filter) == shows_fast_fit(fadings, filter) }
-
-  fadings
-    .filter(fading => fading.pace == :fast and fading.estimate is :fitted(_))
-    .map(fading => fading.filter)
-    .sorted()
-}
-
-// Measurements come first. A limit only speaks where they leave the pace open.
-fn fading_in(filter: Str, curve: LightCurve, criteria: Criteria) -> Fading? {
-  proved require curve.is_in_order()
-  claim if result is some(fading) { fading.judges_depth(curve, criteria) }
-  claim if result is some(fading) { not fading.mistakes_noise_for_flare(criteria) }
-  claim if result is some(fading) { fading.filter == filter }
-  claim has_fast_fit(filter, curve, criteria)
-    == (result is some(fading) and fading.pace == :fast and fading.estimate is :fitted(_))
-
-  detections = curve.in_window(filter, criteria)
-  measured = measured_fading(detections, curve.event_time, criteria)
-  if measured is some(fading) and fading.pace != :unclear { return measured }
-
-  // A weak detection may be noise, so it can't show that a light was there to vanish.
-  confirmed = only_confirmed(detections, criteria)
-  last = confirmed.last() else return measured
-  vanished = vanishing(last, curve, criteria) else return measured
-  if vanished.pace == :unclear { return measured else vanished }
-
-  // Nor can it let a limit overrule the confirmed detections, by spoiling their fit.
-  settled = measured_fading(confirmed, curve.event_time, criteria)?.pace else :unclear
-  if settled == :unclear or settled == vanished.pace { vanished } else { measured }
-}
-
+// The fit to `detections`, which are in one filter and in order of time.
 pub fn measured_fading(detections: [Detection], event_time: Moment, criteria: Criteria) -> Fading? {
   claim if result is some(fading) { fading.estimate is :fitted(_) }
   claim if result is some(fading) { not fading.mistakes_noise_for_flare(criteria) }
@@ -190,9 +98,10 @@ pub fn exceeds_drop(slope: Slope, threshold: F64, criteria: Criteria) -> Bool {
   least_drop > threshold and not least_drop.is_near(threshold, threshold * 1e-9)
 }
 
-// The least that an object must have faded, if a deep image missed it after `last`, which is its
-// last confirmed detection in that filter.
-fn vanishing(last: Detection, curve: LightCurve, criteria: Criteria) -> Fading? {
+// The least that an object must have faded, if a deep image missed it after the last of
+// `confirmed`, which are its confirmed detections in one filter and within the window.
+pub fn vanishing(confirmed: [Detection], curve: LightCurve, criteria: Criteria) -> Fading? {
+  last = try confirmed.last()
   window_end = curve.window_end(criteria)
   later = curve.limits.filter(limit => {
     limit.image.filter == last.image.filter

@@ -2,7 +2,7 @@
 // flare soon levels off.
 
 import ./criteria { Criteria }
-import ./fading { Fading, days, exceeds_drop, measured_fading, most_telling }
+import ./fading { Fading, days, exceeds_drop, measured_fading }
 import ./light_curve { LightCurve, only_confirmed }
 import ./photometry { Detection }
 
@@ -28,27 +28,23 @@ spec fn has_flare_pair_in(filter: Str, curve: LightCurve, criteria: Criteria) ->
   }
 }
 
-spec fn is_fitted_flare(fading: Fading, criteria: Criteria) -> Bool {
+pub spec fn is_fitted_flare(fading: Fading, criteria: Criteria) -> Bool {
   fading.pace == :too_fast
     and fading.estimate is :fitted(_)
     and not fading.mistakes_noise_for_flare(criteria)
 }
 
-// The most telling of the filters' `fadings`, unless only a pair of detections shows a flare.
-pub fn overall_fading(fadings: [Fading], curve: LightCurve, criteria: Criteria) -> Fading? {
+// The fit to a pair that's too fast. Of the filters that have one, it's in the first to be seen.
+pub fn find_flare(curve: LightCurve, criteria: Criteria) -> Fading? {
   proved require curve.is_in_order()
-  claim if has_flare_pair(curve, criteria) { result?.pace == :too_fast }
-  claim identical(result, most_telling(fadings))
-    or (result is some(flare) and is_fitted_flare(flare, criteria))
-
-  best = most_telling(fadings)
-  if best?.pace == :too_fast { return best }
+  claim if result is some(flare) { is_fitted_flare(flare, criteria) }
+  claim if has_flare_pair(curve, criteria) { result is not none }
 
   for filter in curve.filters() {
     if flare_in(filter, curve, criteria) is some(flare) { return flare }
   }
 
-  best
+  none
 }
 
 fn flare_in(filter: Str, curve: LightCurve, criteria: Criteria) -> Fading? {
@@ -60,7 +56,8 @@ fn flare_in(filter: Str, curve: LightCurve, criteria: Criteria) -> Fading? {
   first_flare(confirmed, curve.event_time, criteria)
 }
 
-// `detections` are in one filter, and in order of time.
+// Of the pairs that are too fast, the shortest of those that end earliest. `detections` are in one
+// filter, and in order of time.
 fn first_flare(detections: [Detection], event_time: Moment, criteria: Criteria) -> Fading? {
   claim if result is some(flare) { is_fitted_flare(flare, criteria) }
   claim (result is none) == every at, later in detections {
@@ -69,7 +66,8 @@ fn first_flare(detections: [Detection], event_time: Moment, criteria: Criteria) 
     }
   }
 
-  // The least lead up to each detection, which says how far back a pair could still start.
+  // The leads are only here for speed, since trying every pair of a long light curve takes minutes.
+  // The least lead up to each detection says whether a pair could start there or any earlier.
   var least_leads = List<F64>(), least = F64.infinity()
   for at, later in detections {
     invariant least_leads.size == at and not least.is_nan()

@@ -4,7 +4,6 @@ part duplicates, proofs/duplicates
 
 import ./assessment { Assessment, Event, Nearby, Source, assess, only_own_reports_matter }
 import ./criteria { Criteria }
-import ./fading { has_fast_fit }
 import ./filters { is_copied_from }
 import ./hosts { Galaxy, find_hosts }
 import ./light_curve { copies_change_no_curve, counted_images_are_apart, is_padded_with_copies }
@@ -12,6 +11,7 @@ import ./matching {
   find_aliases, find_stars, first_listing, match_circle, names_aliases, names_star, pooled,
   same_listings_same_star,
 }
+import ./pace { has_fast_fit }
 import ./photometry { Report, distinct_reports, same_reports_same_list }
 
 pub data Catalogs { galaxies: List<Galaxy> = [], variable_stars: List<Source> = [] }

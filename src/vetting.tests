@@ -1,7 +1,7 @@
-import ./fading { fading_by_filter }
 import ./grading { Band, Finding, Grade }
 import ./grid { Cell, Grid }
 import ./hosts { Distance, DistanceRange }
+import ./pace { fading_by_filter }
 import ./photometry { Detection, Image, Magnitudes }
 import ./samples { event_time, not_seen, relayed, seen }
 import ./sky { Position }

@@ -1,6 +1,6 @@
 import random
-import ./flares { overall_fading }
-import ./photometry { Magnitudes, Report }
+import ./fading { days }
+import ./photometry { Limit, Magnitudes, Report }
 import ./samples { Brightness, Threshold, event_time, not_seen, relayed, seen, thousandths }
 
 fn fading(reports: [Report], criteria: Criteria = Criteria {}) -> Fading? {
