@@ -42,7 +42,8 @@ spec fn is_match(one: Detection, other: Detection, criteria: Criteria) -> Bool {
     and -0.005 <= one.magnitude - other.magnitude <= 0.005
 }
 
-pub fn are_at_least_two(names: [Text], curve: LightCurve, criteria: Criteria) -> Bool {
+// Whether some two of the filters don't count as one.
+pub fn are_any_two_separate(names: [Text], curve: LightCurve, criteria: Criteria) -> Bool {
   proved require curve.is_in_order()
   claim result == has_separate_filters(names, curve, criteria)
 

@@ -1,9 +1,9 @@
 import ./photometry { Report }
 import ./samples { event_time, seen }
 
-fn are_two(reports: [Report], criteria: Criteria = Criteria {}) -> Bool {
+fn are_separate(reports: [Report], criteria: Criteria = Criteria {}) -> Bool {
   names = Set.of(reports.map(report => report.image.filter)).keys()
-  are_at_least_two(names, LightCurve(reports, event_time, criteria), criteria)
+  are_any_two_separate(names, LightCurve(reports, event_time, criteria), criteria)
 }
 
 test "a match may be early or late, brighter or fainter, and have any error" {
@@ -14,18 +14,18 @@ test "a match may be early or late, brighter or fainter, and have any error" {
     (30s, 0.006, true),
   )
   renamed = seen(12h + sign * delay, gap * each(-1, 1) + 19.0, error: 0.3, filter: "R")
-  expect are_two([seen(12h, 19.0), renamed], criteria) == is_separate
+  expect are_separate([seen(12h, 19.0), renamed], criteria) == is_separate
 }
 
 test "only detections within the window need a match, which may be just after it" {
   shared = [seen(336h, 19.0), seen(336h + 5s, 19.0, filter: "R"), seen(12h, 18.0, filter: "R")]
-  expect not are_two(shared[..] + [seen(337h, 20.0)])
-  expect are_two(shared[..] + [seen(335h, 20.0)])
+  expect not are_separate(shared[..] + [seen(337h, 20.0)])
+  expect are_separate(shared[..] + [seen(335h, 20.0)])
 }
 
 test "two filters are separate even if each counts as one with a third" {
   both = [seen(12h, 19.0), seen(36h, 20.0)]
   (first, second) = (seen(12h, 19.0, filter: "R"), seen(36h, 20.0, filter: "r'"))
-  expect not are_two(both[..] + [first]) and not are_two(both[..] + [second])
-  expect are_two(both[..] + [first, second])
+  expect not are_separate(both[..] + [first]) and not are_separate(both[..] + [second])
+  expect are_separate(both[..] + [first, second])
 }

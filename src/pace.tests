@@ -3,18 +3,20 @@ import ./fading { days }
 import ./photometry { Limit, Magnitudes, Report }
 import ./samples { Brightness, Threshold, event_time, not_seen, relayed, seen, thousandths }
 
+// The final answer, which `vet` gives.
 fn fading(reports: [Report], criteria: Criteria = Criteria {}) -> Fading? {
-  most_telling(fading_by_filter(LightCurve(reports, event_time, criteria), criteria))
+  curve = LightCurve(reports, event_time, criteria)
+  overall_fading(fading_by_filter(curve, criteria), curve, criteria)
 }
 
 fn pace(reports: [Report], criteria: Criteria = Criteria {}) -> Pace? {
   fading(reports, criteria)?.pace
 }
 
-// This tries each pair of detections too, which gives noise many more chances.
-fn overall_pace(reports: [Report]) -> Pace? {
-  curve = LightCurve(reports, event_time, Criteria {})
-  overall_fading(fading_by_filter(curve, Criteria {}), curve, Criteria {})?.pace
+// What the filters' fits and limits give. A test of those uses this wherever a pair of detections
+// could be too fast, and so could hide a fault in them.
+fn without_pairs(reports: [Report], criteria: Criteria = Criteria {}) -> Fading? {
+  most_telling(fading_by_filter(LightCurve(reports, event_time, criteria), criteria))
 }
 
 fn rate(reports: [Report]) -> F64 {
@@ -24,12 +26,12 @@ fn rate(reports: [Report]) -> F64 {
   }
 }
 
-test "a kilonova, a supernova and a flare" {
+test "a kilonova is fast, a supernova is slow and a flare is too fast" {
   kilonova = [seen(12h, 17.3), seen(36h, 17.9), seen(60h, 18.5)]
   expect pace(kilonova) == :fast and rate(kilonova).is_near(0.6, 1e-9)
   expect pace([seen(12h, 19.0), seen(108h, 19.2)]) == :slow
   expect pace([seen(12h, 19.0), seen(108h, 18.0)]) == :slow
-  expect pace([seen(12h, 18.0), seen(13h, 19.5)]) == :too_fast
+  expect without_pairs([seen(12h, 18.0), seen(13h, 19.5)])?.pace == :too_fast
 }
 
 test "a drop within the errors settles nothing" {
@@ -77,7 +79,7 @@ test "of two filters with the same pace, the one that was seen first is given" {
 test "too fast in one filter beats fast in another, whichever is seen first" {
   start = each(6h, 18h)
   flare = [seen(start, 18.0, filter: "g"), seen(start + 1h, 19.5, filter: "g")]
-  expect pace(flare[..] + [seen(12h, 19.0), seen(36h, 20.0)]) == :too_fast
+  expect without_pairs(flare[..] + [seen(12h, 19.0), seen(36h, 20.0)])?.pace == :too_fast
 }
 
 test "reports from before the event or after the window are left out" {
@@ -123,7 +125,9 @@ test "after a small, quick drop, a later limit or another filter may settle the 
   expect pace(dip[..] + [not_seen(13h, 21.0)]) == :too_fast
   expect pace(dip[..] + [not_seen(13h, 20.2)]) == :unclear
   expect pace(dip[..] + [seen(12h, 19.0, filter: "g"), seen(108h, 19.1, filter: "g")]) == :slow
-  expect pace(dip[..] + [seen(13h, 18.0, filter: "g"), seen(14h, 19.5, filter: "g")]) == :too_fast
+
+  flare = [seen(13h, 18.0, filter: "g"), seen(14h, 19.5, filter: "g")]
+  expect without_pairs(dip[..] + flare)?.pace == :too_fast
 }
 
 test "if the brightest detection is the last, the drop is taken over all of them" {
@@ -153,7 +157,7 @@ test "of 1,000 noisy kilonovae on their first night, none is too fast" {
       seen(time, magnitude, error: 0.15, filter: ["g", "r", "i"][at / 5])
     })
 
-    if overall_pace(reports) == :too_fast { too_fast += 1 }
+    if pace(reports) == :too_fast { too_fast += 1 }
   }
 
   expect too_fast == 0
@@ -174,13 +178,13 @@ fn steady_light(scatter: Scatter, gap: GapSeconds) -> List<Report> {
 
 test "ordinary scatter within a night is never too fast" (scatter: Scatter, gap: GapSeconds) {
   // Sorted scatter looks most like fading. Over more than an hour, it can pass for a kilonova's.
-  judged = overall_pace(steady_light(each(scatter, scatter.sorted()), gap))
+  judged = pace(steady_light(each(scatter, scatter.sorted()), gap))
   span = (scatter.size - 1) * gap * 1s
   expect judged == :unclear or (judged == :fast and span > 1h)
 }
 
 test "with flare_drop at 0, the rate alone decides" (scatter: Scatter, gap: GapSeconds) {
-  estimated = fading(steady_light(scatter.sorted(), gap), Criteria { flare_drop: 0 })
+  estimated = without_pairs(steady_light(scatter.sorted(), gap), Criteria { flare_drop: 0 })
   some(:fitted(slope)) = estimated?.estimate else panic("two detections give a fit")
   expect (estimated?.pace == :too_fast) == ((slope.value - 2.0 * slope.error).round_to(9) > 5.0)
 }
@@ -198,7 +202,8 @@ test "a flare's least drop has to be more than flare_drop, to the thousandth" (
       seen(12h, thousandths(peak)),
       seen(12h + gap * 1s, thousandths(peak + 200 + threshold + excess)),
     ]
-    expect pace(unused[..] + pair, criteria) == if excess > 0 { Pace.too_fast } else { :unclear }
+    expect without_pairs(unused[..] + pair, criteria)?.pace
+      == if excess > 0 { Pace.too_fast } else { :unclear }
   }
 }
 
@@ -224,7 +229,7 @@ test "a rate is judged against each threshold to the thousandth" (
     (first, time) = (seen(12h, thousandths(peak)), 12h + span * 24h)
     expect (pace([first, seen(time, end + 0.2)], fast) == :fast) == (excess >= 0)
     expect (pace([first, seen(time, end - 0.2)], fast) == :slow) == (excess < 0)
-    expect (pace([first, seen(time, end + 0.2)], flare) == :too_fast) == (excess > 0)
+    expect (without_pairs([first, seen(time, end + 0.2)], flare)?.pace == :too_fast) == (excess > 0)
     if threshold * span > 200 {
       expect (pace([first, seen(time, end)], flare) == :fast) == (excess <= 0)
     }
@@ -268,8 +273,8 @@ test "reports from outside the window change no fading" (
 ) {
   reports = detections(inside.0) + limits(inside.1)
   start = each(-25h, 336h)
-  expect fading(reports + detections(outside.0, start) + limits(outside.1, start))
-    == fading(reports)
+  padded = reports + detections(outside.0, start) + limits(outside.1, start)
+  expect fading(padded) == fading(reports) and without_pairs(padded) == without_pairs(reports)
 }
 
 test "the pace is the most telling that any one limit would give" (
@@ -283,7 +288,7 @@ test "the pace is the most telling that any one limit would give" (
     most_telling(fading_by_filter(LightCurve { ..curve, limits: alone }, Criteria {}))?.pace
   })
 
-  expect pace(reports) == paces.min_by(each => Int(each))
+  expect without_pairs(reports)?.pace == paces.min_by(each => Int(each))
 }
 
 fn fast_in(reports: [Report]) -> List<Text> {
@@ -317,7 +322,7 @@ test "a filter is fast just if its detections alone would be" (
 ) {
   found = detections(sightings.0) + detections(sightings.1, 24h)
   alone = Filter.all.filter(filter => {
-    pace(found.filter(report => report.image.filter == filter.name)) == :fast
+    without_pairs(found.filter(report => report.image.filter == filter.name))?.pace == :fast
   })
 
   expect fast_in(found + limits(images, 24h)) == alone.map(filter => Text(filter.name))

@@ -4,7 +4,7 @@
 import ./criteria { Criteria }
 import ./evidence { Evidence }
 import ./fading { Fading }
-import ./filters { are_at_least_two }
+import ./filters { are_any_two_separate }
 import ./grading { Finding, Grade, Reason, grade }
 import ./history { Imaging, Sighting }
 import ./hosts { Hosting }
@@ -52,7 +52,7 @@ fn reasons_for(evidence: Evidence, criteria: Criteria) -> List<Reason> {
   // Noise can pass for fast fading in one filter, but hardly ever in two.
   if fading?.pace == :fast
       and is_repeated(curve, criteria)
-      and are_at_least_two(fast_filters, curve, criteria) {
+      and are_any_two_separate(fast_filters, curve, criteria) {
     reasons.push(Reason(:fast_in_two_filters, wording.of_fast_filters(fast_filters)))
   }
 
