@@ -1,15 +1,16 @@
 // The verdict on one candidate, and the rules that every verdict follows.
 
+part proofs/assessment
+
 import ./criteria { Criteria }
 import ./evidence { Evidence }
-import ./filters { is_copied_from }
 import ./flares { has_flare_pair }
 import ./grading { Grade, Observation }
 import ./grid { Grid }
 import ./history { history_of }
 import ./hosts { DistanceRange, Host, Surroundings }
 import ./light_curve { LightCurve, same_reports_same_count }
-import ./pace { fading_by_filter, fast_filters, has_fast_fit, lists_fast_fits, overall_fading }
+import ./pace { fading_by_filter, fast_filters, lists_fast_fits, overall_fading }
 import ./photometry { Limit, Report }
 import ./reasons { grade_for }
 import ./sky { Position }
@@ -185,91 +186,4 @@ pub spec fn Assessment.is_about(self, report: Report) -> Bool {
 
 pub spec fn Assessment.own(self, reports: [Report]) -> [Report] {
   reports.filter(report => @is_about(report))
-}
-
-// However many reports and limits show it, fast fading in one filter never passes for two.
-pub proof fn one_fast_filter_is_not_enough(
-  assessment: Assessment,
-  only: Text,
-  event: Event,
-  criteria: Criteria,
-) {
-  require assessment.is_justified(event, criteria)
-  require every filter: Text {
-    if has_fast_fit(filter, assessment.evidence.curve, criteria) { filter == only }
-  }
-
-  claim not assessment.grade.reasons.any(reason => reason.finding == :fast_in_two_filters)
-}
-
-// Nor does it with a copy of that filter's detections under another name.
-pub proof fn a_renamed_copy_is_not_enough(
-  assessment: Assessment,
-  only: Text,
-  renamed: Text,
-  event: Event,
-  criteria: Criteria,
-) {
-  require assessment.is_justified(event, criteria)
-  require every filter: Text {
-    if has_fast_fit(filter, assessment.evidence.curve, criteria) {
-      filter == only or filter == renamed
-    }
-  }
-
-  require every own in assessment.evidence.curve.since_event {
-    if own.image.filter == renamed {
-      any original in assessment.evidence.curve.since_event {
-        original.image.filter == only
-          and original.image.time == own.image.time
-          and original.magnitude == own.magnitude
-      }
-    }
-  }
-
-  claim not assessment.grade.reasons.any(reason => reason.finding == :fast_in_two_filters)
-
-  prove is_copied_from(renamed, only, assessment.evidence.curve, criteria)
-}
-
-// An image that's deep enough for the light curve is deep enough for the reports behind it.
-proof fn cited_images_were_reported(assessment: Assessment, reports: [Report], criteria: Criteria) {
-  require every report in reports { assessment.is_about(report) }
-  require every limit in assessment.evidence.curve.limits {
-    reports.any(report => report.limit() == limit)
-  }
-
-  require every detection in assessment.evidence.curve.since_event {
-    reports.any(report => report.detection() == detection)
-  }
-
-  require assessment.evidence.history.judges_depth(assessment.evidence.curve, criteria)
-  require if assessment.evidence.fading is some(fading) {
-    fading.judges_depth(assessment.evidence.curve, criteria)
-  }
-
-  claim assessment.cites_deep_images(reports, criteria)
-}
-
-// Other lights' reports, repeats and order make no difference to the rules.
-pub proof fn only_own_reports_matter(
-  assessment: Assessment,
-  reports: [Report],
-  others: [Report],
-  event_time: Moment,
-  criteria: Criteria,
-) {
-  require assessment.follows_rules(reports, event_time, criteria)
-  require every report: Report {
-    if assessment.is_about(report) { reports.has(report) == others.has(report) }
-  }
-
-  claim assessment.follows_rules(others, event_time, criteria)
-
-  same_reports_same_count(
-    assessment.evidence.curve,
-    assessment.own(reports),
-    assessment.own(others),
-    criteria,
-  )
 }

@@ -1,4 +1,4 @@
-// The claims that duplicate reports add no weight.
+// The claims that duplicate reports add no weight (rule 4 in NOTES.md).
 
 part of vetting
 
@@ -104,4 +104,35 @@ spec fn gets_only_copies(
         }
       }
     }
+}
+
+// A fast fit in one filter never passes for two, even with a copy of that filter's detections under
+// another name (rule 10). For a light that has no such copy, take `renamed` to be `only`.
+pub proof fn a_renamed_copy_is_not_enough(
+  assessment: Assessment,
+  only: Text,
+  renamed: Text,
+  event: Event,
+  criteria: Criteria,
+) {
+  require assessment.is_justified(event, criteria)
+  require every filter: Text {
+    if has_fast_fit(filter, assessment.evidence.curve, criteria) {
+      filter == only or filter == renamed
+    }
+  }
+
+  require every own in assessment.evidence.curve.since_event {
+    if own.image.filter == renamed {
+      any original in assessment.evidence.curve.since_event {
+        original.image.filter == only
+          and original.image.time == own.image.time
+          and original.magnitude == own.magnitude
+      }
+    }
+  }
+
+  claim not assessment.grade.reasons.any(reason => reason.finding == :fast_in_two_filters)
+
+  prove is_copied_from(renamed, only, assessment.evidence.curve, criteria)
 }

@@ -48,6 +48,7 @@ pub table Finding        | effect: Effect | settled_by: Observation? {
 
 // `settled_by` is the finding's own, unless that observation can't help this light.
 pub data Reason { finding: Finding, detail: Text, settled_by: Observation? }
+  where (settled_by is none) == (finding.effect == :rules_out)
 
 pub fn Reason.new(finding: Finding, take detail: Text) -> Reason {
   Reason { finding, detail, settled_by: finding.settled_by }

@@ -27,10 +27,11 @@ fn reasons_for(evidence: Evidence, criteria: Criteria) -> List<Reason> {
     result.any(reason => reason.finding == finding) == evidence.shows(finding, criteria)
   }
 
-  claim result.count(reason => reason.finding is :plausible_host | :new_object | :fades_fast)
-    == [Finding.plausible_host, :new_object, :fades_fast].count(
-      finding => evidence.shows(finding, criteria)
-    )
+  claim if evidence.curve.is_past_window(criteria) {
+    every reason in result { reason.settled_by != :light_curve }
+  }
+
+  claim support_count(result) == shown_support_count(evidence, criteria)
 
   Evidence { curve, history, fading, fast_filters, .. } = evidence
   var reasons: List<Reason> = [
@@ -44,6 +45,8 @@ fn reasons_for(evidence: Evidence, criteria: Criteria) -> List<Reason> {
   }
 
   if history.imaging is some(imaging) { reasons.push(imaging_reason(imaging, curve.event_time)) }
+  prove support_count(reasons) == shown_support_count(evidence, criteria)
+
   if reason_to_repeat(curve, criteria) is some(reason) { reasons.push(reason) }
   if evidence.variable_star is some(star) {
     reasons.push(Reason(:variable_star, wording.of_variable_star(star)))
@@ -57,6 +60,16 @@ fn reasons_for(evidence: Evidence, criteria: Criteria) -> List<Reason> {
   }
 
   reasons
+}
+
+spec fn support_count(reasons: [Reason]) -> Int {
+  reasons.count(reason => reason.finding is :plausible_host | :new_object | :fades_fast)
+}
+
+spec fn shown_support_count(evidence: Evidence, criteria: Criteria) -> Int {
+  [Finding.plausible_host, :new_object, :fades_fast].count(
+    finding => evidence.shows(finding, criteria)
+  )
 }
 
 fn position_reason(credible_level: F64?, criteria: Criteria) -> Reason {
