@@ -40,6 +40,8 @@ pub fn plan(
     instruments,
     criteria,
   )
+
+  // No candidate is planned together with one of its other names (rule 13 in NOTES.md).
   claim every one in result {
     every other in result {
       if one.rank != other.rank and one.outcome is :planned(_) and other.outcome is :planned(_) {
@@ -59,7 +61,7 @@ pub fn plan(
   entries
 }
 
-// The rules for sharing out in README.md.
+// The rules for sharing out in README.md. Those with numbers are in NOTES.md.
 spec fn is_shared_out(
   outcomes: [Outcome],
   ranked: [Assessment],
@@ -83,7 +85,7 @@ spec fn instrument_of(outcome: Outcome) -> Int? {
   if outcome is :planned(instrument) { instrument } else { none }
 }
 
-// No instrument is given more than its slots, or a candidate that it doesn't reach.
+// No instrument is given more than its slots, or a candidate that it doesn't reach (rule 12).
 spec fn is_possible(
   assigned: [Int?],
   ranked: [Assessment],
@@ -120,7 +122,7 @@ spec fn first_obstacle(
   none
 }
 
-// Any plan that had this candidate would have to drop one that ranks above it.
+// Any plan that had this candidate would have to drop one that ranks above it (rule 11).
 spec fn is_crowded_out(
   at: Int,
   assigned: [Int?],

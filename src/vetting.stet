@@ -86,7 +86,7 @@ spec fn positions_agree(candidates: [Source], criteria: Criteria) -> Bool {
   }
 }
 
-// Every candidate appears exactly once, and so in exactly one band.
+// Every candidate appears exactly once, and so in exactly one band (rule 3 in NOTES.md).
 spec fn has_each_once(assessments: [Assessment], candidates: [Source]) -> Bool {
   assessments.all_distinct(each => each.candidate.name)
     and (every candidate in candidates {
