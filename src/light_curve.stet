@@ -193,7 +193,18 @@ pub fn LightCurve.is_past_window(self, criteria: Criteria) -> Bool {
 
 // The filters that have a detection since the event, with the one that was seen first at the front.
 pub fn LightCurve.filters(self) -> List<Text> {
-  Set.of(@since_event.map(detection => detection.image.filter)).keys()
+  claim result.all_distinct(name => name)
+  claim every detection in @since_event { result.has(detection.image.filter) }
+
+  var names = Set<Text>()
+  for at, detection in @since_event {
+    invariant every i in 0..at { names.has(@since_event[i].image.filter) }
+
+    // Asking first saves a copy of the name for each detection.
+    if not names.has(detection.image.filter) { names.add(detection.image.filter) }
+  }
+
+  names.keys()
 }
 
 fn detections_before(time: Moment, reports: [Report]) -> List<Detection> {
