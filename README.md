@@ -1,10 +1,14 @@
 # Follow-up candidate vetting
 
-Grades new points of light as possible counterparts to a gravitational wave event. Each candidate gets a band, its reasons, and the observation that could settle it. It can also [plan a night](#planning-a-night), by giving the telescope slots to the best of them. It's a library in Stet, with a small command.
+After a gravitational wave alert, telescopes report hundreds of new points of light across a large patch of sky, and nearly all of them have nothing to do with the event. This program helps a follow-up network decide which to look at first. It gives each candidate a band (high, medium, low or ruled out), the reasons for it, and the observation that could settle it. It can also [plan a night](#planning-a-night). It's a [library](#as-a-library) in Stet, with a small command.
 
-    stet build                  # writes tmp/main
-    tmp/main example            # grades the made-up event in example/
-    tmp/main example --json     # the same for programs, with every plausible host
+Before you rely on it, read its [limits](#limits), and [what's proved and what's only tested](#whats-proved-and-whats-only-tested).
+
+## Grading an event
+The command reads [a folder of files](#input) about one event. From the top of this project, these lines build it, and print the start of its grades for the made-up event in example/:
+
+    stet build
+    tmp/main example | head -n 9
 
 ```
 S270105a: 8 candidates
@@ -16,13 +20,26 @@ HIGH (1)
     + absent down to 21.00 in r (North, 26.8 hours before the event)
     + fades 0.62 ± 0.07 mag/day in r
     next: take a spectrum
-…
 ```
 
-It exits with 1 for input that's missing or wrong, 2 for a wrong command line, and 3 if output was lost.
+The other bands follow, as in test/example.out. Within a band, candidates are in order of name, and only a plan ranks them. Each reason states one *finding*, and its mark says how that counts: `+` supports the candidate, `!` raises a doubt, `-` is against it, and `x` rules it out. Missing evidence is marked `?`, and like `.`, it counts neither way.
+
+Add `--json` to get the same for a program, with every plausible host. The command exits with 1 if its input is missing or wrong, with 2 if the command line is wrong, and with 3 if output was lost.
+
+## Terms
+Names such as `max_error` are [criteria](#criteria), which a network can set.
+
+- A report is either a *detection*, which has a magnitude and an error, or a *limit*, which gives the depth of an image that didn't show the light. A larger magnitude is fainter.
+- Reports of one light in one filter are of one *image* if each follows the last within `same_image_seconds`.
+- A report is *counted* if it's used as evidence. A detection whose error is above `max_error` never is. Of several reports of one image, just one is believed and counted, by a rule in NOTES.md. But every detection from before the event counts, if its error allows.
+- A counted detection is *confirmed* if its error is at most `confirmed_error`. Otherwise it's *weak*, and may be noise.
+- An image is *deep enough* for a detection if its depth is more than `depth_margin` past that magnitude and error.
+- A light has been *seen twice* if it has two counted detections since the event that are at least `repeat_minutes` apart.
+- A candidate's *other names* are the other candidates within `match_radius_arcsec` of it. Each is graded on its own reports and variable stars, and on those of its other names.
+- The *window* is the first `fade_window_days` after the event.
 
 ## Bands
-The first row that fits applies. Missing evidence, marked `?`, counts neither way.
+A candidate is in the band of the first row that fits it.
 
 | Band | Mark | When |
 |-|-|-|
@@ -33,12 +50,19 @@ The first row that fits applies. Missing evidence, marked `?`, counts neither wa
 | high | `+` | It has at least two of these: a plausible host, a deep recent image without it, and fast fading |
 | medium | | Otherwise |
 
+### Fading
+A counterpart fades faster than a supernova, and more slowly than a flare. The program fits a rate to each filter's detections within the window. If that leaves the pace open, and the light has *vanished* from a later image that's deep enough, that limit gives a least rate.
+
+A fit's *least drop* is its rate, less `fade_sigmas` errors, times the time from the first to the last detection that it used. Over a few minutes, noise alone can give a huge rate, but only a small drop. So a fit is too fast only if its least drop is more than `flare_drop`. One that's too fast by its rate alone leaves the fading unknown in that filter, and a later limit or another filter may settle it. With `flare_drop` at 0, the rate alone decides. A light that vanishes needs no least drop.
+
+A flare soon levels off, so one line through all its reports can hide it. So a light is also too fast if any *pair* of its confirmed detections, in one filter and within the window, is too fast when fitted on its own. Since a light has many pairs, a pair's least drop has to be more than 1.5 times `flare_drop`.
+
 A light *fades fast in two filters* (`fast_in_two_filters`) if it has `fades_fast`, has been seen twice, and has a fast fitted rate in each of two filters that don't count as one. A least rate from a limit doesn't count. The finding is one more `+` in a plan's rank, whatever the band.
 
-A broker may pass r on as R. So two filters *count as one* if each counted detection of one of them, within `fade_window_days`, has a match in the other: within `same_image_seconds`, and within 0.005 magnitudes. That has two limits: **a copy that's further off still counts, and so does a renamed copy for every other finding.**
+A broker may pass r on as R. So two filters *count as one* if each counted detection of one of them, within the window, has a match in the other: within `same_image_seconds`, and within 0.005 magnitudes.
 
 ## Input
-The folder has to hold all seven files. A CSV has a header row, and may have other columns too. Positions are in degrees. A time is RFC 3339, or an MJD in UTC from 50000 to below 100000. An older time, from before 10 October 1995, has to be written as a date, such as 1955-03-01T00:00:00Z.
+The folder has to hold all seven of these files. A CSV has a header row, and may have other columns too. Positions are in degrees. A time is RFC 3339, or an MJD in UTC from 50000 to below 100000. An older time, from before 10 October 1995, has to be written as a date, such as 1955-03-01T00:00:00Z.
 
 | File | Fields | |
 |-|-|-|
@@ -50,13 +74,9 @@ The folder has to hold all seven files. A CSV has a header row, and may have oth
 | galaxies.csv | name, ra, dec, distance_mpc, distance_error_mpc | The last two may be blank |
 | variable_stars.csv | name, ra, dec | |
 
-**An image is known only by its filter and time,** since a report has no exposure id, and no mark on the original. Reports of one light in one filter that each follow the last within `same_image_seconds` are one image, so:
-- A copy whose time is further off than `same_image_seconds` counts again.
-- Two cameras that shoot together in one filter give one image.
-- So does a fast camera's whole run, which can hide a flare.
+A candidate that's listed again within the match radius keeps its first position. One that's listed elsewhere is refused, and so is a report of an unlisted candidate. Nothing is graded if any input is refused.
 
-Set `same_image_seconds` above the rounding of the times, and below the fastest camera's cadence.
-
+### Criteria
 | Criterion | Default | Meaning |
 |-|-|-|
 | credible_region | 0.95 | The share of the probability that counts as inside |
@@ -72,19 +92,13 @@ Set `same_image_seconds` above the rounding of the times, and below the fastest 
 | fade_sigmas | 2 | How many errors a rate has to clear a threshold by |
 | calibration_error | 0.05 | Added in quadrature to each error when a rate is fitted |
 | peak_hours | 72 | A counterpart may brighten for this long, so nothing is called slow before then. A light that's still absent after it is late |
-| fade_window_days | 14 | Later reports aren't used for fading. Once a light has a later counted detection, fading that's still unknown is "too late to measure", and asks for a spectrum in place of a light curve |
+| fade_window_days | 14 | The window is this long, and later reports aren't used for fading. Once a light has a later counted detection, fading that's still unknown is "too late to measure", and asks for a spectrum in place of a light curve |
 | host_offset_kpc | 50 | How far a counterpart may be from its host |
 | distance_sigmas | 2 | How many errors a host's distance may be outside the event's range |
 | overlap_arcsec | 5 | How close a candidate has to be to sit on any other galaxy |
 
-A fit's *least drop* is its rate, less `fade_sigmas` errors, times the time from the first to the last detection that it used. Over a few minutes, noise alone can give a huge rate, but only a small drop. So a fit that's too fast by its rate alone leaves the fading unknown in that filter, and a later limit or another filter may settle it. The cost is that **a smaller flare isn't recognized**, and may be graded high. With `flare_drop` at 0, the rate alone decides. It doesn't apply to a light that vanishes from a deep image.
-
-A flare soon levels off, so one line through all its reports can hide it. So a light is also too fast if any *pair* of its confirmed detections, in one filter and within `fade_window_days`, is too fast when fitted on its own. Since a light has many pairs, a pair's least drop has to be more than 1.5 times `flare_drop`. That has two limits: **a smaller flare can still be hidden by other reports, and one badly wrong measurement can pass for a flare.**
-
-Noise can also pass for fast fading. Of made-up steady lights with errors of 0.15, measured five to ten times over four to eight hours, one or two in a hundred are called fast. A larger `fade_sigmas` makes that rarer.
-
 ## Planning a night
-`--plan FILE` prints a plan in place of the grades.
+With `--plan FILE`, the command gives a night's telescope slots to the best candidates, and prints that plan in place of the grades.
 
     tmp/main example --plan example/instruments.csv
 
@@ -113,8 +127,6 @@ NOT PLANNED (2)
 ```
 
 With `--json`, it's `{"event": …, "plan": […]}`, with an entry for each ranked candidate, in order: `rank`, `name`, `band`, `next`, `instrument` and `why`. One of the last two is null.
-
-**A plan knows nothing of weather, exposure times, color, or fading since the last report.** Every observation takes one slot, and an instrument has one depth for all filters.
 
 FILE is a CSV like the others, with a row for each instrument:
 
@@ -187,44 +199,79 @@ fn main() {
 }
 ```
 
-## What's proved, and what's tested
-These are proved of what `vet` returns, for any input and criteria. Each says where its proof stops, and two gaps run through several of them:
-- **How fast a light fades is only tested.** That goes for a filter's fit, a pair's fit and a least rate from a limit.
-- **A filter is known by its exact name.** A copy that gives r as R counts as another image, in a second filter, for every finding but `fast_in_two_filters`.
+## Limits
+The tests use made-up data, and the default criteria haven't been tuned on real events.
 
-The rules:
-- **One band each.** Every candidate appears exactly once.
-- **The table of bands.** A candidate's band is the one that the table above gives for its findings. It has a reason for each finding that holds, and for no other. The credible level of a position and the reasons' wording are only tested.
-- **High means confirmed.** A high candidate has a confirmed detection since the event, under its own name or one of its other names.
-- **Ruling out.** A confirmed detection before the event rules a candidate out, under its own name or any of its other names. Nothing else does, apart from a match with a variable star.
-- **Matching.** A candidate's other names are just the other candidates within the match radius, each at its first listed position. It matches a variable star if a listed one is within that radius of it or of one of its other names, and only then. The nearest such star is the one that's named. The angle between two positions is only tested, as is that it's never less than their difference in declination, which the search relies on.
-- **Hosts.** A candidate has a plausible host just if a galaxy that may be in range is close enough, and only a galaxy whose distance is known counts against it. What's in range, what's close enough, and whether a nearby galaxy at the wrong distance does count against it are only tested.
-- **Each image counts once.** Of the reports of one image, only the one that's believed is counted, by the rule in NOTES.md. That holds for limits, and for detections since the event. So no two that count are in one filter and within `same_image_seconds`, whatever their names, telescopes and magnitudes, and no limit changes which detections count.
-- **Depth.** A light is called new, late or vanished only from an image that's deep enough: more than `depth_margin` past a detection's magnitude and error. That a shallow image changes no band is only tested, and it can change one by canceling a deep image within `same_image_seconds` of it.
-  - *New or late:* just if a counted image from between the lookback and the discovery is deep enough for each detection at the discovery's moment, and for the first in the image's own filter. The latest such image is cited, and the light is late if that's from more than `peak_hours` after the event.
-  - *Neither* by that rule, if the light has even a weak detection before the event.
-  - *Also late,* and not new, if that rule makes it late on its counted, confirmed detections alone. So a weak detection never excuses such a light, unless it's of the deep image itself, which then isn't counted as a limit. Which image is cited for a light that's late both ways is only tested.
-  - *Vanished:* the image has to come after the last confirmed detection in that filter, within `fade_window_days`, and be deep enough for it. That a weak detection in another filter changes nothing, and that one which spoils a fit doesn't let a limit overrule it, are only tested.
-- **Exact copies.** Repeating reports, or reordering them, changes nothing in any assessment or refusal.
-- **Near copies.** With three exceptions, a copy in its original's filter, and within `same_image_seconds` of it, changes no band, even with another telescope, magnitude or name for the light. That telescopes' names change no band is only tested. These copies can change a band, and NOTES.md has examples:
-  - One that's believed in place of its original. This is common: it's enough to have a smaller error, the same error and a fainter magnitude, or a shallower limit. With the same reading, it's enough to have an earlier time, or the same time and a telescope whose name sorts first.
-  - One that joins two images into one.
-  - One that puts a detection from after the event before it.
-- **Small drops.** A fit whose least drop is at most `flare_drop` never gets a candidate called too fast. The fit's rate, error and span of time are only tested, as is that the rate alone decides when `flare_drop` is 0.
-- **Flares.** A light with a pair of counted, confirmed detections that's too fast is never above low, whatever else is reported. Whether a given pair is too fast is only tested, as is that no other pair gets a light called a flare.
-- **Two filters.** A candidate has `fast_in_two_filters` just if it has `fades_fast`, has been seen twice, and has a fast fit in each of two filters that don't count as one. Each fit uses only its own filter's detections within `fade_window_days`, so one filter is never enough, even with a copy of its detections under another name, and a limit never supplies the second. That copying all of a filter's reports under a new name changes no finding is only tested, as are the filters' names in the reason.
-- **What to do next.** Every candidate has a reason, and has a next observation unless it's ruled out. That's a spectrum for a high candidate, and never for a light that hasn't been seen twice, or has no confirmed detection since the event. It's never a light curve once the light has a counted detection after `fade_window_days`. The rest of the choice is only tested.
-- **Refusals.** `vet` accepts its input just if the grid covers the credible region, each name that's listed again is within the match radius of its first position, and each report is of a listed candidate. How far short a grid may fall is only tested.
+### Reading the files
+- An MJD with an exponent, such as `6.14111e4`, is refused. A magnitude may have one.
+- A file in the folder is refused if it's a link to somewhere outside the folder. A link to the whole folder works.
+- The grid's cells have to be equally wide in right ascension and declination, so a HEALPix map has to be resampled first.
+- A `grid_step_deg` that's too fine can be accepted, as 0.2 is for a grid of 1°. A candidate away from the middle of its cell then has no probability, and is low.
+- A lone `"` in each of two rows, such as a ditto mark, joins them into one row. The second is then lost without a warning.
+- A row's limit is ignored if the row has a magnitude, even one that's too uncertain to count.
+- A mistyped year isn't noticed. A detection that's dated decades ahead counts as a second sighting, and can make a candidate high.
 
-These are proved of what `plan` returns, for any assessments, instruments and criteria. Which positions an instrument sees is only tested.
-- **Rank.** It lists just the candidates that aren't ruled out, numbered from 1 in the order above. The order is proved only if no credible level is NaN, as a hand-made one could be.
-- **No overbooking.** No instrument is given more than its slots, or a candidate that it doesn't reach by the rules above.
-- **Other names.** No candidate is planned together with one of its other names. Two that are each within the match radius of a third, but not of each other, can both get a slot.
-- **Higher ranks come first.** Each why is the first that applies, and a candidate with none is planned. `no_slot` means that any arrangement which had the candidate would have to drop a planned one that ranks above it.
-- **The first instrument.** No candidate could have an earlier instrument, unless somebody were dropped or a higher rank were moved.
+### Telling images apart
+A report has no exposure id and no mark on the original, so an image is known only by its filter and time. Set `same_image_seconds` above the rounding of the times, and below the fastest camera's cadence.
+- A copy whose time is further off than `same_image_seconds` counts again.
+- A copy that renames its filter counts again, for every finding but `fast_in_two_filters`. It counts for that too if it's further off than `same_image_seconds` or 0.005 magnitudes.
+- Two cameras that shoot together in one filter give one image. So a shallow image cancels a deep one, which can take a new light from high to medium, or one that vanished or was late from low to high.
+- A fast camera's whole run is one image, which can hide a flare.
+- A copy that differs a little from its original can change a band, in three ways:
+  - It can be believed in place of the original, which is common. If its error was rounded down from 0.24 to 0.2, it confirms a weak detection, and before the event that rules the light out. If its time is earlier, it moves the image, which can make two sightings of one, or bring a limit within `peak_hours`.
+  - It can fall between two close exposures, and join them. If the fainter was the discovery, an image that's too shallow for that exposure can then get the light called new or late.
+  - It can date a detection from the first seconds after the event to before it, which rules the light out.
 
-Reading and printing are only tested, and so is that `vet` and `plan` don't panic. The tests use made-up data, and the defaults haven't been tuned on real events. Numbers' ranges are checked at run time, as they're read.
+### Judging a light
+- Weak detections never add up to a confirmed one, since a long archive has a few by chance.
+- A flare whose least drop is at most `flare_drop` isn't recognized, and may be graded high. One of up to 1.5 times that can be hidden by other reports.
+- One badly wrong measurement can pass for a flare.
+- A weak detection can excuse a flare that vanished, by giving its filter a fast fit. A light that's 17.0 at 12 hours and 17.1 at 12.3 hours, with a limit of 22.0 at 13 hours, is too fast. With 22.0 ± 0.35 at 36 hours as well, it fades fast.
+- Noise can pass for fast fading. Of made-up steady lights with errors of 0.15, measured five to ten times over four to eight hours, one or two in a hundred are called fast. A larger `fade_sigmas` makes that rarer.
+- Fading that flattens, as an afterglow's does, can end up slow, since it's fitted with one straight line.
+- A rise that ends after `peak_hours` can be called slow, even if it could all have come before then. A light that's 21.0 at 2 hours and 19.0 at 73 hours is low.
 
+### Planning
+- A plan knows nothing of weather, exposure times, color, or fading since the last report. Every observation takes one slot, and an instrument has one depth for all filters.
+- Two candidates can both get a slot if each is within the match radius of a third, but not of the other.
+
+## What's proved, and what's only tested
+`stet prove` checks the proofs, and `stet test --scripts` runs the tests. The proofs are about the decisions that are made from a measurement, such as an angle or a rate of fading. The measurements themselves are only tested.
+
+### Proved of the grades
+These hold of what `vet` returns, for any input and criteria.
+- Every candidate appears exactly once, in the band that the table gives for its findings. It has a reason for each finding that holds, and for no other.
+- A candidate is ruled out just if it has a confirmed detection before the event or matches a variable star, under its own name or one of its other names.
+- Its other names are just the other candidates within the match radius. It matches a variable star just if a listed one is within that radius of it or of one of those, and the nearest such star is named.
+- A high candidate has a confirmed detection since the event.
+- A candidate has a plausible host just if a galaxy that may be in range is close enough. Only a galaxy whose distance is known counts against it.
+- A light is called new, late or vanished only from a counted image that's deep enough. To show that it vanished, the image has to come after its last confirmed detection in that filter and within the window, and be deep enough for that one.
+- A light with no detection before the event is called new or late whenever a counted image shows that it was absent, by the rule in NOTES.md. A light with a detection before the event is never called new.
+- A light is called late whenever its counted limits and confirmed detections alone show that, unless it has a confirmed detection before the event.
+- A fit whose least drop is at most `flare_drop` never gets a light called too fast. A light with a pair that's too fast is never above low.
+- A light has `fast_in_two_filters` just as that's defined above. So a fast fit in one filter is never enough, even with a copy of its detections under another filter's name.
+- Repeating or reordering the reports changes nothing in any grade or refusal.
+- Of the limits, and of the detections since the event, only the report that's believed is counted for each image. A copy in its original's filter and within `same_image_seconds` of it changes no band, except in the [three ways above](#telling-images-apart).
+- Every candidate has a reason, and has a next observation unless it's ruled out. That's a spectrum for a high candidate. It's never a spectrum for a light that hasn't been seen twice or has no confirmed detection since the event, and never a light curve for one with a counted detection after the window.
+- The input is accepted just if the grid covers the credible region, each name that's listed again is within the match radius of its first position, and each report is of a listed candidate.
+
+### Proved of a plan
+These hold of what `plan` returns, for any assessments, instruments and criteria.
+- It lists just the candidates that aren't ruled out, numbered from 1. They're in the order of rank, as long as no hand-made assessment has a credible level that's NaN.
+- No instrument is given more than its slots, or a candidate that it doesn't reach.
+- No candidate is planned together with one of its other names.
+- Each why is the first that applies, and a candidate with none is planned. `no_slot` means that any arrangement which had the candidate would have to drop a planned one that ranks above it.
+- No candidate could have an earlier instrument, unless somebody were dropped or a higher rank were moved.
+
+### Only tested
+- **The sky.** Only tests check the angle between two positions, and that it's never less than their difference in declination, which the search for matches relies on. The same goes for a position's credible level, how far short a grid may fall, and which positions an instrument sees.
+- **Hosts.** Only tests check which galaxies are in range and close enough, and whether a nearby one at the wrong distance does count against a candidate.
+- **Fading.** Only tests check a fit's rate, error and span of time, a limit's least rate, and the pace that follows from them. The same goes for whether a given pair is too fast, that no other pair gets a light called a flare, and that the rate alone decides when `flare_drop` is 0.
+- **What changes nothing.** Only tests check that a telescope's name changes no band, that a shallow image changes none unless it cancels a deep one, and that copying all of a filter's reports under a new name changes no finding. The same goes for a weak detection, which neither changes another filter's pace, nor lets a limit overrule a fit by spoiling it.
+- **The output.** Only tests check the wording of the reasons, which image is cited for a light that's late both with and without its weak detections, and the rest of the choice of the next observation.
+- **The command.** Reading and printing are only tested, and so is that `vet` and `plan` don't panic. Numbers' ranges are checked at run time, as they're read.
+
+## Speed
 test/large.sh grades 4,000 candidates, with 400,000 reports, a million grid cells and a million galaxies. That takes one or two seconds and 340 MB.
 
 test/large_light.sh grades one light with 100,000 detections in one filter, which takes about a fifth of a second.
