@@ -35,7 +35,7 @@ Names such as `max_error` are [criteria](#criteria), which a network can set.
 - A counted detection is *confirmed* if its error is at most `confirmed_error`. Otherwise it's *weak*, and may be noise.
 - An image is *deep enough* for a detection if its depth is more than `depth_margin` past that magnitude and error.
 - A light has been *seen twice* if it has two counted detections since the event that are at least `repeat_minutes` apart.
-- A candidate's *other names* are the other candidates within `match_radius_arcsec` of it. Each is graded on its own reports and variable stars, and on those of its other names.
+- A candidate's *other names* are the other candidates within `match_radius_arcsec` of it. Each is graded on its own reports and variable stars, and on those of its other names. That goes no further, so another name's other names don't count.
 - The *window* is the first `fade_window_days` after the event.
 
 ## Bands
@@ -51,7 +51,7 @@ A candidate is in the band of the first row that fits it.
 | medium | | Otherwise |
 
 ### Fading
-A counterpart fades faster than a supernova, and more slowly than a flare. The program fits a rate to each filter's detections within the window. If that leaves the pace open, and the light has *vanished* from a later image that's deep enough, that limit gives a least rate.
+A counterpart fades faster than a supernova, and more slowly than a flare. The program fits a rate to each filter's detections within the window. If that leaves the pace open, and the light has *vanished* from an image that's deep enough and comes after that filter's last confirmed detection, that limit gives a least rate.
 
 A fit's *least drop* is its rate, less `fade_sigmas` errors, times the time from the first to the last detection that it used. Over a few minutes, noise alone can give a huge rate, but only a small drop. So a fit is too fast only if its least drop is more than `flare_drop`. One that's too fast by its rate alone leaves the fading unknown in that filter, and a later limit or another filter may settle it. With `flare_drop` at 0, the rate alone decides. A light that vanishes needs no least drop.
 
