@@ -89,7 +89,7 @@ test "each kind of missing evidence asks for the observation that would supply i
   expect outcome([:inside_region, finding]) == (:medium, next)
 }
 
-test "if it's too late to measure fading, all that changes is that a light curve becomes a spectrum" (
+test "being too late to measure fading only turns a light curve into a spectrum" (
   others: List<Finding>,
 ) {
   findings = others + [:fading_unknown]

@@ -115,7 +115,7 @@ pub fn history_of(curve: LightCurve, criteria: Criteria) -> History {
     some(:present(_)) => none
     some(:glimpsed(_)) => late_by_confirmed(curve, criteria)
     none => match imaging_of(curve, criteria) {
-      :late(limit) => :late(limit)
+      :late(limit) => :late(limit)  // This image is deep enough for a weak discovery too.
       other => late_by_confirmed(curve, criteria) else other
     }
   }
