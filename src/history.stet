@@ -136,9 +136,9 @@ fn imaging_of(curve: LightCurve, criteria: Criteria) -> Imaging {
   // An image between the event and the discovery also shows that the object is new.
   discovery = curve.since_event.first() else return :unknown
   earliest = curve.event_time - criteria.lookback_days * 24h
+  filters = curve.filters()
   recent = curve.limits.filter(limit => {
-    earliest <= limit.image.time < discovery.image.time
-      and first_in_filter(curve.since_event, limit) is not none
+    earliest <= limit.image.time < discovery.image.time and filters.has(limit.image.filter)
   })
 
   if latest_absence(recent, curve.since_event, criteria) is some(limit) {
@@ -178,14 +178,11 @@ fn latest_absence(limits: [Limit], detections: [Detection], criteria: Criteria) 
 fn proves_absence(limit: Limit, detections: [Detection], criteria: Criteria) -> Bool {
   discovery = detections.first() else return false
   if limit.image.time >= discovery.image.time { return false }
-  same_filter = first_in_filter(detections, limit) else return false
+  same_filter =
+    detections.first_where(found => found.image.filter == limit.image.filter) else return false
 
   // Some cameras take several filters at once, and then each of those is the discovery.
   limit.would_show(same_filter, criteria.depth_margin) and detections.all(found => {
     found.image.time != discovery.image.time or limit.would_show(found, criteria.depth_margin)
   })
-}
-
-fn first_in_filter(detections: [Detection], limit: Limit) -> read Detection? {
-  detections.first_where(detection => detection.image.filter == limit.image.filter)
 }
